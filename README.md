@@ -1,0 +1,3 @@
+# tastetest
+
+Exact permutation tests for taste panels. SPEC.md says what it is to do.

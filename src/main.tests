@@ -1,0 +1,55 @@
+// These tests run the real main on a simulated machine.
+import server/scenarios { CommandResult, run_command, start_command }
+
+const small = """
+  taster,recipe,sweet,salty,bitter
+  Ann,old,3,5,2
+  Ann,new,6,4,2
+  Bo,old,4,4,1
+  Bo,new,5,6,1
+  Cy,old,2,5,3
+  Cy,new,6,5,3
+  Di,old,5,3,1
+  Di,new,7,4,1
+  Ed,old,3,6,2
+  Ed,new,4,5,2
+  Flo,old,4,2,4
+  Flo,new,8,3,4
+  Gus,old,1,5,2
+  Gus,new,3,5,2
+  """
+
+fn with_tool(scene: fn()) {
+  scenarios.run(main, autostart: false, files: [("small.csv", small)], scene)
+}
+
+fn refusal(exit_code: u8, message: Str) -> CommandResult {
+  CommandResult { exit_code, stderr: "tastetest: {message}\n" }
+}
+
+test "a panel is read from a file or from standard input" with scenarios {
+  with_tool(() => {
+    expected = CommandResult { stdout: "7 tasters, 2 recipes\n" }
+    expect run_command("small.csv") == expected
+    expect run_command("", input: small) == expected
+    expect run_command("-", input: small) == expected
+  })
+}
+
+test "a bad panel exits with 1, and a file that can't be read with 2" with scenarios {
+  with_tool(() => {
+    expect run_command("", input: "{small}\nHal,old,1,2,3")
+      == refusal(1, "taster Hal has no scores for recipe new")
+    scenarios.write_file("latin1.csv", [u8(0xe9)])
+    expect run_command("latin1.csv") == refusal(1, "the file isn't UTF-8")
+    expect run_command("x") == refusal(2, "\"x\": no such file or folder")
+  })
+}
+
+test "a reader that goes away ends the tool with 141" with scenarios {
+  with_tool(() => {
+    process = start_command("small.csv")
+    process.close_output()
+    expect process.wait_for_exit(1m) == 141
+  })
+}

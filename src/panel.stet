@@ -1,0 +1,131 @@
+// Reads a panel's scores from CSV, with one row for each taster and recipe.
+import csv
+import unicode
+
+// Scores are exact decimals, so that 0.1 + 0.2 ties with 0.3.
+pub type Billionths = Decimal(9)
+pub type Score = Billionths where -1_000_000_000 < it < 1_000_000_000
+
+// Every taster has scored every recipe on every attribute. Names are in the file's order.
+pub type Panel {
+  pub readonly tasters: List<Text>,
+  pub readonly recipes: List<Text>,
+  pub readonly attributes: List<Text>,
+  sheets: List<List<Score>>,  // by taster and then recipe, each with a score for every attribute
+} where tasters.size >= 1, recipes.size >= 2, attributes.size >= 1
+
+// Why a panel can't be tested, in words for the person who made the file.
+pub data BadPanel { message: Text }
+
+pub fn Panel.score(self, taster: Size, recipe: Size, attribute: Size) -> Score {
+  @sheets[taster * @recipes.size + recipe][attribute]
+}
+
+pub fn Panel.parse(text: Str) -> Panel {
+  var reader = csv.reader(text, ',')
+  if not next_row(edit reader) { fail BadPanel { message: "the file is empty" } }
+  header = Header.parse(reader.row)
+
+  var tasters = Names {}, recipes = Names {}, sheets = Map<(Size, Size), List<Score>>()
+  while next_row(edit reader) {
+    row = header.parse_row(reader.row) catch e { fail at_line(reader.line, e.message) }
+    key = (tasters.number(row.taster), recipes.number(row.recipe))
+    if sheets.has(key) {
+      fail at_line(reader.line, "taster {row.taster} has already scored recipe {row.recipe}")
+    }
+
+    sheets[key] = row.scores
+  }
+
+  if recipes.spellings.size < 2 {
+    fail BadPanel { message: "there must be scores for at least two recipes" }
+  }
+
+  var ordered = List<List<Score>>()
+  for t, taster in tasters.spellings {
+    for r, recipe in recipes.spellings {
+      sheet = sheets.get((t, r))
+        else fail BadPanel { message: "taster {taster} has no scores for recipe {recipe}" }
+      ordered.push(sheet)
+    }
+  }
+
+  Panel {
+    tasters: tasters.spellings,
+    recipes: recipes.spellings,
+    attributes: header.attributes.map(column => column.name),
+    sheets: ordered,
+  }
+}
+
+// Skips rows of empty cells, which spreadsheets leave at the end of a file.
+fn next_row(edit reader: csv.Reader) -> Bool {
+  loop {
+    has_row = reader.next() catch e { fail at_line(e.line, "{e.kind.message()}") }
+    if not has_row { return false }
+    if not reader.row.all(cell => cell.is_blank()) { return true }
+  }
+}
+
+fn at_line(line: Int, message: Str) -> BadPanel { BadPanel { message: "line {line}: {message}" } }
+
+data Column { name: Text, position: Size }
+data Header { taster: Size, recipe: Size, attributes: List<Column> }
+data Row { taster: Text, recipe: Text, scores: List<Score> }
+
+// Columns are found by name, since a file with tasters and recipes swapped would still look valid.
+fn Header.parse(cells: [Text]) -> Header {
+  var columns = Map<Text, Column>()
+  for position, cell in cells {
+    name = unicode.trim(cell)
+    key = unicode.name_key(name)
+    if name.is_empty() {
+      fail BadPanel { message: "column {position + 1} has no name" }
+    }
+
+    if columns.has(key) { fail BadPanel { message: "two columns are named {name}" } }
+    columns[key] = Column { name, position }
+  }
+
+  taster = columns.get("taster") else fail BadPanel { message: "no column is named taster" }
+  recipe = columns.get("recipe") else fail BadPanel { message: "no column is named recipe" }
+  attributes = columns.values().filter(column => column != taster and column != recipe)
+  if attributes.is_empty() { fail BadPanel { message: "there's no column of scores" } }
+  Header { taster: taster.position, recipe: recipe.position, attributes }
+}
+
+fn Header.parse_row(self, cells: [Text]) -> Row {
+  width = @attributes.size + 2
+  if cells.size != width {
+    fail BadPanel { message: "expected {width} cells, but found {cells.size}" }
+  }
+
+  taster = unicode.trim(cells[@taster])
+  recipe = unicode.trim(cells[@recipe])
+  if taster.is_empty() { fail BadPanel { message: "the taster has no name" } }
+  if recipe.is_empty() { fail BadPanel { message: "the recipe has no name" } }
+  scores = @attributes.map(column => parse_score(unicode.trim(cells[column.position]), column.name))
+  Row { taster, recipe, scores }
+}
+
+fn parse_score(cell: Str, attribute: Str) -> Score {
+  if cell.is_empty() {
+    fail BadPanel { message: "the score for {attribute} is missing" }
+  }
+
+  if Billionths.read(cell) is some(number) and Score.of(number) is some(score) { return score }
+  fail BadPanel {
+    message: "{attribute} is {cell}, not a number with at most 9 digits on each side of the point",
+  }
+}
+
+// Numbers names in the order that they appear. "Ann" and "ann" are one name.
+type Names { numbers: Map<Text, Size> = Map(), spellings: List<Text> = [] }
+
+fn Names.number(edit self, name: Str) -> Size {
+  key = unicode.name_key(name)
+  if @numbers.get(key) is some(known) { return known }
+  @numbers[key] = @spellings.size
+  @spellings.push(name)
+  @spellings.size - 1
+}

@@ -1,0 +1,48 @@
+fn complaint(text: Str) -> Text {
+  _ = Panel.parse(text) catch e { return e.message }
+  "accepted"
+}
+
+test "rows and columns may come in any order" {
+  panel = Panel.parse("sweet,Recipe,TASTER,salt\n1,A,Ann,2\n7,B,Bo,8\n3,b,ann,4.5\n-5,A,Bo,6\n")
+  expect panel.tasters == ["Ann", "Bo"]
+  expect panel.recipes == ["A", "B"]
+  expect panel.attributes == ["sweet", "salt"]
+  expect panel.sheets == [[1, 2], [3, 4.5], [-5, 6], [7, 8]]
+  expect panel.score(1, 0, 1) == 6
+}
+
+test "a spreadsheet's export is read" {
+  panel = Panel.parse("\u{feff}taster,recipe,\"hot, dry\"\r\nAnn, A , 1.50\r\nAnn,B,2\r\n,,\r\n")
+  expect panel.attributes == ["hot, dry"]
+  expect panel.recipes == ["A", "B"]
+  expect panel.sheets == [[1.5], [2]]
+}
+
+test complaint {
+  ""                                => "the file is empty"
+  "judge,recipe,x"                  => "no column is named taster"
+  "taster,product,x"                => "no column is named recipe"
+  "taster,recipe"                   => "there's no column of scores"
+  "taster,recipe,x,"                => "column 4 has no name"
+  "taster,recipe,x,X"               => "two columns are named X"
+  "taster,recipe,x"                 => "there must be scores for at least two recipes"
+  "taster,recipe,x\nt,A,1\nu,A,1"   => "there must be scores for at least two recipes"
+  "taster,recipe,x\nt,A"            => "line 2: expected 3 cells, but found 2"
+  "taster,recipe,x\nt,A,1,5"        => "line 2: expected 3 cells, but found 4"
+  "taster,recipe,x\n,A,1"           => "line 2: the taster has no name"
+  "taster,recipe,x\nt,,1"           => "line 2: the recipe has no name"
+  "taster,recipe,x\nt,A, "          => "line 2: the score for x is missing"
+  "taster,recipe,x\nt,A,1\n\nT,a,1" => "line 4: taster T has already scored recipe a"
+  "taster,recipe,x\nt,A,1\nu,B,1"   => "taster t has no scores for recipe B"
+}
+
+test "a score is never rounded or guessed" {
+  cell = each("NA", "NaN", "inf", "1/2", "0.1234567891", "1000000000", "-1e9", "1e400")
+  expect complaint("taster,recipe,x\nt,A,{cell}")
+    == "line 2: x is {cell}, not a number with at most 9 digits on each side of the point"
+}
+
+test "a quote that isn't closed is refused" {
+  expect complaint("taster,recipe,x\nt,\"A,1\n") == "line 2: a quote isn't closed"
+}
