@@ -5,6 +5,7 @@ import cli
 import io
 import system
 import ./panel { BadPanel, Panel }
+import ./study { Study }
 
 // Tests whether tasters really told recipes apart, by rearranging each taster's scores.
 data Options {
@@ -20,8 +21,8 @@ fn read_panel(file: cli.FileOrDash?) -> Panel {
 }
 
 fn run(options: Options) -> Text {
-  panel = read_panel(options.file)
-  "{panel.tasters.size} tasters, {panel.recipes.size} recipes\n"
+  study = Study.new(read_panel(options.file))
+  "{study.taster_count} tasters, {study.recipe_count} recipes\n"
 }
 
 fn report_error(exit_code: u8, message: Str) -> u8 {

@@ -1,0 +1,21 @@
+test "a spread is the sum of the squared differences between pairs" (numbers: List<u16>) {
+  var expected = 0
+  for i, a in numbers {
+    for b in numbers[..i] { expected += (Int(a) - Int(b)).pow(2) }
+  }
+
+  expect spread_of(numbers.map(number => Int(number))) == expected
+}
+
+test "equal ratios reach each other" {
+  third = Strength { spread: 1, scale: 3 }
+  also_third = Strength { spread: 7, scale: 21 }
+  expect third.reaches(also_third) and also_third.reaches(third)
+}
+
+test "ratios that no float tells apart are still ordered" {
+  large = 1 << 62
+  lower = Strength { spread: large - 2, scale: large - 1 }
+  higher = Strength { spread: large - 1, scale: large }
+  expect higher.reaches(lower) and not lower.reaches(higher)
+}
