@@ -4,12 +4,17 @@
 import cli
 import io
 import system
+import ./arrangement
+import ./findings { Alpha }
 import ./panel { BadPanel, Panel }
+import ./report
 import ./study { Study }
+import ./walk
 
 // Tests whether tasters really told recipes apart, by rearranging each taster's scores.
 data Options {
   file: cli.FileOrDash?,  // CSV with the columns taster, recipe and one for each attribute
+  alpha: Alpha = 0.05,    // the accepted chance of reporting any difference that isn't there
 }
 
 Options is cli.Cli { file as "FILE" }
@@ -21,8 +26,11 @@ fn read_panel(file: cli.FileOrDash?) -> Panel {
 }
 
 fn run(options: Options) -> Text {
-  study = Study.new(read_panel(options.file))
-  "{study.taster_count} tasters, {study.recipe_count} recipes\n"
+  panel = read_panel(options.file)
+  study = Study.new(panel)
+  total = arrangement.count(study.taster_count, study.recipe_count)
+    else fail BadPanel { message: "there are too many arrangements to number" }
+  report.report(panel, study, walk.count(study, 0, total), options.alpha)
 }
 
 fn report_error(exit_code: u8, message: Str) -> u8 {

@@ -19,6 +19,20 @@ const small = """
   Gus,new,3,5,2
   """
 
+// Every taster found the new recipe sweeter, so only flipping all of them or none is as extreme.
+const small_report = """
+  7 tasters, 2 recipes, 3 attributes
+  Exact: all 128 arrangements were counted.
+
+  attribute   old   new  count       p  adj. count  adj. p  holds up
+  sweet      3.14  5.57      2  0.0157           2  0.0157  yes
+  salty      4.29  4.57     96   0.750          96   0.750  no
+  bitter     2.14  2.14    128    1.00         128    1.00  no
+
+  Differences that hold up at 0.05, allowing for 3 attributes: 1
+
+  """
+
 fn with_tool(scene: fn()) {
   scenarios.run(main, autostart: false, files: [("small.csv", small)], scene)
 }
@@ -29,10 +43,20 @@ fn refusal(exit_code: u8, message: Str) -> CommandResult {
 
 test "a panel is read from a file or from standard input" with scenarios {
   with_tool(() => {
-    expected = CommandResult { stdout: "7 tasters, 2 recipes\n" }
+    expected = CommandResult { stdout: small_report }
     expect run_command("small.csv") == expected
     expect run_command("", input: small) == expected
     expect run_command("-", input: small) == expected
+  })
+}
+
+test "a difference holds up if its adjusted p-value is at most alpha" with scenarios {
+  with_tool(() => {
+    expect run_command("small.csv --alpha 0.015625").stdout.ends_with("3 attributes: 1\n")
+    expect run_command("small.csv --alpha 0.015624").stdout.ends_with("3 attributes: 0\n")
+    for alpha in ["0", "1", "5", "-0.1", "low"] {
+      expect run_command("small.csv --alpha {alpha}").exit_code == 2
+    }
   })
 }
 

@@ -1,0 +1,37 @@
+import ./arrangement
+import ./model
+import ./panel { Panel }
+import ./study { Study }
+import ./walk
+
+fn p_text(extreme: Int, out_of: Int) -> Text { PValue { extreme, out_of }.text() }
+
+test p_text {
+  1, 1                         => "1.00"
+  1, 2                         => "0.500"
+  1, 3                         => "0.334"
+  1, 20                        => "0.0500"
+  50_001, 1_000_000            => "0.0501"
+  9999, 10_000                 => "1.000"
+  6, 2_176_782_336             => "0.00000000276"
+  1, 9_223_372_036_854_775_807 => "0.000000000000000000109"
+}
+
+test "a p-value that equals alpha is within it" {
+  expect PValue { extreme: 1, out_of: 20 }.is_within(0.05)
+  expect not PValue { extreme: (1 << 57) + 1, out_of: 20 << 57 }.is_within(0.05)
+}
+
+// The weaker attribute's own step would be 2, but it can't pass the stronger one.
+expect adjusted_counts([Hits { family: 9 }, Hits { family: 2 }, Hits { family: 4 }]) == [9, 4, 4]
+
+// Two levels give many ties, both within an attribute and between attributes.
+test "the adjusted counts are the textbook's" (seed: u32) {
+  (tasters, recipes) = each((1, 4), (6, 2), (3, 3))
+  scores = model.random_scores(seed, tasters, recipes, 5, levels: each(2, 9, 1000))
+  study = Study.new(Panel.parse(model.to_csv(scores)))
+  tally = walk.count(study, 0, arrangement.count(tasters, recipes) else panic("it's small"))
+  expected = model.expected_counts(scores)
+  expect adjusted_counts(tally.hits)
+    == study.attributes.map(attribute => expected[attribute.column].adjusted)
+}
