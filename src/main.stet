@@ -2,6 +2,7 @@
 //
 // Reads a taste panel's scores, and reports which attributes tell the recipes apart.
 import cli
+import cores
 import io
 import system
 import ./arrangement
@@ -9,12 +10,14 @@ import ./findings { Alpha }
 import ./panel { BadPanel, Panel }
 import ./report
 import ./study { Study }
+import ./threads { ThreadCount }
 import ./walk
 
 // Tests whether tasters really told recipes apart, by rearranging each taster's scores.
 data Options {
   file: cli.FileOrDash?,  // CSV with the columns taster, recipe and one for each attribute
   alpha: Alpha = 0.05,    // the accepted chance of reporting any difference that isn't there
+  threads: ThreadCount?,  // how many threads to use, if not one for each core
 }
 
 Options is cli.Cli { file as "FILE" }
@@ -30,7 +33,10 @@ fn run(options: Options) -> Text {
   study = Study.new(panel)
   total = arrangement.count(study.taster_count, study.recipe_count)
     else fail BadPanel { message: "there are too many arrangements to number" }
-  report.report(panel, study, walk.count(study, 0, total), options.alpha)
+  thread_count = options.threads else cores.count()
+  tally =
+    threads.count_in_ranges(total, thread_count, (start, end) => walk.count(study, start, end))
+  report.report(panel, study, tally, options.alpha)
 }
 
 fn report_error(exit_code: u8, message: Str) -> u8 {

@@ -60,6 +60,16 @@ test "a difference holds up if its adjusted p-value is at most alpha" with scena
   })
 }
 
+test "the report is the same at any thread count" with scenarios {
+  with_tool(() => {
+    for count in [1, 3, 128, 256] {
+      expect run_command("small.csv --threads {count}") == CommandResult { stdout: small_report }
+    }
+
+    expect run_command("small.csv --threads 0").exit_code == 2
+  })
+}
+
 test "a bad panel exits with 1, and a file that can't be read with 2" with scenarios {
   with_tool(() => {
     expect run_command("", input: "{small}\nHal,old,1,2,3")

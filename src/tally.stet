@@ -29,3 +29,14 @@ pub fn Tally.add(edit self, attributes: [Attribute], spreads: [Spread]) {
 
   @visited += 1
 }
+
+// Adds the counts for other arrangements of the same study.
+pub fn Tally.merge(edit self, other: Tally) {
+  require other.hits.size == @hits.size
+
+  @visited += other.visited
+  for i, more in other.hits {
+    @hits[i].alone += more.alone
+    @hits[i].family += more.family
+  }
+}
