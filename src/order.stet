@@ -18,3 +18,10 @@ pub inline fn Order.swap(edit self, a: Size, b: Size) {
 
   @sheets.swap(a, b)
 }
+
+// Goes back to the real labels.
+pub inline fn Order.reset(edit self) {
+  claim @sheets == range_list(0, old @sheets.size)
+
+  for recipe in 0..@sheets.size { @sheets[recipe] = recipe }
+}

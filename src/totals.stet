@@ -16,6 +16,8 @@ pub inline fn Totals.of_recipe(self, recipe: Size) -> [i32] {
   @sums[recipe * @attribute_count..][..@attribute_count]
 }
 
+pub fn Totals.clear(edit self) { @sums.fill(0) }
+
 pub simd fn Totals.add_taster(edit self, study: Study, taster: Size, order: Order) {
   for recipe, sheet in order.sheets {
     edit sums = @sums[recipe * @attribute_count..][..@attribute_count]
