@@ -1,4 +1,5 @@
 // Turns counts into p-values and verdicts.
+import ./method { Method }
 import ./tally { Hits }
 
 // The accepted chance of reporting any difference that isn't there.
@@ -16,7 +17,33 @@ pub fn adjusted_counts(hits: [Hits]) -> List<Int> {
 // Never 0, since the real arrangement ties with itself.
 pub data PValue { extreme: i128, out_of: i128 } where 1 <= extreme <= out_of <= 1 << 64
 
-pub fn PValue.is_within(self, alpha: Alpha) -> Bool {
+pub fn p_value(method: Method, hits: Int) -> PValue {
+  match method {
+    :exact(arrangements) => PValue { extreme: hits, out_of: arrangements }
+
+    // The samples may miss the real arrangement, so it's counted as one more (Phipson and Smyth).
+    :sampled(samples, _) => PValue { extreme: i128(hits) + 1, out_of: i128(samples) + 1 }
+  }
+}
+
+// Does a difference hold up? It's unclear if another seed might well say otherwise.
+pub type Verdict = yes | no | unclear
+
+pub fn verdict(method: Method, adjusted_hits: Int, alpha: Alpha) -> Verdict {
+  if method is :sampled(samples, _) and is_too_close(adjusted_hits, samples, alpha) {
+    return :unclear
+  }
+
+  if p_value(method, adjusted_hits).is_within(alpha) { :yes } else { :no }
+}
+
+// Is the count within three standard deviations of what a true p-value of alpha would give?
+fn is_too_close(hits: Int, samples: Int, alpha: Alpha) -> Bool {
+  expected = F64(samples) * F64(alpha)
+  (F64(hits) - expected).abs() <= 3.0 * (expected * (1.0 - F64(alpha))).sqrt()
+}
+
+fn PValue.is_within(self, alpha: Alpha) -> Bool {
   @extreme * Fraction(1).units <= alpha.units * @out_of
 }
 

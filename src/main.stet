@@ -7,20 +7,27 @@ import io
 import system
 import ./arrangement
 import ./findings { Alpha }
+import ./method { Count, Request, TooManyArrangements }
 import ./panel { BadPanel, Panel }
 import ./report
 import ./study { Study }
 import ./threads { ThreadCount }
-import ./walk
 
 // Tests whether tasters really told recipes apart, by rearranging each taster's scores.
 data Options {
   file: cli.FileOrDash?,  // CSV with the columns taster, recipe and one for each attribute
   alpha: Alpha = 0.05,    // the accepted chance of reporting any difference that isn't there
+  exact: Bool,            // visit every arrangement, even if there are over ten billion
+  samples: Count?,        // estimate from this many random arrangements
+  seed: Int = 1,          // which random arrangements an estimate uses
   threads: ThreadCount?,  // how many threads to use, if not one for each core
-}
+} where not exact or samples is none, "--exact and --samples can't be used together"
 
 Options is cli.Cli { file as "FILE" }
+
+fn Options.request(self) -> Request {
+  if @samples is some(samples) { :samples(samples) } else if @exact { :exact } else { :automatic }
+}
 
 fn read_panel(file: cli.FileOrDash?) -> Panel {
   bytes = io.reader_or_stdin(file?.path()).read_all()
@@ -31,12 +38,10 @@ fn read_panel(file: cli.FileOrDash?) -> Panel {
 fn run(options: Options) -> Text {
   panel = read_panel(options.file)
   study = Study.new(panel)
-  total = arrangement.count(study.taster_count, study.recipe_count)
-    else fail BadPanel { message: "there are too many arrangements to number" }
-  thread_count = options.threads else cores.count()
-  tally =
-    threads.count_in_ranges(total, thread_count, (start, end) => walk.count(study, start, end))
-  report.report(panel, study, tally, options.alpha)
+  arrangements = arrangement.count(study.taster_count, study.recipe_count)
+  chosen = method.choose(options.request(), arrangements, options.seed)
+  tally = chosen.count(study, options.threads else cores.count())
+  report.report(panel, study, chosen, tally, options.alpha)
 }
 
 fn report_error(exit_code: u8, message: Str) -> u8 {
@@ -48,6 +53,7 @@ fn main() -> u8 {
   output = run(options) catch e {
     return match e {
       BadPanel(problem) => report_error(1, problem.message)
+      TooManyArrangements(_) => report_error(2, "there are too many arrangements for --exact")
       io.Error(problem) => report_error(2, "{problem}")
     }
   }

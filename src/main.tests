@@ -1,5 +1,6 @@
 // These tests run the real main on a simulated machine.
 import server/scenarios { CommandResult, run_command, start_command }
+import ./model
 
 const small = """
   taster,recipe,sweet,salty,bitter
@@ -67,6 +68,49 @@ test "the report is the same at any thread count" with scenarios {
     }
 
     expect run_command("small.csv --threads 0").exit_code == 2
+  })
+}
+
+// This also pins the samples that a seed gives, which people will have put in their own reports.
+const small_estimate = """
+  7 tasters, 2 recipes, 3 attributes
+  Estimate: a sample of 1,000 was counted (seed 42).
+
+  attribute   old   new  count        p  adj. count   adj. p  holds up
+  sweet      3.14  5.57     19  ~0.0200          19  ~0.0200  yes
+  salty      4.29  4.57    779   ~0.780         779   ~0.780  no
+  bitter     2.14  2.14  1,000    ~1.00       1,000    ~1.00  no
+
+  Differences that hold up at 0.05, allowing for 3 attributes: 1 (estimate)
+
+  """
+
+test "an estimate is labeled, and is the same at any thread count" with scenarios {
+  with_tool(() => {
+    for count in [1, 7] {
+      expect run_command("small.csv --samples 1000 --seed 42 --threads {count}")
+        == CommandResult { stdout: small_estimate }
+    }
+  })
+}
+
+test "an estimate that's close to alpha isn't called either way" with scenarios {
+  with_tool(() => {
+    output = run_command("small.csv --samples 1000 --alpha 0.015").stdout
+    expect output.contains("  unclear\n")
+    expect output.ends_with(
+      ": 0 (estimate)\nToo close to call: 1. More --samples may settle that.\n"
+    )
+  })
+}
+
+test "--exact never falls back on an estimate" with scenarios {
+  with_tool(() => {
+    expect run_command("small.csv --exact") == CommandResult { stdout: small_report }
+    expect run_command("--exact", input: model.to_csv(model.random_scores(1, 63, 2, 1, levels: 9)))
+      == refusal(2, "there are too many arrangements for --exact")
+    expect run_command("small.csv --exact --samples 9").stderr.contains("can't be used together")
+    expect run_command("small.csv --samples 0").exit_code == 2
   })
 }
 

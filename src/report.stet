@@ -1,39 +1,66 @@
 // Lays out the results, with the strongest attribute first.
 import unicode
-import ./findings { Alpha, PValue }
+import ./findings { Alpha, Verdict }
+import ./method { Method }
 import ./panel { Billionths, Panel }
 import ./study { Study }
 import ./tally { Tally }
 
-pub fn report(panel: Panel, study: Study, tally: Tally, alpha: Alpha) -> Text {
-  header: List<Text> =
-    ["attribute"] + panel.recipes + ["count", "p", "adj. count", "adj. p", "holds up"]
-  var rows: List<List<Text>> = [header], holding = 0
+pub fn report(panel: Panel, study: Study, method: Method, tally: Tally, alpha: Alpha) -> Text {
   adjusted = findings.adjusted_counts(tally.hits)
-  for i, attribute in reverse study.attributes {
-    alone = tally.hits[i].alone
-    p = PValue { extreme: alone, out_of: tally.visited }
-    adjusted_p = PValue { extreme: adjusted[i], out_of: tally.visited }
-    holds = adjusted_p.is_within(alpha)
-    holding += Int(holds)
+  verdicts = adjusted.map(hits => findings.verdict(method, hits, alpha))
 
+  var rows: List<List<Text>> = [
+    ["attribute"] + panel.recipes + ["count", "p", "adj. count", "adj. p", "holds up"],
+  ]
+  for i, attribute in reverse study.attributes {
     var row: List<Text> = [panel.attributes[attribute.column]]
     for recipe in 0..panel.recipes.size { row.push(mean(panel, recipe, attribute.column)) }
-    row.append([alone.with_commas(), p.text(), adjusted[i].with_commas(), adjusted_p.text()])
-    row.push(if holds { "yes" } else { "no" })
+    for hits in [tally.hits[i].alone, adjusted[i]] {
+      row.append([hits.with_commas(), p_text(method, hits)])
+    }
+
+    row.push(verdicts[i].name)
     rows.push(row)
   }
 
-  alignments: List<unicode.Align> = [:left] + List.filled(header.size - 2, unicode.Align.right)
+  alignments: List<unicode.Align> = [:left] + List.filled(rows[0].size - 2, unicode.Align.right)
+  tasters = study.taster_count.with_noun("taster", "tasters")
   attributes = study.attributes.size.with_noun("attribute", "attributes")
   """
-    {study.taster_count.with_noun("taster", "tasters")}, {study.recipe_count} recipes, {attributes}
-    Exact: all {tally.visited.with_commas()} arrangements were counted.
+    {tasters}, {study.recipe_count} recipes, {attributes}
+    {describe(method, tally.visited)}
 
     {unicode.format_table(rows, alignments)}
-    Differences that hold up at {alpha.text().without_trailing_zeros()}, allowing for {attributes}: {holding}
-
+    {conclusion(method, verdicts, alpha)}
     """
+}
+
+fn describe(method: Method, visited: Int) -> Text {
+  match method {
+    :exact(_) => "Exact: all {visited.with_commas()} arrangements were counted."
+    :sampled(_, seed) => "Estimate: a sample of {visited.with_commas()} was counted (seed {seed})."
+  }
+}
+
+// Every estimate is marked, so that it's still labeled when one row is quoted by itself.
+fn p_text(method: Method, hits: Int) -> Text {
+  text = findings.p_value(method, hits).text()
+  if method is :exact(_) { text } else { "~{text}" }
+}
+
+fn conclusion(method: Method, verdicts: [Verdict], alpha: Alpha) -> Text {
+  holding = verdicts.count(verdict => verdict == :yes)
+  unclear = verdicts.count(verdict => verdict == :unclear)
+  level = alpha.text().without_trailing_zeros()
+  attributes = verdicts.size.with_noun("attribute", "attributes")
+  label = if method is :exact(_) { "" } else { " (estimate)" }
+  var text = "Differences that hold up at {level}, allowing for {attributes}: {holding}{label}\n"
+  if unclear > 0 {
+    text.add("Too close to call: {unclear}. More --samples may settle that.\n")
+  }
+
+  text
 }
 
 // A recipe's mean score, to two more places than the attribute's scores have.

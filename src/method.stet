@@ -1,0 +1,42 @@
+// Chooses between visiting every arrangement and sampling, and does the one that's chosen.
+import ./sampling
+import ./study { Study }
+import ./tally { Tally }
+import ./threads { ThreadCount }
+import ./walk
+
+// This takes in twelve tasters with three recipes, who have 2.2 billion arrangements.
+const max_exact_by_default = 10_000_000_000
+const default_samples = 1_000_000
+
+pub type Count = Int where it >= 1, "must be at least 1"
+pub type Method = exact(arrangements: Count) | sampled(samples: Count, seed: Int)
+
+// What the user asked for.
+pub type Request = automatic | exact | samples(Count)
+
+pub data TooManyArrangements {}
+
+// `arrangements` is none if there are too many to number.
+pub fn choose(request: Request, arrangements: Count?, seed: Int) -> Method {
+  match request {
+    :exact => :exact(arrangements else fail TooManyArrangements {})
+    :samples(samples) => :sampled(samples, seed)
+    :automatic => if arrangements is some(all) and all <= max_exact_by_default {
+      :exact(all)
+    } else {
+      :sampled(default_samples, seed)
+    }
+  }
+}
+
+pub fn Method.count(self, study: Study, thread_count: ThreadCount) -> Tally {
+  match self {
+    :exact(arrangements) => threads.count_in_ranges(arrangements, thread_count, (start, end) => {
+      walk.count(study, start, end)
+    })
+    :sampled(samples, seed) => threads.count_in_ranges(samples, thread_count, (start, end) => {
+      sampling.count(study, seed, start, end)
+    })
+  }
+}
