@@ -1,9 +1,9 @@
 // Chooses between visiting every arrangement and sampling, and does the one that's chosen.
+import ./exact { Counter }
 import ./sampling
 import ./study { Study }
 import ./tally { Tally }
 import ./threads { ThreadCount }
-import ./walk
 
 // This takes in twelve tasters with three recipes, who have 2.2 billion arrangements.
 const max_exact_by_default = 10_000_000_000
@@ -32,9 +32,14 @@ pub fn choose(request: Request, arrangements: Count?, seed: Int) -> Method {
 
 pub fn Method.count(self, study: Study, thread_count: ThreadCount) -> Tally {
   match self {
-    :exact(arrangements) => threads.count_in_ranges(arrangements, thread_count, (start, end) => {
-      walk.count(study, start, end)
-    })
+    :exact(arrangements) => {
+      counter = Counter.new(study, arrangements)
+      threads.count_in_ranges(
+        arrangements,
+        thread_count,
+        (start, end) => counter.count(study, start, end),
+      )
+    }
     :sampled(samples, seed) => threads.count_in_ranges(samples, thread_count, (start, end) => {
       sampling.count(study, seed, start, end)
     })

@@ -20,7 +20,7 @@ pub fn count(study: Study, seed: Int, start: Int, end: Int) -> Tally {
       totals.add_taster(study, taster, order)
     }
 
-    totals.write_spreads(study.recipe_count, edit spreads)
+    totals.write_spreads(edit spreads)
     tally.add(study.attributes, spreads)
   }
 

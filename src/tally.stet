@@ -8,6 +8,11 @@ pub data Hits {
   family: Int = 0,  // its strength, or a weaker attribute's, reached its real one
 }
 
+pub fn Hits.add(edit self, more: Hits) {
+  @alone += more.alone
+  @family += more.family
+}
+
 // `hits` is in a Study's order, from the weakest attribute to the strongest.
 pub data Tally { visited: Int, hits: List<Hits> }
 
@@ -35,8 +40,5 @@ pub fn Tally.merge(edit self, other: Tally) {
   require other.hits.size == @hits.size
 
   @visited += other.visited
-  for i, more in other.hits {
-    @hits[i].alone += more.alone
-    @hits[i].family += more.family
-  }
+  for i, more in other.hits { @hits[i].add(more) }
 }

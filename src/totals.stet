@@ -5,15 +5,23 @@ import ./study { Study }
 
 // The loops here use wrapping operators so that they vectorize without guards. Nothing does wrap:
 // a total lies between 0 and its attribute's reach, which Study keeps small enough.
-pub type Totals { attribute_count: Size, sums: List<i32> }  // by recipe, then attribute
-
-pub fn Totals.new(study: Study) -> Totals {
-  attribute_count = study.attributes.size
-  Totals { attribute_count, sums: List.filled(study.recipe_count * attribute_count, i32(0)) }
+pub type Totals {
+  recipe_count: Size,
+  attribute_count: Size,
+  sums: List<i32>,  // by recipe, then attribute
 }
 
-pub inline fn Totals.of_recipe(self, recipe: Size) -> [i32] {
-  @sums[recipe * @attribute_count..][..@attribute_count]
+pub fn Totals.new(study: Study) -> Totals {
+  (recipe_count, attribute_count) = (study.recipe_count, study.attributes.size)
+  Totals {
+    recipe_count,
+    attribute_count,
+    sums: List.filled(recipe_count * attribute_count, i32(0)),
+  }
+}
+
+pub inline fn Totals.get(self, recipe: Size, attribute: Size) -> Int {
+  @sums[recipe * @attribute_count + attribute]
 }
 
 pub fn Totals.clear(edit self) { @sums.fill(0) }
@@ -36,18 +44,25 @@ pub simd fn Totals.trade(edit self, recipe: Size, arrived: [i32], left: [i32]) {
   for i in 0..second.size { second[i] -%= arrived[i] -% left[i] }
 }
 
-// Works out every attribute's spread.
-pub fn Totals.write_spreads(self, recipe_count: Size, edit spreads: [Spread]) {
+pub inline fn Totals.sum(self, attribute: Size) -> Int {
+  var sum = 0
+  for recipe in 0..@recipe_count { sum += @get(recipe, attribute) }
+  sum
+}
+
+pub inline fn Totals.spread(self, attribute: Size) -> Spread {
+  var sum = 0, squares = 0
+  for recipe in 0..@recipe_count {
+    total = @get(recipe, attribute)
+    sum += total
+    squares += total * total
+  }
+
+  @recipe_count * squares - sum * sum
+}
+
+pub fn Totals.write_spreads(self, edit spreads: [Spread]) {
   require spreads.size == @attribute_count
 
-  for i, edit spread in spreads {
-    var sum = 0, squares = 0
-    for recipe in 0..recipe_count {
-      total = Int(@sums[recipe * @attribute_count + i])
-      sum += total
-      squares += total * total
-    }
-
-    spread = recipe_count * squares - sum * sum
-  }
+  for attribute, edit spread in spreads { spread = @spread(attribute) }
 }

@@ -40,7 +40,7 @@ pub fn count(study: Study, start: Int, end: Int) -> Tally {
   var tally = Tally.new(study.attributes.size)
   var spreads = List<Spread>.filled(study.attributes.size, 0)
   each_totals(study, 0, study.taster_count, start, end, totals => {
-    totals.write_spreads(study.recipe_count, edit spreads)
+    totals.write_spreads(edit spreads)
     tally.add(study.attributes, spreads)
   })
 
