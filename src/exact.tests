@@ -21,7 +21,7 @@ test kind {
 
 test "every counter has the walk's counts, deep inside a full panel's numbers" {
   study = random_study(12, 3, each(9, 100, 10_000, 4_000_000, 50_000_000))
-  (start, end) = each((0, 4000), (1_234_567_890, 1_234_572_000), (2_176_779_000, 2_176_782_336))
+  (start, end) = each((0, 9000), (1_234_567_890, 1_234_584_000), (2_176_773_000, 2_176_782_336))
   expect Counter.new(study, 2_176_782_336).count(study, start, end) == walk.count(study, start, end)
 }
 

@@ -5,8 +5,9 @@
 //
 //     the column's spread + the row's spread + a dot product with one term less than the recipes
 //
-// The columns' side of that is worked out once, and then each row is swept across it. Every value
-// is an integer that the float holds exactly, which cutoffs.stet has made sure of.
+// Each side of that is worked out ahead, for a strip of columns and a band of rows, and the two are
+// combined as in a matrix product. Every value is an integer that the float holds exactly, which
+// cutoffs.stet has made sure of.
 import ./arrangement
 import ./cutoffs { Cutoff }
 import ./study { Study }
@@ -16,9 +17,10 @@ import ./walk
 
 // Changes the speed, and never the counts.
 pub data Layout {
-  min_columns: Size = 1024,    // so that a row's own work is shared by many cells
-  strip_columns: Size = 2048,  // how many are prepared at once, so that they stay in the cache
-} where strip_columns >= 1
+  min_columns: Size = 2048,    // so that preparing a row is shared by many cells
+  strip_columns: Size = 8192,  // limits the memory that prepared columns take
+  band_rows: Size = 64,        // a band's largest keys stay in the fastest cache
+} where strip_columns >= 1, band_rows >= 1
 
 // Counts the arrangements `start..end`, and gives just what `walk.count` would.
 pub fn count<F: Float + Ordered, lanes>(
@@ -42,28 +44,31 @@ pub fn count<F: Float + Ordered, lanes>(
   var tally = walk.count(study, start, first_row * width)
   tally.merge(walk.count(study, end_row * width, end))
 
+  var band = Band<F>.new(study)
   for left in 0..width by layout.strip_columns {
     right = min(left + layout.strip_columns, width)
-    var strip = Strip<F, lanes>.new(study, column_tasters, left, right)
+    strip = Strip<F, lanes>.new(study, column_tasters, left, right)
     walk.each_totals(study, column_tasters, study.taster_count, first_row, end_row, row => {
-      strip.count_row(row, cutoffs, edit tally)
+      if band.row_count == layout.band_rows {
+        count_cells(strip, band, cutoffs, edit tally)
+        band.clear()
+      }
+
+      band.push(row)
     })
+
+    count_cells(strip, band, cutoffs, edit tally)
+    band.clear()
   }
 
   tally
 }
 
-// Some neighboring columns, in groups of `lanes`.
+// Some neighboring columns, in groups of `lanes`. A column's terms for an attribute are its spread,
+// and then each later recipe's total less the first's.
 type Strip<F, lanes> {
   column_count: Size,
-  recipe_count: Size,
-
-  // By attribute and then group: the spreads, and then each later recipe's total less the first's.
-  terms: List<List<[F; lanes]>>,
-
-  // Scratch space for one row: what it multiplies the terms by, and each cell's largest key so far.
-  factors: List<F>,
-  strongest: List<[F; lanes]>,
+  groups: List<List<[F; lanes]>>,  // each by attribute, and then term
 }
 
 fn Strip.new<F: Float + Ordered, lanes>(
@@ -73,80 +78,108 @@ fn Strip.new<F: Float + Ordered, lanes>(
   end: Int,
 ) -> Strip<F, lanes> {
   recipe_count = study.recipe_count
-  groups = (end - start).ceil_div(lanes)
 
   // The lanes past the last column keep a spread that reaches nothing.
-  blank = List.filled_by(groups * recipe_count, i => {
-    [F(if i % recipe_count == 0 { -F64.infinity() } else { 0.0 }); lanes]
+  blank = List.filled_by(study.attributes.size * recipe_count, term => {
+    [F(if term % recipe_count == 0 { -F64.infinity() } else { 0.0 }); lanes]
   })
 
-  var terms = List.filled(study.attributes.size, blank), column: Size = 0
+  var groups = List.filled((end - start).ceil_div(lanes), blank), column: Size = 0
   walk.each_totals(study, 0, tasters, start, end, totals => {
-    (at, lane) = (column / lanes * recipe_count, column % lanes)
-    for attribute, edit own in terms {
-      own[at][lane] = F(F64(totals.spread(attribute)))
+    lane = column % lanes
+    for attribute in 0..study.attributes.size {
+      edit terms = groups[column / lanes].chunk(attribute, recipe_count)
+      terms[0][lane] = F(F64(totals.spread(attribute)))
       for recipe in 1..recipe_count {
-        own[at + recipe][lane] = F(F64(totals.get(recipe, attribute) - totals.get(0, attribute)))
+        terms[recipe][lane] = F(F64(totals.get(recipe, attribute) - totals.get(0, attribute)))
       }
     }
 
     column += 1
   })
 
-  Strip {
-    column_count: column,
-    recipe_count,
-    terms,
-    factors: List.filled(recipe_count - 1, F(0.0)),
-    strongest: List.filled(groups, [F(0.0); lanes]),
-  }
+  Strip { column_count: column, groups }
 }
 
-simd fn Strip.count_row<F: Float + Ordered, lanes>(
-  edit self,
-  row: Totals,
+// Some neighboring rows. A row's terms for an attribute are its spread, and then what it multiplies
+// each of a column's later terms by.
+type Band<F> {
+  recipe_count: Size,
+  row_count: Size = 0,
+  terms: List<List<F>>,  // for each attribute, by row and then term
+}
+
+fn Band.new<F: Float + Ordered>(study: Study) -> Band<F> {
+  Band { recipe_count: study.recipe_count, terms: List.filled(study.attributes.size, List<F>()) }
+}
+
+fn Band.push<F: Float + Ordered>(edit self, row: Totals) {
+  for attribute, edit terms in @terms {
+    terms.push(F(F64(row.spread(attribute))))
+    sum = row.sum(attribute)
+    for recipe in 1..@recipe_count {
+      terms.push(F(F64(2 * (@recipe_count * row.get(recipe, attribute) - sum))))
+    }
+  }
+
+  @row_count += 1
+}
+
+fn Band.clear<F: Float + Ordered>(edit self) {
+  for edit terms in @terms { terms.clear() }
+  @row_count = 0
+}
+
+// Counts the cells where the strip and the band cross.
+simd fn count_cells<F: Float + Ordered, lanes>(
+  strip: Strip<F, lanes>,
+  band: Band<F>,
   cutoffs: [Cutoff<F>],
   edit tally: Tally,
 ) {
-  @strongest.fill([F(-F64.infinity()); lanes])
-  for attribute, cutoff in cutoffs {
-    sum = row.sum(attribute)
-    for i, edit factor in @factors {
-      factor = F(F64(2 * (@recipe_count * row.get(i + 1, attribute) - sum)))
+  lowest = [F(-F64.infinity()); lanes]
+  var strongest = List.filled(band.row_count, lowest)
+  for group in strip.groups {
+    for attribute, cutoff in cutoffs {
+      columns = group.chunk(attribute, band.recipe_count)
+      tally.hits[attribute].add(sweep(columns, band.terms[attribute], cutoff, edit strongest))
     }
 
-    row_spread = F(F64(row.spread(attribute)))
-    hits = sweep(@terms[attribute], row_spread, @factors, cutoff, edit @strongest)
-    tally.hits[attribute].add(hits)
+    strongest.fill(lowest)
   }
 
-  tally.visited += @column_count
+  tally.visited += strip.column_count * band.row_count
 }
 
-// Does what `Tally.add` does, for one attribute in each cell of a row.
+// Does what `Tally.add` does for one attribute, in one group of columns and all of a band's rows.
+// `strongest` has each cell's largest key among the attributes so far.
 inline fn sweep<F: Float + Ordered, lanes>(
-  terms: [[F; lanes]],
-  row_spread: F,
-  factors: [F],
+  columns: [[F; lanes]],
+  rows: [F],
   cutoff: Cutoff<F>,
   edit strongest: [[F; lanes]],
 ) -> Hits {
-  // These count cells of one strip, so they never do wrap.
-  var alone = [u32(0); lanes], family = [u32(0); lanes], at: Size = 0
-  for edit largest in strongest {
-    var spread = [row_spread; lanes]
-    for k in 0..lanes { spread[k] += terms[at][k] }
-    at += 1
-    for factor in factors {
-      for k in 0..lanes { spread[k] = terms[at][k].mul_add(factor, spread[k]) }
-      at += 1
+  require columns.size >= 2
+
+  // These count at most the cells of one group in one band, so they never do wrap.
+  var alone = [u32(0); lanes], family = [u32(0); lanes]
+  for r, edit largest in strongest {
+    // Slicing here keeps guards out of the loops over lanes, where they'd spill the registers.
+    row = rows.chunk(r, columns.size)
+    var spread = columns[0]
+    for k in 0..lanes {
+      spread[k] = columns[1][k].mul_add(row[1], spread[k] + row[0])
     }
 
-    var key = [row_spread; lanes]
+    for term in 2..columns.size {
+      for k in 0..lanes { spread[k] = columns[term][k].mul_add(row[term], spread[k]) }
+    }
+
     for k in 0..lanes {
       alone[k] = if spread[k] >= cutoff.observed { alone[k] +% 1 } else { alone[k] }
     }
 
+    var key = copy spread
     for k in 0..lanes {
       own = spread[k] * cutoff.weight
       key[k] = if own > largest[k] { own } else { largest[k] }
