@@ -20,10 +20,10 @@ pub data Layout {
   min_columns: Size = 2048,    // so that preparing a row is shared by many cells
   strip_columns: Size = 8192,  // limits the memory that prepared columns take
   band_rows: Size = 64,        // a band's largest keys stay in the fastest cache
-} where strip_columns >= 1, band_rows >= 1
+} where strip_columns >= 1, band_rows >= 1, strip_columns * band_rows <= 1 << 24
 
 // Counts the arrangements `start..end`, and gives just what `walk.count` would.
-pub fn count<F: Float + Ordered, lanes>(
+pub fn count<F: Float + Number, lanes>(
   study: Study,
   cutoffs: [Cutoff<F>],
   start: Int,
@@ -71,7 +71,7 @@ type Strip<F, lanes> {
   groups: List<List<[F; lanes]>>,  // each by attribute, and then term
 }
 
-fn Strip.new<F: Float + Ordered, lanes>(
+fn Strip.new<F: Float + Number, lanes>(
   study: Study,
   tasters: Size,
   start: Int,
@@ -109,11 +109,11 @@ type Band<F> {
   terms: List<List<F>>,  // for each attribute, by row and then term
 }
 
-fn Band.new<F: Float + Ordered>(study: Study) -> Band<F> {
+fn Band.new<F: Float + Number>(study: Study) -> Band<F> {
   Band { recipe_count: study.recipe_count, terms: List.filled(study.attributes.size, List<F>()) }
 }
 
-fn Band.push<F: Float + Ordered>(edit self, row: Totals) {
+fn Band.push<F: Float + Number>(edit self, row: Totals) {
   for attribute, edit terms in @terms {
     terms.push(F(F64(row.spread(attribute))))
     sum = row.sum(attribute)
@@ -125,44 +125,59 @@ fn Band.push<F: Float + Ordered>(edit self, row: Totals) {
   @row_count += 1
 }
 
-fn Band.clear<F: Float + Ordered>(edit self) {
+fn Band.clear<F: Float + Number>(edit self) {
   for edit terms in @terms { terms.clear() }
   @row_count = 0
 }
 
+// One attribute's Hits, for each lane. Floats keep the whole loop at one width, and they count
+// exactly, since a Layout has at most 2^24 cells where a strip and a band cross.
+data LaneHits<F, lanes> { alone: [F; lanes], family: [F; lanes] }
+
 // Counts the cells where the strip and the band cross.
-simd fn count_cells<F: Float + Ordered, lanes>(
+simd fn count_cells<F: Float + Number, lanes>(
   strip: Strip<F, lanes>,
   band: Band<F>,
   cutoffs: [Cutoff<F>],
   edit tally: Tally,
 ) {
-  lowest = [F(-F64.infinity()); lanes]
+  (zeros, lowest) = ([F(0.0); lanes], [F(-F64.infinity()); lanes])
+  var hits = List.filled(cutoffs.size, LaneHits { alone: zeros, family: zeros })
   var strongest = List.filled(band.row_count, lowest)
   for group in strip.groups {
     for attribute, cutoff in cutoffs {
       columns = group.chunk(attribute, band.recipe_count)
-      tally.hits[attribute].add(sweep(columns, band.terms[attribute], cutoff, edit strongest))
+      sweep(columns, band.terms[attribute], cutoff, edit strongest, edit hits[attribute])
     }
 
     strongest.fill(lowest)
   }
 
+  for attribute, own in hits {
+    tally.hits[attribute].add(Hits { alone: total(own.alone), family: total(own.family) })
+  }
+
   tally.visited += strip.column_count * band.row_count
+}
+
+fn total<F: Float + Number, lanes>(counts: [F; lanes]) -> Int {
+  var sum = F(0.0)
+  for count in counts { sum += count }
+  F64(sum).to_int() else panic("a count is a small whole number")
 }
 
 // Does what `Tally.add` does for one attribute, in one group of columns and all of a band's rows.
 // `strongest` has each cell's largest key among the attributes so far.
-inline fn sweep<F: Float + Ordered, lanes>(
+inline fn sweep<F: Float + Number, lanes>(
   columns: [[F; lanes]],
   rows: [F],
   cutoff: Cutoff<F>,
   edit strongest: [[F; lanes]],
-) -> Hits {
+  edit hits: LaneHits<F, lanes>,
+) {
   require columns.size >= 2
 
-  // These count at most the cells of one group in one band, so they never do wrap.
-  var alone = [u32(0); lanes], family = [u32(0); lanes]
+  var alone = hits.alone, family = hits.family  // These stay in registers.
   for r, edit largest in strongest {
     // Slicing here keeps guards out of the loops over lanes, where they'd spill the registers.
     row = rows.chunk(r, columns.size)
@@ -176,7 +191,7 @@ inline fn sweep<F: Float + Ordered, lanes>(
     }
 
     for k in 0..lanes {
-      alone[k] = if spread[k] >= cutoff.observed { alone[k] +% 1 } else { alone[k] }
+      alone[k] = if spread[k] >= cutoff.observed { alone[k] + F(1.0) } else { alone[k] }
     }
 
     var key = copy spread
@@ -187,15 +202,9 @@ inline fn sweep<F: Float + Ordered, lanes>(
 
     for k in 0..lanes { largest[k] = key[k] }
     for k in 0..lanes {
-      family[k] = if key[k] >= cutoff.key { family[k] +% 1 } else { family[k] }
+      family[k] = if key[k] >= cutoff.key { family[k] + F(1.0) } else { family[k] }
     }
   }
 
-  var alone_sum: u32 = 0, family_sum: u32 = 0
-  for k in 0..lanes {
-    alone_sum +%= alone[k]
-    family_sum +%= family[k]
-  }
-
-  Hits { alone: alone_sum, family: family_sum }
+  hits = LaneHits { alone, family }
 }
