@@ -53,7 +53,16 @@ pub fn Arrangement.at(taster_count: Size, recipe_count: Size, number: Int) -> Ar
 
 // Moves to the next number. It mustn't be called on the last.
 pub fn Arrangement.advance(edit self) -> Swap {
+  // Nothing moves but the two sheets that it reports, so totals only need those two updated.
+  claim every taster in 0..@orders.size {
+    taster == result.taster or @orders[taster] == (old @orders)[taster]
+  }
+
+  claim is_swap((old @orders)[result.taster].sheets, @orders[result.taster].sheets, result.recipe)
+
   for edit digit in @digits {
+    invariant @orders == old @orders
+
     if digit.value == if digit.is_rising { digit.sheet } else { 0 } {
       digit.is_rising = not digit.is_rising
       continue
@@ -68,4 +77,10 @@ pub fn Arrangement.advance(edit self) -> Swap {
   }
 
   panic("the last arrangement has no next")
+}
+
+spec fn is_swap(before: [Size], after: [Size], at: Int) -> Bool {
+  at + 1 < before.size and after.size == before.size and every i in 0..before.size {
+    after[i] == before[if i == at { at + 1 } else if i == at + 1 { at } else { i }]
+  }
 }

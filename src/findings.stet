@@ -9,6 +9,19 @@ pub type Alpha = Fraction where 0 < it < 1, "must be above 0 and below 1"
 // The last step of Westfall and Young's method: no attribute may look more convincing than a
 // stronger one. Both lists run from the weakest attribute to the strongest.
 pub fn adjusted_counts(hits: [Hits]) -> List<Int> {
+  // Each is the largest family count among that attribute and the stronger ones.
+  claim result.size == hits.size
+  claim every i in 0..hits.size {
+    every j in i..hits.size { result[i] >= hits[j].family }
+  }
+
+  claim every i in 0..hits.size {
+    any j in i..hits.size { result[i] == hits[j].family }
+  }
+
+  // Allowing for the other attributes never makes one look more convincing than it does alone.
+  claim every i in 0..hits.size { result[i] >= hits[i].alone }
+
   var adjusted = hits.map(each => each.family)
   for i in reverse 1..adjusted.size { adjusted[i - 1] = max(adjusted[i - 1], adjusted[i]) }
   adjusted
@@ -18,6 +31,11 @@ pub fn adjusted_counts(hits: [Hits]) -> List<Int> {
 pub data PValue { extreme: i128, out_of: i128 } where 1 <= extreme <= out_of <= 1 << 64
 
 pub fn p_value(method: Method, hits: Int) -> PValue {
+  // An estimate is never 0, and never below the share of its samples that were as extreme.
+  claim if method is :sampled(samples, _) and hits >= 0 {
+    result.extreme > 0 and result.extreme * samples >= hits * result.out_of
+  }
+
   match method {
     :exact(arrangements) => PValue { extreme: hits, out_of: arrangements }
 
@@ -30,6 +48,11 @@ pub fn p_value(method: Method, hits: Int) -> PValue {
 pub type Verdict = yes | no | unclear
 
 pub fn verdict(method: Method, adjusted_hits: Int, alpha: Alpha) -> Verdict {
+  // An exact verdict is yes just when the count is at most alpha's share of the arrangements.
+  claim if method is :exact(all) {
+    result == if adjusted_hits * 1_000_000_000 <= alpha.units * all { :yes } else { :no }
+  }
+
   if method is :sampled(samples, _) and is_too_close(adjusted_hits, samples, alpha) {
     return :unclear
   }

@@ -19,6 +19,12 @@ pub data TooManyArrangements {}
 
 // `arrangements` is none if there are too many to number.
 pub fn choose(request: Request, arrangements: Count?, seed: Int) -> Method {
+  // An exact method covers all of the arrangements, and asking for one never gets an estimate.
+  claim if succeeds and result is :exact(covered) { arrangements == covered }
+  claim if request is :exact {
+    if arrangements is none { fails } else { succeeds and result is :exact(_) }
+  }
+
   match request {
     :exact => :exact(arrangements else fail TooManyArrangements {})
     :samples(samples) => :sampled(samples, seed)

@@ -1,16 +1,15 @@
 // Counts the arrangements that are at least as extreme as the real one.
-import ./strength { Spread, Strength }
+import ./strength { Spread, Strength, is_at_least, is_transitive }
 import ./study { Attribute }
 
 // One attribute's counts.
 pub data Hits {
   alone: Int = 0,   // its strength reached its real one
   family: Int = 0,  // its strength, or a weaker attribute's, reached its real one
-}
+} where 0 <= alone <= family
 
 pub fn Hits.add(edit self, more: Hits) {
-  @alone += more.alone
-  @family += more.family
+  self = Hits { alone: @alone + more.alone, family: @family + more.family }
 }
 
 // `hits` is in a Study's order, from the weakest attribute to the strongest.
@@ -24,15 +23,59 @@ pub fn Tally.new(attribute_count: Size) -> Tally {
 pub fn Tally.add(edit self, attributes: [Attribute], spreads: [Spread]) {
   require attributes.size == @hits.size, spreads.size == @hits.size
 
+  // The arrangement is counted once, for just the attributes whose real strength it ties or beats.
+  claim @visited == old @visited + 1 and @hits.size == old @hits.size
+  claim every i in 0..@hits.size { is_counted((old @hits)[i], @hits[i], attributes, spreads, i) }
+
+  spec before = @hits
   var strongest = Strength { spread: 0, scale: 1 }
   for i, attribute in attributes {
+    invariant @hits.size == before.size
+    invariant every j in 0..i { is_counted(before[j], @hits[j], attributes, spreads, j) }
+    invariant every j in i..before.size { @hits[j] == before[j] }
+    invariant every j in 0..i { is_at_least(strongest, strength_at(attributes, spreads, j)) }
+    invariant (i == 0 and strongest.spread == 0)
+      or any j in 0..i { strongest == strength_at(attributes, spreads, j) }
+
     strength = Strength { spread: spreads[i], scale: attribute.observed.scale }
+    spec earlier = strongest
     if strength.reaches(strongest) { strongest = strength }
-    @hits[i].alone += Int(spreads[i] >= attribute.observed.spread)
-    @hits[i].family += Int(strongest.reaches(attribute.observed))
+    prove every j in 0..i + 1 { is_at_least(strongest, strength_at(attributes, spreads, j)) } by {
+      is_transitive(strongest, earlier, strength_at(attributes, spreads, j))
+    }
+
+    prove every j in 0..i + 1 {
+      if is_at_least(strength_at(attributes, spreads, j), attribute.observed) {
+        is_at_least(strongest, attribute.observed)
+      }
+    } by {
+      is_transitive(strongest, strength_at(attributes, spreads, j), attribute.observed)
+    }
+
+    @hits[i].add(Hits {
+      alone: Int(spreads[i] >= attribute.observed.spread),
+      family: Int(strongest.reaches(attribute.observed)),
+    })
   }
 
   @visited += 1
+}
+
+spec fn strength_at(attributes: [Attribute], spreads: [Spread], i: Int) -> Strength {
+  Strength { spread: spreads[i], scale: attributes[i].observed.scale }
+}
+
+spec fn is_counted(
+  before: Hits,
+  after: Hits,
+  attributes: [Attribute],
+  spreads: [Spread],
+  i: Int,
+) -> Bool {
+  real = attributes[i].observed
+  is_alone = is_at_least(strength_at(attributes, spreads, i), real)
+  is_family = any j in 0..i + 1 { is_at_least(strength_at(attributes, spreads, j), real) }
+  after.alone == before.alone + Int(is_alone) and after.family == before.family + Int(is_family)
 }
 
 // Adds the counts for other arrangements of the same study.
