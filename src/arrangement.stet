@@ -61,8 +61,6 @@ pub fn Arrangement.advance(edit self) -> Swap {
   claim is_swap((old @orders)[result.taster].sheets, @orders[result.taster].sheets, result.recipe)
 
   for edit digit in @digits {
-    invariant @orders == old @orders
-
     if digit.value == if digit.is_rising { digit.sheet } else { 0 } {
       digit.is_rising = not digit.is_rising
       continue

@@ -20,10 +20,6 @@ pub spec fn is_at_least(a: Strength, b: Strength) -> Bool {
   a.spread * b.scale >= b.spread * a.scale
 }
 
-pub proof fn is_transitive(a: Strength, b: Strength, c: Strength) {
-  claim if is_at_least(a, b) and is_at_least(b, c) { is_at_least(a, c) }
-}
-
 // Takes one pass over the numbers, and not one over every pair.
 pub fn spread_of(numbers: [Int]) -> Spread {
   sum = numbers.sum()

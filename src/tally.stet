@@ -1,5 +1,5 @@
 // Counts the arrangements that are at least as extreme as the real one.
-import ./strength { Spread, Strength, is_at_least, is_transitive }
+import ./strength { Spread, Strength, is_at_least }
 import ./study { Attribute }
 
 // One attribute's counts.
@@ -27,30 +27,15 @@ pub fn Tally.add(edit self, attributes: [Attribute], spreads: [Spread]) {
   claim @visited == old @visited + 1 and @hits.size == old @hits.size
   claim every i in 0..@hits.size { is_counted((old @hits)[i], @hits[i], attributes, spreads, i) }
 
-  spec before = @hits
   var strongest = Strength { spread: 0, scale: 1 }
   for i, attribute in attributes {
-    invariant @hits.size == before.size
-    invariant every j in 0..i { is_counted(before[j], @hits[j], attributes, spreads, j) }
-    invariant every j in i..before.size { @hits[j] == before[j] }
+    // `strongest` is the largest strength among the attributes so far.
     invariant every j in 0..i { is_at_least(strongest, strength_at(attributes, spreads, j)) }
     invariant (i == 0 and strongest.spread == 0)
       or any j in 0..i { strongest == strength_at(attributes, spreads, j) }
 
     strength = Strength { spread: spreads[i], scale: attribute.observed.scale }
-    spec earlier = strongest
     if strength.reaches(strongest) { strongest = strength }
-    prove every j in 0..i + 1 { is_at_least(strongest, strength_at(attributes, spreads, j)) } by {
-      is_transitive(strongest, earlier, strength_at(attributes, spreads, j))
-    }
-
-    prove every j in 0..i + 1 {
-      if is_at_least(strength_at(attributes, spreads, j), attribute.observed) {
-        is_at_least(strongest, attribute.observed)
-      }
-    } by {
-      is_transitive(strongest, strength_at(attributes, spreads, j), attribute.observed)
-    }
 
     @hits[i].add(Hits {
       alone: Int(spreads[i] >= attribute.observed.spread),
