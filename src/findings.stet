@@ -60,10 +60,11 @@ pub fn verdict(method: Method, adjusted_hits: Int, alpha: Alpha) -> Verdict {
   if p_value(method, adjusted_hits).is_within(alpha) { :yes } else { :no }
 }
 
-// Is the count within three standard deviations of what a true p-value of alpha would give?
+// Is the count within three standard deviations of what a true p-value of alpha would give? One
+// more hit is allowed, since with few samples a single one could otherwise decide.
 fn is_too_close(hits: Int, samples: Int, alpha: Alpha) -> Bool {
   expected = F64(samples) * F64(alpha)
-  (F64(hits) - expected).abs() <= 3.0 * (expected * (1.0 - F64(alpha))).sqrt()
+  (F64(hits) - expected).abs() <= 3.0 * (expected * (1.0 - F64(alpha))).sqrt() + 1.0
 }
 
 fn PValue.is_within(self, alpha: Alpha) -> Bool {

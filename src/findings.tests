@@ -40,13 +40,14 @@ expect p_value(:exact(128), 2) == PValue { extreme: 2, out_of: 128 }
 expect p_value(:sampled(999, 1), 0) == PValue { extreme: 1, out_of: 1000 }
 expect p_value(:sampled(999, 1), 999) == PValue { extreme: 1000, out_of: 1000 }
 
-// Among 10,000 samples, three standard deviations at 0.05 come to 65.4 hits.
+// Among 10,000 samples, three standard deviations at 0.05 and one more come to 66.4 hits.
 test verdict {
   :exact(10_000), 500, 0.05      => :yes
   :exact(10_000), 501, 0.05      => :no
-  :sampled(10_000, 1), 434, 0.05 => :yes
-  :sampled(10_000, 1), 435, 0.05 => :unclear
-  :sampled(10_000, 1), 565, 0.05 => :unclear
-  :sampled(10_000, 1), 566, 0.05 => :no
+  :sampled(10_000, 1), 433, 0.05 => :yes
+  :sampled(10_000, 1), 434, 0.05 => :unclear
+  :sampled(10_000, 1), 566, 0.05 => :unclear
+  :sampled(10_000, 1), 567, 0.05 => :no
   :sampled(10, 1), 0, 0.05       => :unclear
+  :sampled(1, 1), 1, 0.05        => :unclear
 }
