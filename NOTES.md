@@ -18,3 +18,20 @@
 5. An estimate is never passed off as exact, and its p-value is never 0.
 6. Allowing for multiple comparisons never makes a difference look more convincing.
 7. A file with a missing, repeated or unreadable score gets an error, and never an answer.
+
+## Other rules that a user would notice
+- Names of columns, tasters and recipes ignore case and surrounding spaces. Blank rows are skipped.
+- Every column but `taster` and `recipe` is an attribute. Cells are separated by commas, in UTF-8.
+- A score is an exact decimal with at most nine digits on each side of the point, and is never
+  rounded. An attribute is refused if its totals wouldn't fit: the tasters' ranges, counted in the
+  largest step that measures them all, may add up to 2^31 divided by the number of recipes.
+- A taster's equal scores still count as different arrangements, so there are always
+  (recipes!)^tasters. `--exact` is refused if that's 2^63 or more.
+- An attribute on which no taster saw a difference has a p-value of 1.
+- Attributes of equal strength keep the file's order, and get the same adjusted p-value.
+- P-values are rounded up to three digits for printing. Verdicts use the counts.
+- An estimated p-value is (count + 1) / (samples + 1). Samples are drawn with replacement.
+- An estimate is `unclear` if its adjusted count is within three standard deviations, plus one, of
+  alpha times the samples.
+- A seed repeats its samples for the same file. Reordering the rows may give other samples.
+- `--threads` is at most 256, which is the runtime's limit.
