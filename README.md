@@ -66,11 +66,11 @@ as integers would (src/cutoffs.stet), and otherwise walks in integers (src/walk.
 |-|-|-|
 | 2 recipes, 500 attributes | 4,096 | 0.02 s |
 | 3 recipes, 8 attributes | 2.2 billion | 0.8 s |
-| 3 recipes, 30 attributes | 2.2 billion | 3 s |
-| The same, with scores of four digits | 2.2 billion | 7 s |
+| 3 recipes, 30 attributes | 2.2 billion | 3.5 s |
+| The same, with scores of four digits | 2.2 billion | 8 s |
 | 4 recipes, 30 attributes | a million samples | 0.3 s |
 
-Scores of about eight digits need the integer walk, which is some 70 times slower than the fastest
+Scores of about eight digits need the integer walk, which is some 80 times slower than the fastest
 case. Round them if you can.
 
 ## What's proved
@@ -82,7 +82,7 @@ case. Round them if you can.
 - Each adjusted count is the step-down maximum, and is never below the attribute's own count. The
   second rests on a check that's made at run time whenever counts are added.
 - Given its count, an exact verdict is yes just when the p-value is at most alpha.
-- `--exact` never chooses sampling, and sampling never makes a p-value of 0.
+- A request for an exact answer never gets sampling, and an estimated p-value is never 0.
 
 ## What's only tested
 - Totals, spreads and the order of attributes, against a slow textbook model.
@@ -90,4 +90,4 @@ case. Round them if you can.
 - That the vector code, which does nearly all exact counting, matches the integer code. At full size
   it's also compared with counts from convolution (test/full_size.py).
 - That counts match at any thread count, and that samples are uniform and close to exact answers.
-- Reading CSV, and the printed report with its labels.
+- Reading CSV and options, and the printed report with its labels.
