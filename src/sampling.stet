@@ -28,7 +28,7 @@ pub fn count(study: Study, seed: Int, start: Int, end: Int) -> Tally {
 }
 
 // Fisher and Yates's shuffle. It starts afresh, or a sample would depend on the one before it.
-inline fn shuffle(edit order: Order, edit rng: random.Rng) {
+pub inline fn shuffle(edit order: Order, edit rng: random.Rng) {
   order.reset()
   for recipe in 1..order.sheets.size { order.swap(recipe, rng.below(recipe + 1)) }
 }
