@@ -58,3 +58,32 @@ fn lowest_reaching(own: Strength, target: Strength, step: Int) -> i128 {
   steps = -(-shortfall).floor_div(i128(step) * target.scale)
   own.spread + steps * step
 }
+
+// No arrangement has a strength between these two, so a rounded strength that's clear of one of
+// them is on the other's side.
+pub data Gap { highest_miss: F64, lowest_hit: F64 }
+
+// An attribute's gaps: among its own strengths, and among those and the weaker attributes'.
+pub data Gaps { alone: Gap, family: Gap }
+
+pub fn find_gaps(study: Study) -> List<Gaps> {
+  // A spread is `recipes * squares - sum^2`. The sum of the totals is fixed, and the sum of their
+  // squares has its parity, so an attribute's spreads differ by multiples of this.
+  step = 2 * study.recipe_count
+
+  List.filled_by(study.attributes.size, i => {
+    real = study.attributes[i].observed
+    lowest_hit = F64(real.spread) / F64(real.scale)
+    own_miss = F64(real.spread - step) / F64(real.scale)
+    var highest_miss = own_miss
+    for weaker in study.attributes[..i] {
+      miss = F64(lowest_reaching(weaker.observed, real, step) - step) / F64(weaker.observed.scale)
+      if miss > highest_miss { highest_miss = miss }
+    }
+
+    Gaps {
+      alone: Gap { highest_miss: own_miss, lowest_hit },
+      family: Gap { highest_miss, lowest_hit },
+    }
+  })
+}

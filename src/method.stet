@@ -1,6 +1,8 @@
 // Chooses between visiting every arrangement and sampling, and does the one that's chosen.
+import ./batches { Plan }
 import ./exact { Counter }
 import ./sampling
+import ./shuffles { RecipeCount }
 import ./study { Study }
 import ./tally { Tally }
 import ./threads { ThreadCount }
@@ -46,8 +48,24 @@ pub fn Method.count(self, study: Study, thread_count: ThreadCount) -> Tally {
         (start, end) => counter.count(study, start, end),
       )
     }
-    :sampled(samples, seed) => threads.count_in_ranges(samples, thread_count, (start, end) => {
-      sampling.count(study, seed, start, end)
-    })
+    :sampled(samples, seed) => count_samples(study, samples, seed, thread_count)
   }
+}
+
+fn count_samples(study: Study, samples: Count, seed: Int, thread_count: ThreadCount) -> Tally {
+  // Making a plan looks at every pair of attributes, which doesn't pay for a few samples.
+  if RecipeCount.of(study.recipe_count) is some(recipes) and samples >= study.attributes.size {
+    plan = Plan.new(study, recipes)
+    return threads.count_in_ranges(
+      samples,
+      thread_count,
+      (start, end) => plan.count(study, seed, start, end),
+    )
+  }
+
+  threads.count_in_ranges(
+    samples,
+    thread_count,
+    (start, end) => sampling.count(study, seed, start, end),
+  )
 }

@@ -1,4 +1,5 @@
-// Counts random arrangements, for panels that have too many to visit.
+// Counts random arrangements one at a time, for panels that have too many to visit. This defines
+// what a seed's samples are, and batches.stet counts the same ones faster.
 import random
 import ./order { Order }
 import ./strength { Spread }

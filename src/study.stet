@@ -44,6 +44,13 @@ pub inline fn Study.sheet(self, taster: Size, recipe: Size) -> [i32] {
   @points[(taster * @recipe_count + recipe) * @attributes.size..][..@attributes.size]
 }
 
+// All of an attribute's points, which the recipes' totals add up to in every arrangement.
+pub fn Study.sum(self, attribute: Size) -> Int {
+  var sum = 0
+  for at in attribute..@points.size by @attributes.size { sum += @points[at] }
+  sum
+}
+
 // One attribute's points, by taster and then recipe.
 data Column { attribute: Attribute, points: List<Int> }
 
