@@ -13,6 +13,20 @@ pub fn count(taster_count: Size, recipe_count: Size) -> Int? {
   orders.checked_pow(taster_count)
 }
 
+// The same, for some of the tasters of a panel whose arrangements all have numbers.
+pub fn count_of_few(taster_count: Size, recipe_count: Size) -> Int {
+  count(taster_count, recipe_count) else panic("all of the tasters' arrangements have numbers")
+}
+
+// Returns the most tasters, out of `taster_count`, who have no more than `limit` arrangements.
+pub fn tasters_within(limit: Int, taster_count: Size, recipe_count: Size) -> Size {
+  for tasters in 0..taster_count {
+    if count_of_few(tasters + 1, recipe_count) > limit { return tasters }
+  }
+
+  taster_count
+}
+
 // A digit's value runs from 0 up to `sheet` and back down.
 data Digit { taster: Size, sheet: Size, value: Size, is_rising: Bool }
 

@@ -51,6 +51,12 @@ pub fn Study.sum(self, attribute: Size) -> Int {
   sum
 }
 
+// The study of just one of its attributes.
+pub fn Study.only(self, attribute: Size) -> Study {
+  points = @points.chunks(@attributes.size).map(sheet => sheet[attribute])
+  Study { ..self, attributes: [@attributes[attribute]], points }
+}
+
 // One attribute's points, by taster and then recipe.
 data Column { attribute: Attribute, points: List<Int> }
 
