@@ -1,25 +1,73 @@
-// Visits every arrangement, by the fastest way that's exact for the study at hand.
-import ./cutoffs { Cutoff }
-import ./grid
+// Counts every arrangement, by the fastest way for the study at hand.
+import parallel
+import ./alone
+import ./arrangement
+import ./grid { Grid, Layout }
 import ./study { Study }
-import ./tally { Tally }
+import ./tally { Hits, Tally }
+import ./threads { ThreadCount }
 import ./walk
 
-pub type Counter = singles(List<Cutoff<F32>>) | doubles(List<Cutoff<F64>>) | integers
+pub fn count(study: Study, arrangements: Int, thread_count: ThreadCount) -> Tally {
+  // One taster makes no grid. Making keys looks at every pair of attributes, which doesn't pay for
+  // a short walk.
+  if study.taster_count == 1 or arrangements < max(8 * study.attributes.size, 1000) {
+    return threads.count_in_ranges(
+      arrangements,
+      thread_count,
+      (start, end) => walk.count(study, start, end),
+    )
+  }
 
-pub fn Counter.new(study: Study, arrangements: Int) -> Counter {
-  // Finding cutoffs looks at every pair of attributes, which doesn't pay for a short walk.
-  if arrangements < 8 * study.attributes.size { return :integers }
-  if cutoffs.find<F32>(study, 24) is some(found) { return :singles(found) }
-  if cutoffs.find<F64>(study, 53) is some(found) { return :doubles(found) }
-  :integers
+  // Three tasters with three recipes make 216 columns. Other numbers of recipes fit 128 lanes
+  // better.
+  var tally = if study.recipe_count == 3 {
+    count_families<224>(study, thread_count)
+  } else {
+    count_families<128>(study, thread_count)
+  }
+
+  for attribute, own in count_alone(study, thread_count) {
+    edit hits = tally.hits[attribute]
+    hits = Hits { ..hits, alone: own }
+  }
+
+  tally
 }
 
-// Counts the arrangements `start..end`. Groups of 256 bytes were the fastest for both floats.
-pub fn Counter.count(self, study: Study, start: Int, end: Int) -> Tally {
-  match self {
-    :singles(found) => grid.count<F32, 64>(study, found, start, end)
-    :doubles(found) => grid.count<F64, 32>(study, found, start, end)
-    :integers => walk.count(study, start, end)
-  }
+fn count_families<lanes>(study: Study, thread_count: ThreadCount) -> Tally {
+  // The less that the columns' tasters matter, the more comparisons a line's bounds settle.
+  cells = Grid.new(study.quietest_first(), layout(study.taster_count, study.recipe_count))
+  threads.count_in_ranges(
+    cells.row_count,
+    thread_count,
+    (start, end) => cells.count<lanes>(start, end),
+  )
+}
+
+// There are just enough columns to fill a line, and just enough steps to share the work of
+// preparing a row. The rows keep enough tasters for the threads to divide.
+fn layout(tasters: Size, recipes: Size) -> Layout {
+  column_tasters = min(arrangement.tasters_within(99, tasters, recipes) + 1, tasters - 1)
+  rest = tasters - column_tasters
+  step_tasters = min(arrangement.tasters_within(63, rest, recipes) + 1, rest / 2)
+  Layout { column_tasters, step_tasters, strip_steps: 72 }
+}
+
+// The threads take turns among the attributes, since the weak ones are slower.
+fn count_alone(study: Study, thread_count: ThreadCount) -> List<Int> {
+  attribute_count = study.attributes.size
+  shares = parallel.filled_by(min(thread_count, attribute_count), thread => {
+    var counts = List<Int>()
+    for attribute in thread..attribute_count by thread_count {
+      counts.push(alone.count(study, attribute))
+    }
+
+    counts
+  })
+
+  List.filled_by(
+    attribute_count,
+    attribute => shares[attribute % thread_count][attribute / thread_count],
+  )
 }

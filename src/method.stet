@@ -1,6 +1,6 @@
 // Chooses between visiting every arrangement and sampling, and does the one that's chosen.
 import ./batches { Plan }
-import ./exact { Counter }
+import ./exact
 import ./sampling
 import ./shuffles { RecipeCount }
 import ./study { Study }
@@ -40,14 +40,7 @@ pub fn choose(request: Request, arrangements: Count?, seed: Int) -> Method {
 
 pub fn Method.count(self, study: Study, thread_count: ThreadCount) -> Tally {
   match self {
-    :exact(arrangements) => {
-      counter = Counter.new(study, arrangements)
-      threads.count_in_ranges(
-        arrangements,
-        thread_count,
-        (start, end) => counter.count(study, start, end),
-      )
-    }
+    :exact(arrangements) => exact.count(study, arrangements, thread_count)
     :sampled(samples, seed) => count_samples(study, samples, seed, thread_count)
   }
 }

@@ -1,6 +1,6 @@
 // A panel in the form that the counting loops want: small integers, side by side.
 import ./panel { BadPanel, Panel }
-import ./strength { Strength, spread_of }
+import ./strength { Spread, Strength, spread_of }
 
 // The most that an attribute's reach may be, times the number of recipes. Every total then fits in
 // an i32, and every spread in an Int.
@@ -49,6 +49,27 @@ pub fn Study.sum(self, attribute: Size) -> Int {
   var sum = 0
   for at in attribute..@points.size by @attributes.size { sum += @points[at] }
   sum
+}
+
+// The spread of one taster's own points for an attribute.
+pub fn Study.own_spread(self, taster: Size, attribute: Size) -> Spread {
+  spread_of(List.filled_by(@recipe_count, recipe => Int(@sheet(taster, recipe)[attribute])))
+}
+
+// The same study, starting with the tasters whose labels matter least. It has the same exact
+// counts.
+pub fn Study.quietest_first(self) -> Study {
+  tasters = List.filled_by(@taster_count, taster => taster).sorted_by(taster => {
+    var influence = 0.0
+    for i, attribute in @attributes {
+      influence += (F64(@own_spread(taster, i)) / F64(attribute.observed.scale)).sqrt()
+    }
+
+    influence
+  })
+
+  size = @recipe_count * @attributes.size
+  Study { ..self, points: tasters.flat_map(taster => @points.chunk(taster, size).list()) }
 }
 
 // The study of just one of its attributes.

@@ -1,0 +1,106 @@
+// Turns strengths into *keys*, which are quick to compare, but only nearly right.
+//
+// An arrangement's totals for an attribute become a point, whose squared distance from the origin
+// is its strength times a unit that all the attributes share. Different tasters' points simply add.
+// So for three groups of tasters,
+//
+//     |a + b + c|^2 = (|c|^2 + 2 a.c) + (2 b.c) + |a + b|^2
+//
+// and each of the three terms leaves one group out, and can be worked out ahead. A key is their sum
+// plus `bias`, in 16 bits. The terms are rounded down and may wrap, but the sum always fits.
+import ./cutoffs
+import ./study { Study }
+import ./totals { Totals }
+
+// Keeps a key above 0, whatever its terms lost by rounding.
+pub const bias = 4
+
+const max_square = 65_000.0
+
+// One attribute's real strength, as it and the weaker attributes are compared with it.
+pub data Level {
+  square: F64,        // the squared distance that just reaches it
+  maybe: u16,         // a lower key misses it
+  sure: u16,          // a key that's at least this reaches it
+  maybe_square: F32,  // the same two, for a squared distance that's worked out in F32s
+  sure_square: F32,
+}
+
+pub type Keys {
+  pub readonly levels: List<Level>,  // by attribute
+  pub readonly axis_count: Size,
+  pub readonly error: F64,  // the most that F32s can move a squared distance
+  units: List<F64>,         // by attribute and then axis
+}
+
+pub fn Keys.new(study: Study) -> Keys {
+  // Strengths average 1, unless no taster saw any difference.
+  var highest = 1.0
+  for attribute in 0..study.attributes.size {
+    limit = strength_limit(study, attribute)
+    if limit > highest { highest = limit }
+  }
+
+  unit = max_square / highest
+
+  // Every sum is below 2^18, so each axis of each term is off by less than 1/100.
+  error = 0.03 * F64(study.recipe_count + 4)
+
+  levels = cutoffs.find_gaps(study).map(gaps => {
+    Level.new(gaps.family.highest_miss * unit, gaps.family.lowest_hit * unit, error)
+  })
+
+  axis_count = study.recipe_count - 1
+  units = study.attributes.flat_map(attribute => List.filled_by(axis_count, axis => {
+    weight = unit * F64(study.recipe_count) / F64(attribute.observed.scale)
+    (weight / F64((axis + 1) * (axis + 2))).sqrt()
+  }))
+
+  Keys { levels, axis_count, error, units }
+}
+
+// No squared distance lies between `miss` and `hit`. If they're far enough apart, nothing is left
+// in doubt.
+fn Level.new(miss: F64, hit: F64, error: F64) -> Level {
+  maybe = lowest_key_above(hit - error + F64(bias - 3))
+  Level {
+    square: hit,
+    maybe,
+    sure: max(maybe, lowest_key_above(miss + error + F64(bias))),
+    maybe_square: F32(hit - error),
+    sure_square: F32(if miss + error > hit - error { miss + error } else { hit - error }),
+  }
+}
+
+fn lowest_key_above(value: F64) -> u16 {
+  if value < 0.0 { 0 } else { u16(1 + (value.to_int() else panic("a strength is finite"))) }
+}
+
+// No arrangement is stronger than one in which all the tasters' points lie in one direction.
+fn strength_limit(study: Study, attribute: Size) -> F64 {
+  var distance = 0.0
+  for taster in 0..study.taster_count {
+    distance += F64(study.own_spread(taster, attribute)).sqrt()
+  }
+
+  distance * distance / F64(study.attributes[attribute].observed.scale)
+}
+
+// Calls `visit` with the attribute, the axis and the position, for each of an arrangement's points.
+// The axes are Helmert's, which are at right angles, and ignore what's added to every total.
+pub inline fn Keys.each_position(self, totals: Totals, visit: fn(Size, Size, F32)) {
+  for attribute in 0..@levels.size {
+    var earlier = 0
+    for axis, unit in @units.chunk(attribute, @axis_count) {
+      earlier += totals.get(axis, attribute)
+      position = earlier - (axis + 1) * totals.get(axis + 1, attribute)
+      visit(attribute, axis, F32(F64(position) * unit))
+    }
+  }
+}
+
+// What a term's sum starts from, so that it's never negative. It's lost when the term wraps.
+pub const offset: F32 = 65_536
+
+// Rounds down a term, which is always within these limits.
+pub inline fn term(sum: F32) -> u16 { u16.wrap(sum.to_int_clamped(0, 1 << 18)) }

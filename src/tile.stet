@@ -1,0 +1,239 @@
+// Counts tiles of the grid by their keys, a line at a time, with a cell in each vector lane.
+import arrays
+import hint
+import masks
+import ./doubts { Cell }
+import ./edge { Edge, side }
+import ./keys { Keys, offset, term }
+import ./lines { Lines, line_count, next_line }
+import ./study { Study }
+import ./tally { Hits, Tally }
+
+// How many keys fill a vector.
+const width = 32
+
+// A band can't have more tiles than this, or a column's hits would wrap.
+pub const max_tiles = 65_535 / line_count
+
+// What each of a tile's rows, or each of its steps, adds to every column's key for one attribute.
+type Terms<lanes> = [[u16; lanes]; side]
+
+// Counts one tile after another, all with the same columns. The lists are by attribute.
+pub type Counter<lanes> {
+  study: read Study,
+  keys: read Keys,
+  columns: read Edge<lanes>,
+  column_squares: List<[F32; lanes]>,
+  lines: Lines,
+  row_terms: List<Terms<lanes>>,
+  step_terms: List<Terms<lanes>>,  // for each tile of the strip in turn
+  strongest: List<[u16; lanes]>,   // by line: each cell's largest key among the attributes so far
+  hits: List<[u16; lanes]>,        // each column's hits in this band, among the contested lines
+  other_hits: List<Int>,           // those in the other lines, less any that proved to be misses
+}
+
+pub fn Counter.new<lanes>(study: Study, scale: Keys, columns: Edge<lanes>) -> Counter<lanes> {
+  (count, column_squares) = (study.attributes.size, columns.squares())
+  Counter {
+    study,
+    keys: scale,
+    columns,
+    lines: Lines.new(scale, column_squares),
+    column_squares,
+    row_terms: List.filled(count, [[u16(0); lanes]; side]),
+    step_terms: [],
+    strongest: List.filled(line_count, [u16(0); lanes]),
+    hits: List.filled(count, [u16(0); lanes]),
+    other_hits: List.filled(count, 0),
+  }
+}
+
+pub fn Counter.start_strip<lanes>(edit self, strip: [Edge<side>]) {
+  require strip.size <= max_tiles
+
+  count = @row_terms.size
+  @step_terms.grow_to(strip.size * count, [[0; lanes]; side])
+  for tile, steps in strip {
+    write_terms(steps, @columns, [], edit @step_terms.chunk(tile, count))
+  }
+}
+
+// Counts the tiles where some rows cross the strip that was started.
+pub simd fn Counter.count_band<lanes>(
+  edit self,
+  rows: Edge<side>,
+  strip: [Edge<side>],
+  edit tally: Tally,
+) {
+  write_terms(rows, @columns, @column_squares, edit @row_terms)
+  for tile, steps in strip {
+    @lines.plan(rows, steps)
+    @count_tile(tile, rows, steps)
+    tally.visited += rows.count * steps.count * @columns.count
+  }
+
+  for attribute, edit hits in @hits {
+    var sum: u32 = 0
+    for count in hits[..@columns.count] { sum +%= count }
+    tally.hits[attribute].add(Hits { family: sum + @other_hits[attribute] })
+    (hits, @other_hits[attribute]) = ([0; lanes], 0)
+  }
+}
+
+// Each term is twice the product of two points, plus the column's entry in `squares` if it has one.
+simd fn write_terms<lanes>(
+  own: Edge<side>,
+  columns: Edge<lanes>,
+  squares: [[F32; lanes]],
+  edit terms: [Terms<lanes>],
+) {
+  for attribute, edit own_terms in terms {
+    points = own.points.chunk(attribute, own.axis_count)
+    column_points = columns.points.chunk(attribute, own.axis_count)
+    var first = [offset; lanes]
+    if attribute < squares.size {
+      first = arrays.map(squares[attribute], square => square + offset)
+    }
+
+    for i, edit line in own_terms[..own.count] {
+      var sums = copy first
+      for axis, positions in column_points {
+        twice = 2.0 * points[axis][i]
+        for k in 0..lanes { sums[k] = positions[k].mul_add(twice, sums[k]) }
+      }
+
+      for k in 0..lanes { line[k] = term(sums[k]) }
+    }
+  }
+}
+
+// Does what `Tally.add` does for the family counts, an attribute at a time.
+simd fn Counter.count_tile<lanes>(edit self, tile: Size, rows: Edge<side>, steps: Edge<side>) {
+  hint.no_inline()
+  for edit cells in @strongest { cells = [0; lanes] }
+  for attribute, level in @keys.levels {
+    needs = @lines.needs[attribute]
+    @other_hits[attribute] += needs.all_hit.count_ones() * @columns.count
+    row_terms = @row_terms[attribute]
+    step_terms = @step_terms[tile * @row_terms.size + attribute]
+    line_terms = @lines.terms[attribute]
+    edit strongest = @strongest[..line_count]
+
+    // Each kind of line has its own loop, since a branch on the kind would be unpredictable.
+    var left = needs.keys & ~needs.contested
+    while left != 0 {
+      line = next_line(edit left)
+      _ = raise(
+        edit strongest[line],
+        row_terms[line / side],
+        step_terms[line % side],
+        line_terms[line],
+      )
+    }
+
+    if needs.contested == 0 { continue }
+    var counts = [u16(0); lanes], lowest = [u16.max_value(); lanes]
+    left = needs.keys & needs.contested
+    while left != 0 {
+      line = next_line(edit left)
+      raised = raise(
+        edit strongest[line],
+        row_terms[line / side],
+        step_terms[line % side],
+        line_terms[line],
+      )
+      compare(raised, level.maybe, edit counts, edit lowest)
+    }
+
+    left = ~needs.keys & needs.contested
+    while left != 0 {
+      compare(strongest[next_line(edit left)], level.maybe, edit counts, edit lowest)
+    }
+
+    edit hits = @hits[attribute]
+    for k in 0..lanes { hits[k] +%= counts[k] }
+
+    // A bit for each position in a vector, and not for each column, makes the usual case quick.
+    var least = [u16.max_value(); width]
+    for vector in 0..lanes / width {
+      for k in 0..width { least[k] = min(least[k], lowest[vector * width + k]) }
+    }
+
+    doubted = masks.bitmask_x32(k => least[k] < level.sure)
+    if doubted != 0 {
+      // Passing `lowest` itself would keep it out of the registers.
+      var saved = [u16(0); lanes]
+      for k in 0..lanes { saved[k] = lowest[k] }
+      misses = @count_misses(attribute, rows, steps, saved, doubted)
+      @other_hits[attribute] -= misses
+    }
+  }
+}
+
+// Brings one attribute's keys into a line's cells, and returns what they then hold.
+inline fn raise<lanes>(
+  edit cells: [u16; lanes],
+  row: [u16; lanes],
+  step: [u16; lanes],
+  line: u16,
+) -> [u16; lanes] {
+  var raised = [u16(0); lanes]
+  for k in 0..lanes { raised[k] = max(cells[k], row[k] +% step[k] +% line) }
+  for k in 0..lanes { cells[k] = raised[k] }
+  raised
+}
+
+// Counts the keys from `maybe` up as hits, and keeps the lowest of those in each column.
+inline fn compare<lanes>(
+  cells: [u16; lanes],
+  maybe: u16,
+  edit counts: [u16; lanes],
+  edit lowest: [u16; lanes],
+) {
+  for k in 0..lanes {
+    counts[k] = if cells[k] >= maybe { counts[k] +% 1 } else { counts[k] }
+    lowest[k] = if cells[k] >= maybe { min(lowest[k], cells[k]) } else { lowest[k] }
+  }
+}
+
+// Finds the cells that were counted with a key that's in doubt, and returns how many of them miss.
+simd fn Counter.count_misses<lanes>(
+  self,
+  attribute: Size,
+  rows: Edge<side>,
+  steps: Edge<side>,
+  lowest: [u16; lanes],
+  doubted: u32,
+) -> Int {
+  hint.no_inline()
+  (level, strongest) = (@keys.levels[attribute], @strongest[..line_count])
+  var misses = 0
+  each_bit(doubted, k => {
+    var vectors: u64 = 0
+    for vector in 0..lanes / width {
+      column = vector * width + k
+      vectors |= u64(Int((lowest[column] < level.sure) & (column < @columns.count))) << vector
+    }
+
+    each_bit(vectors, vector => {
+      column = vector * width + k
+      var cells = [u16(0); line_count]
+      for line in 0..line_count { cells[line] = strongest[line][column] }
+      in_doubt = masks.bitmask_x64(line => cells[line] -% level.maybe < level.sure - level.maybe)
+      each_bit(in_doubt & @lines.needs[attribute].contested, line => {
+        cell = Cell { rows, row: line / side, steps, step: line % side, columns: @columns, column }
+        misses += Int(not cell.reaches(@study, attribute, level))
+      })
+    })
+  })
+
+  misses
+}
+
+inline fn each_bit(mask: u64, visit: fn(Size)) {
+  var left = mask
+  while left != 0 {
+    visit(masks.first_set_bit(left))
+    left = masks.clear_first_set_bit(left)
+  }
+}
