@@ -2,6 +2,7 @@
 import parallel
 import ./alone
 import ./arrangement
+import ./coarse
 import ./grid { Grid, Layout }
 import ./study { Study }
 import ./tally { Hits, Tally }
@@ -37,21 +38,26 @@ pub fn count(study: Study, arrangements: Int, thread_count: ThreadCount) -> Tall
 
 fn count_families<lanes>(study: Study, thread_count: ThreadCount) -> Tally {
   // The less that the columns' tasters matter, the more comparisons a line's bounds settle.
-  cells = Grid.new(study.quietest_first(), layout(study.taster_count, study.recipe_count))
-  threads.count_in_ranges(
-    cells.row_count,
-    thread_count,
-    (start, end) => cells.count<lanes>(start, end),
-  )
+  cells = Grid<lanes>.new(study.quietest_first(), layout(study))
+  threads.count_in_ranges(cells.row_count, thread_count, (start, end) => cells.count(start, end))
 }
 
 // There are just enough columns to fill a line, and just enough steps to share the work of
 // preparing a row. The rows keep enough tasters for the threads to divide.
-fn layout(tasters: Size, recipes: Size) -> Layout {
+fn layout(study: Study) -> Layout {
+  (tasters, recipes) = (study.taster_count, study.recipe_count)
   column_tasters = min(arrangement.tasters_within(99, tasters, recipes) + 1, tasters - 1)
   rest = tasters - column_tasters
   step_tasters = min(arrangement.tasters_within(63, rest, recipes) + 1, rest / 2)
-  Layout { column_tasters, step_tasters, strip_steps: 72 }
+
+  // A strip's keys have to stay in the cache, but tables need nothing large for a step.
+  has_tables = coarse.pays(study, column_tasters)
+  Layout {
+    column_tasters,
+    step_tasters,
+    strip_steps: if has_tables { 256 } else { 72 },
+    has_tables,
+  }
 }
 
 // The threads take turns among the attributes, since the weak ones are slower.

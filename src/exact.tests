@@ -7,11 +7,21 @@ fn expect_walked_counts(scores: model.Scores, thread_count: ThreadCount) {
   expect count(study, total, thread_count) == walk.count(study, 0, total)
 }
 
-test layout {
-  12, 3 => Layout { column_tasters: 3, step_tasters: 3, strip_steps: 72 }
-  33, 2 => Layout { column_tasters: 7, step_tasters: 6, strip_steps: 72 }
-  3, 6  => Layout { column_tasters: 1, step_tasters: 1, strip_steps: 72 }
-  2, 8  => Layout { column_tasters: 1, step_tasters: 0, strip_steps: 72 }
+// The tasters for the columns and for the steps, and whether there are tables.
+fn shape(tasters: Size, recipes: Size, attributes: Size, levels: Int) -> (Size, Size, Bool) {
+  scores = model.random_scores(1, tasters, recipes, attributes, levels)
+  chosen = layout(Study.new(Panel.parse(model.to_csv(scores))))
+  (chosen.column_tasters, chosen.step_tasters, chosen.has_tables)
+}
+
+test shape {
+  12, 3, 40, 9   => (3, 3, true)
+  12, 3, 40, 151 => (3, 3, false)
+  12, 3, 255, 2  => (3, 3, true)
+  12, 3, 256, 2  => (3, 3, false)
+  33, 2, 5, 101  => (7, 6, true)
+  3, 6, 5, 9     => (1, 1, false)
+  2, 8, 5, 9     => (1, 0, false)
 }
 
 type Bits = Int where 0 <= it <= 26

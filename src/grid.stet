@@ -5,39 +5,44 @@
 // *row* for the rest. A thread takes a range of rows, and works through them a *tile* at a time,
 // which has a few rows, a few steps and a group of columns.
 import ./arrangement
+import ./coarse { TableCounter, Tables }
+import ./counter { Counter }
 import ./edge { Edge, side }
 import ./keys { Keys }
 import ./study { Study }
 import ./tally { Tally }
-import ./tile { Counter }
+import ./tile { KeyCounter }
 import ./walk
 
 // Changes the speed, and never the counts.
 pub data Layout {
   column_tasters: Size,
   step_tasters: Size,
-  strip_steps: StripSize,  // how many steps are prepared at a time
+  strip_steps: StripSize,    // how many steps are prepared at a time
+  has_tables: Bool = false,  // only if the study is coarse enough for them
 }
 
 type StripSize = Int where 1 <= it <= tile.max_tiles * side
 
 // What the threads share.
-pub type Grid {
+pub type Grid<lanes> {
   pub readonly row_count: Int,
   study: Study,
   layout: Layout,
   keys: Keys,
+  tables: Tables<(lanes + 63) / 64 * 64>?,  // their bytes fill whole vectors
   column_count: Int,
   step_count: Int,
 }
 
-pub fn Grid.new(take study: Study, layout: Layout) -> Grid {
+pub fn Grid.new<lanes>(take study: Study, layout: Layout) -> Grid<lanes> {
   row_tasters = study.taster_count - layout.column_tasters - layout.step_tasters
   Grid {
     row_count: arrangement.count_of_few(row_tasters, study.recipe_count),
     column_count: arrangement.count_of_few(layout.column_tasters, study.recipe_count),
     step_count: arrangement.count_of_few(layout.step_tasters, study.recipe_count),
     keys: Keys.new(study),
+    tables: if layout.has_tables { Tables.new(study, layout.column_tasters, lanes) } else { none },
     study,
     layout,
   }
@@ -49,18 +54,24 @@ pub fn Grid.count<lanes>(self, start: Int, end: Int) -> Tally {
   var tally = Tally.new(@study.attributes.size)
   if start == end { return tally }
 
+  var group = 0
   @each_edge<lanes>(0, @layout.column_tasters, 0, @column_count, columns => {
-    var counter = Counter.new(@study, @keys, columns)
-    @count_columns(edit counter, start, end, edit tally)
+    if @tables is some(tables) {
+      @count_columns(TableCounter.new(tables, @keys, group, columns), start, end, edit tally)
+    } else {
+      @count_columns(KeyCounter.new(@study, @keys, columns), start, end, edit tally)
+    }
+
+    group += 1
   })
 
   tally
 }
 
 // Counts one group of columns, a *strip* of steps at a time.
-fn Grid.count_columns<lanes>(
+fn Grid.count_columns<lanes, C: Counter>(
   self,
-  edit counter: Counter<lanes>,
+  take counter: C,
   start: Int,
   end: Int,
   edit tally: Tally,
@@ -85,7 +96,7 @@ fn Grid.count_columns<lanes>(
 }
 
 // Calls `visit` with the arrangements `start..end` of the tasters `from..to`, `size` at a time.
-inline fn Grid.each_edge<size>(
+inline fn Grid.each_edge<lanes, size>(
   self,
   from: Size,
   to: Size,

@@ -2,6 +2,7 @@
 import arrays
 import hint
 import masks
+import ./counter { Counter }
 import ./doubts { Cell }
 import ./edge { Edge, side }
 import ./keys { Keys, offset, term }
@@ -18,8 +19,8 @@ pub const max_tiles = 65_535 / line_count
 // What each of a tile's rows, or each of its steps, adds to every column's key for one attribute.
 type Terms<lanes> = [[u16; lanes]; side]
 
-// Counts one tile after another, all with the same columns. The lists are by attribute.
-pub type Counter<lanes> {
+// The lists are by attribute, unless they say otherwise.
+pub type KeyCounter<lanes> {
   study: read Study,
   keys: read Keys,
   columns: read Edge<lanes>,
@@ -32,9 +33,9 @@ pub type Counter<lanes> {
   other_hits: List<Int>,           // those in the other lines, less any that proved to be misses
 }
 
-pub fn Counter.new<lanes>(study: Study, scale: Keys, columns: Edge<lanes>) -> Counter<lanes> {
+pub fn KeyCounter.new<lanes>(study: Study, scale: Keys, columns: Edge<lanes>) -> KeyCounter<lanes> {
   (count, column_squares) = (study.attributes.size, columns.squares())
-  Counter {
+  KeyCounter {
     study,
     keys: scale,
     columns,
@@ -48,30 +49,30 @@ pub fn Counter.new<lanes>(study: Study, scale: Keys, columns: Edge<lanes>) -> Co
   }
 }
 
-pub fn Counter.start_strip<lanes>(edit self, strip: [Edge<side>]) {
-  require strip.size <= max_tiles
+pub KeyCounter<lanes> is Counter {
+  fn start_strip(edit self, strip: [Edge<side>]) {
+    if strip.size > max_tiles { panic("a strip has too many tiles") }
 
-  count = @row_terms.size
-  @step_terms.grow_to(strip.size * count, [[0; lanes]; side])
-  for tile, steps in strip {
-    write_terms(steps, @columns, [], edit @step_terms.chunk(tile, count))
+    count = @row_terms.size
+    @step_terms.grow_to(strip.size * count, [[0; lanes]; side])
+    for tile, steps in strip {
+      write_terms(steps, @columns, [], edit @step_terms.chunk(tile, count))
+    }
+  }
+
+  fn count_band(edit self, rows: Edge<side>, strip: [Edge<side>], edit tally: Tally) {
+    write_terms(rows, @columns, @column_squares, edit @row_terms)
+    for tile, steps in strip {
+      @lines.plan(rows, steps)
+      @count_tile(tile, rows, steps)
+      tally.visited += rows.count * steps.count * @columns.count
+    }
+
+    @flush(edit tally)
   }
 }
 
-// Counts the tiles where some rows cross the strip that was started.
-pub simd fn Counter.count_band<lanes>(
-  edit self,
-  rows: Edge<side>,
-  strip: [Edge<side>],
-  edit tally: Tally,
-) {
-  write_terms(rows, @columns, @column_squares, edit @row_terms)
-  for tile, steps in strip {
-    @lines.plan(rows, steps)
-    @count_tile(tile, rows, steps)
-    tally.visited += rows.count * steps.count * @columns.count
-  }
-
+simd fn KeyCounter.flush<lanes>(edit self, edit tally: Tally) {
   for attribute, edit hits in @hits {
     var sum: u32 = 0
     for count in hits[..@columns.count] { sum +%= count }
@@ -108,7 +109,7 @@ simd fn write_terms<lanes>(
 }
 
 // Does what `Tally.add` does for the family counts, an attribute at a time.
-simd fn Counter.count_tile<lanes>(edit self, tile: Size, rows: Edge<side>, steps: Edge<side>) {
+simd fn KeyCounter.count_tile<lanes>(edit self, tile: Size, rows: Edge<side>, steps: Edge<side>) {
   hint.no_inline()
   for edit cells in @strongest { cells = [0; lanes] }
   for attribute, level in @keys.levels {
@@ -197,7 +198,7 @@ inline fn compare<lanes>(
 }
 
 // Finds the cells that were counted with a key that's in doubt, and returns how many of them miss.
-simd fn Counter.count_misses<lanes>(
+simd fn KeyCounter.count_misses<lanes>(
   self,
   attribute: Size,
   rows: Edge<side>,

@@ -50,6 +50,13 @@ pub inline fn Totals.sum(self, attribute: Size) -> Int {
   sum
 }
 
+// The attribute's totals for all but the first recipe, as the digits of one number.
+pub inline fn Totals.number(self, attribute: Size, radix: Int) -> Int {
+  var number = 0
+  for recipe in 1..@recipe_count { number = number * radix + @get(recipe, attribute) }
+  number
+}
+
 pub inline fn Totals.spread(self, attribute: Size) -> Spread {
   var sum = 0, squares = 0
   for recipe in 0..@recipe_count {

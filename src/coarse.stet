@@ -1,0 +1,241 @@
+// Counts tiles of the grid by table lookups, for scales with so few points that lines keep having
+// the same totals. A cell's entry is exact and takes one byte, so this is faster than using keys.
+import hint
+import ./arrangement
+import ./counter { Counter }
+import ./edge { Edge, side }
+import ./keys { Keys }
+import ./lines { Lines, line_count, next_line }
+import ./strength { Strength, spread_of }
+import ./study { Study }
+import ./tally { Hits, Tally }
+import ./walk
+
+// How many attributes' real strengths a cell reaches. Since they're in order, it reaches the one at
+// position `i` if this is above `i`.
+type Height = u8
+
+// For one attribute. Totals are numbered with a digit for each recipe but the first, so that the
+// numbers of different tasters' totals simply add.
+type Table<bytes> {
+  radix: Int,
+  slots: List<u16>,              // by the number of a line's totals: where its cells are
+  cells: List<[Height; bytes]>,  // by group of columns and then slot. Spare lanes reach nothing
+  slot_count: Size,
+}
+
+pub type Tables<bytes> { by_attribute: List<Table<bytes>> }
+
+// Larger tables would spend more time waiting for memory than they save.
+const max_table_bytes = 48 << 20
+
+// Making a line's entry costs about as much as using it this many times.
+const min_uses = 64
+
+// Are the tables possible, and worth making? It counts every number, though few are real totals.
+pub fn pays(study: Study, column_tasters: Size) -> Bool {
+  column_count = arrangement.count_of_few(column_tasters, study.recipe_count)
+  line_total = arrangement.count_of_few(study.taster_count - column_tasters, study.recipe_count)
+  var bytes = 0.0
+  for attribute in study.attributes {
+    numbers = F64(attribute.reach + 1).powi(study.recipe_count - 1)
+    if numbers > F64(min(line_total / min_uses, 1 << 16)) { return false }
+    bytes += numbers * F64(column_count)
+  }
+
+  study.attributes.size <= Height.max_value() and bytes <= F64(max_table_bytes)
+}
+
+// The first `column_tasters` make the columns, in groups of `group_size`.
+pub fn Tables.new<bytes>(study: Study, column_tasters: Size, group_size: Size) -> Tables<bytes> {
+  require group_size <= bytes, study.attributes.size <= Height.max_value()
+
+  Tables {
+    by_attribute: List.filled_by(
+      study.attributes.size,
+      attribute => Table<bytes>.new(study, attribute, column_tasters, group_size),
+    ),
+  }
+}
+
+fn Table.new<bytes>(
+  study: Study,
+  attribute: Size,
+  column_tasters: Size,
+  group_size: Size,
+) -> Table<bytes> {
+  (own, radix) = (study.only(attribute), study.attributes[attribute].reach + 1)
+  heights = heights_of(study, attribute, radix)
+
+  // Only totals that some line has get a slot.
+  var line_numbers: List<Int> = [0]
+  for taster in column_tasters..study.taster_count {
+    var is_possible = List.filled(heights.size, false)
+    for added in Set.of(numbers_of(own, taster, taster + 1, radix)) {
+      for earlier in line_numbers { is_possible[earlier + added] = true }
+    }
+
+    line_numbers.clear()
+    for number, possible in is_possible {
+      if possible { line_numbers.push(number) }
+    }
+  }
+
+  var slots = List.filled(heights.size, u16(0))
+  for slot, number in line_numbers { slots[number] = u16(slot) }
+
+  column_numbers = numbers_of(own, 0, column_tasters, radix)
+  var cells =
+    List.filled(column_numbers.size.ceil_div(group_size) * line_numbers.size, [Height(0); bytes])
+  for at, edit line in cells {
+    from_line = heights[line_numbers[at % line_numbers.size]..]
+    for lane, number in column_numbers.chunk_up_to(at / line_numbers.size, group_size) {
+      line[lane] = from_line[number]
+    }
+  }
+
+  Table { radix, slots, cells, slot_count: line_numbers.size }
+}
+
+// The attribute's height with each number's totals, over all of the tasters.
+fn heights_of(study: Study, attribute: Size, radix: Int) -> List<Height> {
+  (sum, scale) = (study.sum(attribute), study.attributes[attribute].observed.scale)
+  var totals = List.filled(study.recipe_count, 0)
+  List.filled_by(radix.pow(study.recipe_count - 1), number => {
+    var rest = number
+    for edit total in reverse totals[1..] { (total, rest) = (rest % radix, rest / radix) }
+    totals[0] = sum - totals[1..].sum()
+    strength = Strength { spread: spread_of(totals), scale }
+    Height(study.attributes.partition_point(each => strength.reaches(each.observed)))
+  })
+}
+
+// Numbers the totals of each arrangement of the tasters `from..to`, in a study of one attribute.
+fn numbers_of(study: Study, from: Size, to: Size, radix: Int) -> List<Int> {
+  var numbers = List<Int>()
+  end = arrangement.count_of_few(to - from, study.recipe_count)
+  walk.each_totals(study, from, to, 0, end, totals => numbers.push(totals.number(0, radix)))
+  numbers
+}
+
+// The lists are by attribute, unless they say otherwise.
+pub type TableCounter<bytes> {
+  tables: read Tables<bytes>,
+  group: Size,
+  column_count: Size,
+  lines: Lines,
+  row_numbers: List<[u16; side]>,
+  step_numbers: List<[u16; side]>,  // for each tile of the strip in turn
+  highest: List<[Height; bytes]>,   // by line: each cell's height among the attributes so far
+  hits: List<Int>,
+}
+
+pub fn TableCounter.new<bytes, lanes>(
+  tables: Tables<bytes>,
+  scale: Keys,
+  group: Size,
+  columns: Edge<lanes>,
+) -> TableCounter<bytes> {
+  count = tables.by_attribute.size
+  TableCounter {
+    tables,
+    group,
+    column_count: columns.count,
+    lines: Lines.new(scale, columns.squares()),
+    row_numbers: List.filled(count, [u16(0); side]),
+    step_numbers: [],
+    highest: List.filled(line_count, [Height(0); bytes]),
+    hits: List.filled(count, 0),
+  }
+}
+
+pub TableCounter<bytes> is Counter {
+  fn start_strip(edit self, strip: [Edge<side>]) {
+    count = @row_numbers.size
+    @step_numbers.grow_to(strip.size * count, [0; side])
+    for tile, steps in strip {
+      @tables.write_numbers(steps, edit @step_numbers.chunk(tile, count))
+    }
+  }
+
+  fn count_band(edit self, rows: Edge<side>, strip: [Edge<side>], edit tally: Tally) {
+    @tables.write_numbers(rows, edit @row_numbers)
+    for tile, steps in strip {
+      @lines.plan(rows, steps)
+      @count_tile(tile)
+      tally.visited += rows.count * steps.count * @column_count
+    }
+
+    for attribute, edit hits in @hits {
+      tally.hits[attribute].add(Hits { family: replace(edit hits, 0) })
+    }
+  }
+}
+
+fn Tables.write_numbers<bytes>(self, own: Edge<side>, edit numbers: [[u16; side]]) {
+  for i, totals in own.totals[..own.count] {
+    for attribute, each in @by_attribute {
+      numbers[attribute][i] = u16(totals.number(attribute, each.radix))
+    }
+  }
+}
+
+// Does what `Tally.add` does for the family counts, an attribute at a time.
+simd fn TableCounter.count_tile<bytes>(edit self, tile: Size) {
+  hint.no_inline()
+  edit highest = @highest[..line_count]
+  for edit line in highest { line = [0; bytes] }
+  for attribute, own in @tables.by_attribute {
+    needs = @lines.needs[attribute]
+    @hits[attribute] += needs.all_hit.count_ones() * @column_count
+
+    // Only a line that the tile doesn't have could wrap.
+    (rows, steps) = (@row_numbers[attribute], @step_numbers[tile * @hits.size + attribute])
+    var numbers = [u16(0); line_count]
+    for k in 0..line_count { numbers[k] = rows[k / side] +% steps[k % side] }
+    (slots, cells) = (own.slots[..], own.cells.chunk(@group, own.slot_count))
+
+    // Each kind of line has its own loop, since a branch on the kind would be unpredictable.
+    var left = needs.keys & ~needs.contested
+    while left != 0 {
+      line = next_line(edit left)
+      _ = raise(edit highest[line], cells[slots[numbers[line]]])
+    }
+
+    if needs.contested == 0 { continue }
+    var counts = [u8(0); bytes]
+    left = needs.keys & needs.contested
+    while left != 0 {
+      line = next_line(edit left)
+      compare(
+        raise(edit highest[line], cells[slots[numbers[line]]]),
+        Height(attribute),
+        edit counts,
+      )
+    }
+
+    left = ~needs.keys & needs.contested
+    while left != 0 {
+      compare(highest[next_line(edit left)], Height(attribute), edit counts)
+    }
+
+    var sum = 0
+    for k in 0..bytes { sum += counts[k] }
+    @hits[attribute] += sum
+  }
+}
+
+// Brings one attribute's heights into a line's cells, and returns what they then hold.
+inline fn raise<bytes>(edit cells: [Height; bytes], heights: [Height; bytes]) -> [Height; bytes] {
+  var raised = [Height(0); bytes]
+  for k in 0..bytes { raised[k] = max(cells[k], heights[k]) }
+  for k in 0..bytes { cells[k] = raised[k] }
+  raised
+}
+
+// A tile has too few lines for a count to wrap.
+inline fn compare<bytes>(cells: [Height; bytes], position: Height, edit counts: [u8; bytes]) {
+  for k in 0..bytes {
+    counts[k] = if cells[k] > position { counts[k] +% 1 } else { counts[k] }
+  }
+}
