@@ -2,9 +2,8 @@
 // the same totals. A cell's entry is exact and takes one byte, so this is faster than using keys.
 import hint
 import ./arrangement
-import ./counter { Counter }
+import ./counter { Counter, Strip }
 import ./edge { Edge, side }
-import ./keys { Keys }
 import ./lines { Lines, line_count, next_line }
 import ./strength { Strength, spread_of }
 import ./study { Study }
@@ -123,44 +122,42 @@ pub type TableCounter<bytes> {
   tables: read Tables<bytes>,
   group: Size,
   column_count: Size,
-  lines: Lines,
+  steps: [Edge<side>],
+  step_numbers: List<[u16; side]>,  // for each tile of a band in turn
   row_numbers: List<[u16; side]>,
-  step_numbers: List<[u16; side]>,  // for each tile of the strip in turn
-  highest: List<[Height; bytes]>,   // by line: each cell's height among the attributes so far
+  lines: Lines,
+  highest: List<[Height; bytes]>,  // by line: each cell's height among the attributes so far
   hits: List<Int>,
 }
 
 pub fn TableCounter.new<bytes, lanes>(
   tables: Tables<bytes>,
-  scale: Keys,
-  group: Size,
-  columns: Edge<lanes>,
+  strip: Strip<lanes>,
 ) -> TableCounter<bytes> {
   count = tables.by_attribute.size
+  var step_numbers = List.filled(strip.steps.size * count, [u16(0); side])
+  for tile, steps in strip.steps {
+    tables.write_numbers(steps, edit step_numbers.chunk(tile, count))
+  }
+
   TableCounter {
     tables,
-    group,
-    column_count: columns.count,
-    lines: Lines.new(scale, columns.squares()),
+    group: strip.group,
+    column_count: strip.columns.count,
+    steps: strip.steps,
+    step_numbers,
     row_numbers: List.filled(count, [u16(0); side]),
-    step_numbers: [],
+    lines: copy strip.lines,
     highest: List.filled(line_count, [Height(0); bytes]),
     hits: List.filled(count, 0),
   }
 }
 
 pub TableCounter<bytes> is Counter {
-  fn start_strip(edit self, strip: [Edge<side>]) {
-    count = @row_numbers.size
-    @step_numbers.grow_to(strip.size * count, [0; side])
-    for tile, steps in strip {
-      @tables.write_numbers(steps, edit @step_numbers.chunk(tile, count))
-    }
-  }
-
-  fn count_band(edit self, rows: Edge<side>, strip: [Edge<side>], edit tally: Tally) {
+  fn count_band(edit self, rows: Edge<side>, edit tally: Tally) {
     @tables.write_numbers(rows, edit @row_numbers)
-    for tile, steps in strip {
+    all_steps = @steps
+    for tile, steps in all_steps {
       @lines.plan(rows, steps)
       @count_tile(tile)
       tally.visited += rows.count * steps.count * @column_count

@@ -1,12 +1,19 @@
-// What the grid needs from each way of counting tiles.
+// What the grid gives each way of counting tiles, and what it needs back.
 import ./edge { Edge, side }
+import ./lines { Lines }
 import ./tally { Tally }
 
-// Counts one tile after another, all with the same columns.
-pub trait Counter {
-  // Prepares some steps, with an edge for each tile.
-  start_strip(edit self, strip: [Edge<side>])
+// A group of columns and some steps, prepared once for all the threads.
+pub data Strip<lanes> {
+  group: Size,  // which group of columns it has
+  columns: read Edge<lanes>,
+  column_squares: [[F32; lanes]],
+  steps: List<Edge<side>>,  // for each tile of a band
+  lines: read Lines,        // for each thread to copy
+}
 
-  // Counts the *band* of tiles where some rows cross the strip that was started.
-  count_band(edit self, rows: Edge<side>, strip: [Edge<side>], edit tally: Tally)
+// One thread's working space for a strip.
+pub trait Counter {
+  // Counts the *band* of tiles where some rows cross the strip.
+  count_band(edit self, rows: Edge<side>, edit tally: Tally)
 }

@@ -39,7 +39,7 @@ pub fn count(study: Study, arrangements: Int, thread_count: ThreadCount) -> Tall
 fn count_families<lanes>(study: Study, thread_count: ThreadCount) -> Tally {
   // The less that the columns' tasters matter, the more comparisons a line's bounds settle.
   cells = Grid<lanes>.new(study.quietest_first(), layout(study))
-  threads.count_in_ranges(cells.row_count, thread_count, (start, end) => cells.count(start, end))
+  cells.count(0, cells.row_count, thread_count)
 }
 
 // There are just enough columns to fill a line, and just enough steps to share the work of

@@ -6,11 +6,13 @@
 // which has a few rows, a few steps and a group of columns.
 import ./arrangement
 import ./coarse { TableCounter, Tables }
-import ./counter { Counter }
+import ./counter { Counter, Strip }
 import ./edge { Edge, side }
 import ./keys { Keys }
+import ./lines { Lines }
 import ./study { Study }
 import ./tally { Tally }
+import ./threads { ThreadCount }
 import ./tile { KeyCounter }
 import ./walk
 
@@ -24,7 +26,6 @@ pub data Layout {
 
 type StripSize = Int where 1 <= it <= tile.max_tiles * side
 
-// What the threads share.
 pub type Grid<lanes> {
   pub readonly row_count: Int,
   study: Study,
@@ -50,16 +51,14 @@ pub fn Grid.new<lanes>(take study: Study, layout: Layout) -> Grid<lanes> {
 
 // Counts the rows `start..end`. It gives just what `walk.count` would, but for the attributes' own
 // counts, which are left at 0.
-pub fn Grid.count<lanes>(self, start: Int, end: Int) -> Tally {
-  var tally = Tally.new(@study.attributes.size)
-  if start == end { return tally }
-
-  var group = 0
+pub fn Grid.count<lanes>(self, start: Int, end: Int, thread_count: ThreadCount) -> Tally {
+  var tally = Tally.new(@study.attributes.size), group = 0
   @each_edge<lanes>(0, @layout.column_tasters, 0, @column_count, columns => {
-    if @tables is some(tables) {
-      @count_columns(TableCounter.new(tables, @keys, group, columns), start, end, edit tally)
-    } else {
-      @count_columns(KeyCounter.new(@study, @keys, columns), start, end, edit tally)
+    column_squares = columns.squares()
+    lines = Lines.new(@keys, column_squares)
+    for first_step in 0..@step_count by @layout.strip_steps {
+      strip = Strip { group, columns, column_squares, steps: @steps_from(first_step), lines }
+      tally.merge(@count_strip(strip, start, end, thread_count))
     }
 
     group += 1
@@ -68,31 +67,46 @@ pub fn Grid.count<lanes>(self, start: Int, end: Int) -> Tally {
   tally
 }
 
-// Counts one group of columns, a *strip* of steps at a time.
-fn Grid.count_columns<lanes, C: Counter>(
+// Returns one strip's steps.
+fn Grid.steps_from<lanes>(self, start: Int) -> List<Edge<side>> {
+  (from, end) = (@layout.column_tasters, min(start + @layout.strip_steps, @step_count))
+  var steps = List<Edge<side>>()
+  @each_edge<side>(from, from + @layout.step_tasters, start, end, each => steps.push(each))
+  steps
+}
+
+// Gives each thread its own range of the bands in the rows `start..end`.
+fn Grid.count_strip<lanes>(
   self,
-  take counter: C,
+  strip: Strip<lanes>,
   start: Int,
   end: Int,
-  edit tally: Tally,
-) {
-  first_step_taster = @layout.column_tasters
-  first_row_taster = first_step_taster + @layout.step_tasters
-  for first_step in 0..@step_count by @layout.strip_steps {
-    end_step = min(first_step + @layout.strip_steps, @step_count)
-    var strip = List<Edge<side>>()
-    @each_edge<side>(
-      first_step_taster,
-      first_row_taster,
-      first_step,
-      end_step,
-      steps => strip.push(steps),
-    )
-    counter.start_strip(strip)
-    @each_edge<side>(first_row_taster, @study.taster_count, start, end, rows => {
-      counter.count_band(rows, strip, edit tally)
-    })
-  }
+  thread_count: ThreadCount,
+) -> Tally {
+  band_count = (end - start).ceil_div(side)
+  if band_count == 0 { return Tally.new(@study.attributes.size) }
+  step_terms = if @tables is none { tile.step_terms_of(strip) } else { [] }
+  threads.count_in_ranges(band_count, min(thread_count, band_count), (first_band, end_band) => {
+    (first_row, end_row) = (start + first_band * side, min(start + end_band * side, end))
+    if @tables is some(tables) {
+      @count_rows(TableCounter.new(tables, strip), first_row, end_row)
+    } else {
+      @count_rows(KeyCounter.new(@study, @keys.levels, strip, step_terms), first_row, end_row)
+    }
+  })
+}
+
+fn Grid.count_rows<lanes, C: Counter>(self, take counter: C, start: Int, end: Int) -> Tally {
+  var tally = Tally.new(@study.attributes.size)
+  from = @layout.column_tasters + @layout.step_tasters
+  @each_edge<side>(
+    from,
+    @study.taster_count,
+    start,
+    end,
+    rows => counter.count_band(rows, edit tally),
+  )
+  tally
 }
 
 // Calls `visit` with the arrangements `start..end` of the tasters `from..to`, `size` at a time.

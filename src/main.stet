@@ -40,7 +40,7 @@ fn run(options: Options) -> Text {
   study = Study.new(panel)
   arrangements = arrangement.count(study.taster_count, study.recipe_count)
   chosen = method.choose(options.request(), arrangements, options.seed)
-  tally = chosen.count(study, options.threads else cores.count())
+  tally = chosen.count(study, options.threads else threads.default_count(cores.count()))
   report.report(panel, study, chosen, tally, options.alpha)
 }
 

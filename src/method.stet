@@ -51,7 +51,7 @@ fn count_samples(study: Study, samples: Count, seed: Int, thread_count: ThreadCo
     plan = Plan.new(study, recipes)
     return threads.count_in_ranges(
       samples,
-      thread_count,
+      min(thread_count, samples.ceil_div(shuffles.lanes)),
       (start, end) => plan.count(study, seed, start, end),
     )
   }

@@ -5,6 +5,12 @@ import ./tally { Tally }
 // The runtime never starts more.
 pub type ThreadCount = Int where 1 <= it <= 256
 
+// Unless the user chooses, each core gets several ranges' worth. Only as many run at once as there
+// are cores, so one that's busy with other work takes fewer, and doesn't hold up the rest.
+pub fn default_count(core_count: ThreadCount) -> ThreadCount {
+  if core_count == 1 { 1 } else { min(16 * core_count, 256) }
+}
+
 // Splits `0..total` among the threads, calls `count(start, end)` on each, and adds up the results.
 pub inline fn count_in_ranges(
   total: Int,

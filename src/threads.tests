@@ -18,3 +18,9 @@ test "the counts match at any thread count" (seed: u32, threads: ThreadCount) {
   expect count_in_ranges(total, threads, (start, end) => walk.count(study, start, end))
     == walk.count(study, 0, total)
 }
+
+test default_count {
+  1  => 1
+  4  => 64
+  96 => 256
+}

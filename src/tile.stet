@@ -2,10 +2,10 @@
 import arrays
 import hint
 import masks
-import ./counter { Counter }
+import ./counter { Counter, Strip }
 import ./doubts { Cell }
 import ./edge { Edge, side }
-import ./keys { Keys, offset, term }
+import ./keys { Level, offset, term }
 import ./lines { Lines, line_count, next_line }
 import ./study { Study }
 import ./tally { Hits, Tally }
@@ -17,55 +17,61 @@ const width = 32
 pub const max_tiles = 65_535 / line_count
 
 // What each of a tile's rows, or each of its steps, adds to every column's key for one attribute.
-type Terms<lanes> = [[u16; lanes]; side]
+pub type Terms<lanes> = [[u16; lanes]; side]
 
 // The lists are by attribute, unless they say otherwise.
 pub type KeyCounter<lanes> {
   study: read Study,
-  keys: read Keys,
-  columns: read Edge<lanes>,
-  column_squares: List<[F32; lanes]>,
-  lines: Lines,
+  levels: [Level],
+  strip: read Strip<lanes>,
+  step_terms: [Terms<lanes>],  // for each tile of a band in turn
   row_terms: List<Terms<lanes>>,
-  step_terms: List<Terms<lanes>>,  // for each tile of the strip in turn
-  strongest: List<[u16; lanes]>,   // by line: each cell's largest key among the attributes so far
-  hits: List<[u16; lanes]>,        // each column's hits in this band, among the contested lines
-  other_hits: List<Int>,           // those in the other lines, less any that proved to be misses
+  lines: Lines,
+  strongest: List<[u16; lanes]>,  // by line: each cell's largest key among the attributes so far
+  hits: List<[u16; lanes]>,       // each column's hits in this band, among the contested lines
+  other_hits: List<Int>,          // those in the other lines, less any that proved to be misses
 }
 
-pub fn KeyCounter.new<lanes>(study: Study, scale: Keys, columns: Edge<lanes>) -> KeyCounter<lanes> {
-  (count, column_squares) = (study.attributes.size, columns.squares())
+// These are the largest part of a counter, so the threads share them.
+pub fn step_terms_of<lanes>(strip: Strip<lanes>) -> List<Terms<lanes>> {
+  count = strip.column_squares.size
+  var terms = List.filled(strip.steps.size * count, [[u16(0); lanes]; side])
+  for tile, steps in strip.steps {
+    write_terms(steps, strip.columns, [], edit terms.chunk(tile, count))
+  }
+
+  terms
+}
+
+pub fn KeyCounter.new<lanes>(
+  study: Study,
+  levels: [Level],
+  strip: Strip<lanes>,
+  step_terms: [Terms<lanes>],
+) -> KeyCounter<lanes> {
+  require strip.steps.size <= max_tiles
+
   KeyCounter {
     study,
-    keys: scale,
-    columns,
-    lines: Lines.new(scale, column_squares),
-    column_squares,
-    row_terms: List.filled(count, [[u16(0); lanes]; side]),
-    step_terms: [],
+    levels,
+    strip,
+    step_terms,
+    row_terms: List.filled(levels.size, [[u16(0); lanes]; side]),
+    lines: copy strip.lines,
     strongest: List.filled(line_count, [u16(0); lanes]),
-    hits: List.filled(count, [u16(0); lanes]),
-    other_hits: List.filled(count, 0),
+    hits: List.filled(levels.size, [u16(0); lanes]),
+    other_hits: List.filled(levels.size, 0),
   }
 }
 
 pub KeyCounter<lanes> is Counter {
-  fn start_strip(edit self, strip: [Edge<side>]) {
-    if strip.size > max_tiles { panic("a strip has too many tiles") }
-
-    count = @row_terms.size
-    @step_terms.grow_to(strip.size * count, [[0; lanes]; side])
-    for tile, steps in strip {
-      write_terms(steps, @columns, [], edit @step_terms.chunk(tile, count))
-    }
-  }
-
-  fn count_band(edit self, rows: Edge<side>, strip: [Edge<side>], edit tally: Tally) {
-    write_terms(rows, @columns, @column_squares, edit @row_terms)
-    for tile, steps in strip {
+  fn count_band(edit self, rows: Edge<side>, edit tally: Tally) {
+    strip = @strip
+    write_terms(rows, strip.columns, strip.column_squares, edit @row_terms)
+    for tile, steps in strip.steps {
       @lines.plan(rows, steps)
       @count_tile(tile, rows, steps)
-      tally.visited += rows.count * steps.count * @columns.count
+      tally.visited += rows.count * steps.count * strip.columns.count
     }
 
     @flush(edit tally)
@@ -75,7 +81,7 @@ pub KeyCounter<lanes> is Counter {
 simd fn KeyCounter.flush<lanes>(edit self, edit tally: Tally) {
   for attribute, edit hits in @hits {
     var sum: u32 = 0
-    for count in hits[..@columns.count] { sum +%= count }
+    for count in hits[..@strip.columns.count] { sum +%= count }
     tally.hits[attribute].add(Hits { family: sum + @other_hits[attribute] })
     (hits, @other_hits[attribute]) = ([0; lanes], 0)
   }
@@ -112,9 +118,9 @@ simd fn write_terms<lanes>(
 simd fn KeyCounter.count_tile<lanes>(edit self, tile: Size, rows: Edge<side>, steps: Edge<side>) {
   hint.no_inline()
   for edit cells in @strongest { cells = [0; lanes] }
-  for attribute, level in @keys.levels {
+  for attribute, level in @levels {
     needs = @lines.needs[attribute]
-    @other_hits[attribute] += needs.all_hit.count_ones() * @columns.count
+    @other_hits[attribute] += needs.all_hit.count_ones() * @strip.columns.count
     row_terms = @row_terms[attribute]
     step_terms = @step_terms[tile * @row_terms.size + attribute]
     line_terms = @lines.terms[attribute]
@@ -207,13 +213,13 @@ simd fn KeyCounter.count_misses<lanes>(
   doubted: u32,
 ) -> Int {
   hint.no_inline()
-  (level, strongest) = (@keys.levels[attribute], @strongest[..line_count])
+  (level, strongest) = (@levels[attribute], @strongest[..line_count])
   var misses = 0
   each_bit(doubted, k => {
     var vectors: u64 = 0
     for vector in 0..lanes / width {
       column = vector * width + k
-      vectors |= u64(Int((lowest[column] < level.sure) & (column < @columns.count))) << vector
+      vectors |= u64(Int((lowest[column] < level.sure) & (column < @strip.columns.count))) << vector
     }
 
     each_bit(vectors, vector => {
@@ -222,7 +228,15 @@ simd fn KeyCounter.count_misses<lanes>(
       for line in 0..line_count { cells[line] = strongest[line][column] }
       in_doubt = masks.bitmask_x64(line => cells[line] -% level.maybe < level.sure - level.maybe)
       each_bit(in_doubt & @lines.needs[attribute].contested, line => {
-        cell = Cell { rows, row: line / side, steps, step: line % side, columns: @columns, column }
+        cell = Cell {
+          rows,
+          row: line / side,
+          steps,
+          step: line % side,
+          columns: @strip.columns,
+          column,
+        }
+
         misses += Int(not cell.reaches(@study, attribute, level))
       })
     })
