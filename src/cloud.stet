@@ -76,9 +76,15 @@ fn Cloud.new(recipe_count: Size, take low: Part, take high: Part, leaf_size: Siz
   for axis in 1..recipe_count {
     if run_leaves == 1 { break }
     (lows, highs) = (low.positions(recipe_count, axis), high.positions(recipe_count, axis))
-    size = run_leaves * leaf_size
+    (size, highest) = (run_leaves * leaf_size, highest_of(lows) + highest_of(highs))
     for run in 0..points.size.ceil_div(size) {
-      sort_roughly(points.chunk_up_to(run, size), lows, highs, edit scratch.chunk_up_to(run, size))
+      sort_roughly(
+        points.chunk_up_to(run, size),
+        lows,
+        highs,
+        highest,
+        edit scratch.chunk_up_to(run, size),
+      )
     }
 
     swap(edit points, edit scratch)
@@ -129,7 +135,7 @@ fn points_of(recipe_count: Size, low: Part, high: Part) -> List<Point> {
 // Adds each arrangement's total for the recipe, from 0 up, times `unit`. Returns the highest.
 fn Part.add_digits(self, recipe: Size, unit: Int, edit numbers: [Int]) -> Int {
   totals = @totals.chunks(@totals.size / numbers.size).map(each => Int(each[recipe]))
-  (lowest, highest) = (totals.min() else 0, totals.max() else 0)
+  (lowest, highest) = (lowest_of(totals), highest_of(totals))
   for i, total in totals { numbers[i] += (total - lowest) * unit }
   highest - lowest
 }
@@ -140,13 +146,15 @@ fn Part.positions(self, recipe_count: Size, axis: Size) -> List<Int> {
     totals[..axis].sum(total => Int(total)) - axis * totals[axis]
   })
 
-  lowest = positions.min() else panic("a part has an arrangement")
+  lowest = lowest_of(positions)
   positions.map(position => position - lowest)
 }
 
+fn lowest_of(numbers: [Int]) -> Int { numbers.min() else panic("a part has an arrangement") }
+fn highest_of(numbers: [Int]) -> Int { numbers.max() else panic("a part has an arrangement") }
+
 // A counting sort by each position's leading bits. A better order would only be a little faster.
-fn sort_roughly(points: [Point], lows: [Int], highs: [Int], edit sorted: [Point]) {
-  highest = (lows.max() else 0) + (highs.max() else 0)
+fn sort_roughly(points: [Point], lows: [Int], highs: [Int], highest: Int, edit sorted: [Point]) {
   shift = max(highest.bit_width() - (points.size / 2).clamp(16, 2047).bit_width(), 0)
   var starts = List.filled((highest >> shift) + 2, u32(0))
   for point in points {

@@ -46,7 +46,7 @@ pub fn Edge.push<lanes>(edit self, scale: Keys, totals: Totals) {
     blocks[attribute / block * axis_count + axis][attribute % block] = position
   })
 
-  @totals[lane] = totals
+  @totals[lane].copy_from(totals)
   @count += 1
 }
 

@@ -20,9 +20,9 @@ pub fn count(study: Study, arrangements: Int, thread_count: ThreadCount) -> Tall
     )
   }
 
-  // Three tasters with three recipes make 216 columns. Other numbers of recipes fit 128 lanes
-  // better.
-  var tally = if study.recipe_count == 3 {
+  // Longer lines share more work, but 128, 576, 120 or 720 columns would leave too many spare
+  // lanes.
+  var tally = if study.recipe_count == 3 or study.recipe_count >= 7 {
     count_families<224>(study, thread_count)
   } else {
     count_families<128>(study, thread_count)

@@ -24,6 +24,9 @@ pub inline fn Totals.get(self, recipe: Size, attribute: Size) -> Int {
   @sums[recipe * @attribute_count + attribute]
 }
 
+// Unlike an assignment, this allocates nothing.
+pub fn Totals.copy_from(edit self, other: Totals) { @sums.copy_from(other.sums) }
+
 pub fn Totals.clear(edit self) { @sums.fill(0) }
 
 pub simd fn Totals.add_taster(edit self, study: Study, taster: Size, order: Order) {
