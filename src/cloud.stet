@@ -36,10 +36,19 @@ pub type Cloud {
   pub readonly points: List<Point>,
   low: Part,
   high: Part,
+  low_bits: LowBits,
+  repeats: Repeats?,  // with these, one point stands for all that have its totals
 }
 
-// `weight` arrangements have the same totals as this one.
-pub data Point { low: u16, high: u16, weight: u16 }
+// Has the low part's arrangement in its low bits, and the high part's above them.
+pub type Point = u16
+type LowBits = Int where 0 <= it <= 8
+
+fn low_bits_for(low_count: Int) -> LowBits { (low_count - 1).bit_width() }
+
+inline fn split(point: Point, low_bits: LowBits) -> (Size, Size) {
+  (Int(point) & ((1 << low_bits) - 1), Int(point) >> low_bits)
+}
 
 // The most arrangements that a cloud may have.
 pub type Capacity = Int where 1 <= it < 1 << 16
@@ -59,7 +68,7 @@ pub inline fn each_cloud(
   middle = from + arrangement.tasters_within(capacity.isqrt(), to - from, study.recipe_count)
   low_count = arrangement.count_of_few(middle - from, study.recipe_count)
   high_count = arrangement.count_of_few(to - middle, study.recipe_count)
-  step = capacity / low_count
+  step = min(capacity / low_count, 1 << (16 - low_bits_for(low_count)))
   for start in 0..high_count by step {
     low = Part.new(study, from, middle, 0, low_count)
     high = Part.new(study, middle, to, start, min(start + step, high_count))
@@ -68,7 +77,21 @@ pub inline fn each_cloud(
 }
 
 fn Cloud.new(recipe_count: Size, take low: Part, take high: Part, leaf_size: Size) -> Cloud {
-  var points = points_of(recipe_count, low, high)
+  (low_count, high_count) = (low.totals.size / recipe_count, high.totals.size / recipe_count)
+  low_bits = low_bits_for(low_count)
+  var repeats = Repeats.new(recipe_count, low, high), points = List<Point>()
+  if repeats is none { points.reserve(low_count * high_count) }
+  for h in 0..high_count {
+    for l in 0..low_count {
+      if edit repeats is some(seen) {
+        edit weight = seen.weights[seen.lows[l] + seen.highs[h]]
+        weight += 1
+        if weight > 1 { continue }
+      }
+
+      points.push(Point((h << low_bits) | l))
+    }
+  }
 
   // Each axis cuts the runs that the one before it left into the same number of slices.
   leaf_count = points.size.ceil_div(leaf_size)
@@ -76,15 +99,10 @@ fn Cloud.new(recipe_count: Size, take low: Part, take high: Part, leaf_size: Siz
   for axis in 1..recipe_count {
     if run_leaves == 1 { break }
     (lows, highs) = (low.positions(recipe_count, axis), high.positions(recipe_count, axis))
-    (size, highest) = (run_leaves * leaf_size, highest_of(lows) + highest_of(highs))
+    along = Axis { highest: highest_of(lows) + highest_of(highs), lows, highs, low_bits }
+    size = run_leaves * leaf_size
     for run in 0..points.size.ceil_div(size) {
-      sort_roughly(
-        points.chunk_up_to(run, size),
-        lows,
-        highs,
-        highest,
-        edit scratch.chunk_up_to(run, size),
-      )
+      along.sort_roughly(points.chunk_up_to(run, size), edit scratch.chunk_up_to(run, size))
     }
 
     swap(edit points, edit scratch)
@@ -93,43 +111,30 @@ fn Cloud.new(recipe_count: Size, take low: Part, take high: Part, leaf_size: Siz
     run_leaves = run_leaves.ceil_div(slices)
   }
 
-  Cloud { recipe_count, points, low, high }
+  Cloud { recipe_count, points, low, high, low_bits, repeats }
 }
 
-// Coarse scores give the same totals again and again. Looking for those pays if there are no more
-// than this many possible totals for each arrangement.
+// Coarse scores give the same totals again and again. This numbers the possible totals, with a
+// digit for each recipe but the one that the others fix, so a point's number is its two parts' sum.
+data Repeats {
+  lows: List<Int>,
+  highs: List<Int>,
+  weights: List<u16>,  // by number: how many arrangements have those totals
+}
+
+// Looking for repeats pays if there are no more than this many numbers for each arrangement.
 const max_sparseness = 4
 
-fn points_of(recipe_count: Size, low: Part, high: Part) -> List<Point> {
-  (low_count, high_count) = (low.totals.size / recipe_count, high.totals.size / recipe_count)
-
-  // Numbers the possible totals, with a digit for each recipe but the one that the others fix.
-  var lows = List.filled(low_count, 0), highs = List.filled(high_count, 0), size = 1
+// Its weights start at 0.
+fn Repeats.new(recipe_count: Size, low: Part, high: Part) -> Repeats? {
+  var lows = List.filled(low.totals.size / recipe_count, 0)
+  var highs = List.filled(high.totals.size / recipe_count, 0), size = 1
   for recipe in 1..recipe_count {
     size *= 1 + low.add_digits(recipe, size, edit lows) + high.add_digits(recipe, size, edit highs)
-    if size > max_sparseness * low_count * high_count {
-      var points = List.filled(low_count * high_count, Point { low: 0, high: 0, weight: 1 })
-      for h in 0..high_count {
-        for l, edit point in points.chunk(h, low_count) {
-          (point.low, point.high) = (u16(l), u16(h))
-        }
-      }
-
-      return points
-    }
+    if size > max_sparseness * lows.size * highs.size { return none }
   }
 
-  var weights = List.filled(size, u16(0)), points = List<Point>()
-  for h, high_number in highs {
-    for l, low_number in lows {
-      edit weight = weights[low_number + high_number]
-      if weight == 0 { points.push(Point { low: u16(l), high: u16(h), weight: 0 }) }
-      weight += 1
-    }
-  }
-
-  for edit point in points { point.weight = weights[lows[point.low] + highs[point.high]] }
-  points
+  Repeats { lows, highs, weights: List.filled(size, u16(0)) }
 }
 
 // Adds each arrangement's total for the recipe, from 0 up, times `unit`. Returns the highest.
@@ -153,17 +158,22 @@ fn Part.positions(self, recipe_count: Size, axis: Size) -> List<Int> {
 fn lowest_of(numbers: [Int]) -> Int { numbers.min() else panic("a part has an arrangement") }
 fn highest_of(numbers: [Int]) -> Int { numbers.max() else panic("a part has an arrangement") }
 
-// A counting sort by each position's leading bits. A better order would only be a little faster.
-fn sort_roughly(points: [Point], lows: [Int], highs: [Int], highest: Int, edit sorted: [Point]) {
-  shift = max(highest.bit_width() - (points.size / 2).clamp(16, 2047).bit_width(), 0)
-  var starts = List.filled((highest >> shift) + 2, u32(0))
-  for point in points {
-    starts[((lows[point.low] + highs[point.high]) >> shift) + 1] += 1
-  }
+// The two parts' positions along one axis.
+data Axis { lows: List<Int>, highs: List<Int>, highest: Int, low_bits: LowBits }
 
+inline fn Axis.position(self, point: Point) -> Int {
+  (l, h) = split(point, @low_bits)
+  @lows[l] + @highs[h]
+}
+
+// A counting sort by each position's leading bits. A better order would only be a little faster.
+fn Axis.sort_roughly(self, points: [Point], edit sorted: [Point]) {
+  shift = max(@highest.bit_width() - (points.size / 2).clamp(16, 2047).bit_width(), 0)
+  var starts = List.filled((@highest >> shift) + 2, u32(0))
+  for point in points { starts[(@position(point) >> shift) + 1] += 1 }
   for i in 1..starts.size { starts[i] += starts[i - 1] }
   for point in points {
-    edit next = starts[(lows[point.low] + highs[point.high]) >> shift]
+    edit next = starts[@position(point) >> shift]
     sorted[next] = point
     next += 1
   }
@@ -190,10 +200,16 @@ pub inline fn Cloud.write_totals<lanes>(
 
   var weights = [u16(0); lanes]
   for k in 0..lanes {
-    point = points[min(k, points.size - 1)]
-    if k < points.size { weights[k] = point.weight }
-    low = @low.totals.chunk(point.low, totals.size)
-    high = @high.totals.chunk(point.high, totals.size)
+    (l, h) = split(points[min(k, points.size - 1)], @low_bits)
+    if k < points.size {
+      weights[k] = if @repeats is some(seen) {
+        seen.weights[seen.lows[l] + seen.highs[h]]
+      } else {
+        1
+      }
+    }
+
+    (low, high) = (@low.totals.chunk(l, totals.size), @high.totals.chunk(h, totals.size))
     for recipe, edit own in totals { own[k] = low[recipe] + high[recipe] }
   }
 
