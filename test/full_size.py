@@ -80,9 +80,23 @@ report = run([weak, strong], "--threads", "1")
 assert counts(report, 1)[0] < counts(report, 1)[1] == either, (either, report)
 assert counts(report, 0)[1] == max(either, counts(report, 0)[0]), report
 
+# Those were counted by tables. A finely scored attribute makes the program use keys, and since it's
+# the strongest by far, the others' counts stay the same.
+agreed = [[0, 1, 5000]] * TASTERS
+by_keys = run([weak, strong, agreed])
+assert [counts(by_keys, i) for i in range(2)] == [counts(report, i) for i in range(2)], by_keys
+assert counts(by_keys, 2)[0] == 6, by_keys
+
+# Two sizes of step give totals that are far apart, but few enough to convolve.
+scores = [[s * (1, 211)[t % 2] for s in own] for t, own in enumerate(random_attribute(3, 4))]
+ways = distribution([scores])
+expected = sum(ways[totals] for totals in reaching(scores, strength(scores), ways))
+assert counts(run([scores]), 0) == (expected, expected), expected
+
 # Real threads agree, whether they count or sample.
 for threads in ["2", "7", "256"]:
     assert run([weak, strong], "--threads", threads) == report, threads
+    assert run([weak, strong, agreed], "--threads", threads) == by_keys, threads
 
 attributes = [random_attribute(4, 9) for _ in range(30)]
 report = run(attributes, "--threads", "1")
