@@ -1,9 +1,11 @@
-// Decides a cell whose key is too close to a level to say which side it's on.
+// Decides cells whose keys are too close to a level to say which side they're on.
+import arrays
 import masks
 import ./edge { Edge, block, side }
 import ./keys { Level }
 import ./strength { Strength }
 import ./study { Study }
+import ./totals { Totals }
 
 // A cell's totals are the sum of one arrangement's from each edge of its tile.
 pub data Cell<lanes> {
@@ -55,4 +57,46 @@ inline fn Cell.strength<lanes>(self, study: Study, attribute: Size) -> Strength 
 
   scale = study.attributes[attribute].observed.scale
   Strength { spread: study.recipe_count * squares - sum * sum, scale }
+}
+
+// Compares one attribute with one real strength in integers, for many of a line's cells at once.
+pub type ExactTest<lanes> {
+  attribute: Size,
+  columns: List<[i32; lanes]>,  // by recipe, with each column's total
+  highest_miss: Int,            // the largest sum of squared totals that falls short
+}
+
+pub fn ExactTest.new<lanes>(
+  study: Study,
+  columns: Edge<lanes>,
+  attribute: Size,
+  real: Strength,
+) -> ExactTest<lanes> {
+  // A spread is `recipes * squares - sum^2`, and misses if it's below `real` on this scale.
+  highest_spread =
+    (i128(real.spread) * study.attributes[attribute].observed.scale - 1).floor_div(real.scale)
+  highest_miss = (highest_spread + study.sum(attribute).pow(2)).floor_div(study.recipe_count)
+  ExactTest {
+    attribute,
+    columns: List.filled_by(study.recipe_count, recipe => {
+      arrays.filled_by(column => i32(columns.totals[column].get(recipe, attribute)))
+    }),
+    highest_miss: Int(min(highest_miss, Int.max_value())),
+  }
+}
+
+// Returns a bit for each of the 32 columns from `first` that reaches the strength. Nothing wraps in
+// a lane that has a column, since a Study keeps its totals small enough.
+pub inline fn ExactTest.hits<lanes>(self, row: Totals, step: Totals, first: Size) -> u32 {
+  require first + 32 <= lanes
+
+  var squares = [0; 32]
+  for recipe, own in @columns {
+    line = i32(row.get(recipe, @attribute) + step.get(recipe, @attribute))
+    for k in 0..32 {
+      squares[k] +%= Int(own[first + k] +% line) * Int(own[first + k] +% line)
+    }
+  }
+
+  masks.bitmask_x32(k => squares[k] > @highest_miss)
 }

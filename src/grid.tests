@@ -75,3 +75,18 @@ test "hundreds of attributes have the walk's counts" {
     36,
   )
 }
+
+// The first attribute ties in nearly every cell, or misses by a hair, and the fine ones close the
+// gap below it.
+test "an attribute that one taster dominates has the walk's counts" (seed: u32) {
+  var scores = model.random_scores(seed, 5, 3, 3, levels: 10_000)
+  others = each(1, 3)
+  for taster, edit sheets in scores {
+    for edit sheet in sheets {
+      sheet[0] %= if taster == 4 { 10_000 } else { others }
+    }
+  }
+
+  layout = Layout { column_tasters: 3, step_tasters: 1, strip_steps: 8 }
+  expect_walked_counts(Grid<224>.new(study_of(scores), layout), 0, 6)
+}

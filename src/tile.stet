@@ -3,7 +3,7 @@ import arrays
 import hint
 import masks
 import ./counter { Counter, Strip }
-import ./doubts { Cell }
+import ./doubts { Cell, ExactTest }
 import ./edge { Edge, side }
 import ./keys { Level, offset, term }
 import ./lines { Lines, line_count, next_line }
@@ -171,7 +171,12 @@ simd fn KeyCounter.count_tile<lanes>(edit self, tile: Size, rows: Edge<side>, st
       // Passing `lowest` itself would keep it out of the registers.
       var saved = [u16(0); lanes]
       for k in 0..lanes { saved[k] = lowest[k] }
-      misses = @count_misses(attribute, rows, steps, saved, doubted)
+      misses = if doubted.count_ones() < width / 2 {
+        @count_misses(attribute, rows, steps, saved, doubted)
+      } else {
+        @count_many_misses(tile, attribute, rows, steps)
+      }
+
       @other_hits[attribute] -= misses
     }
   }
@@ -243,6 +248,57 @@ simd fn KeyCounter.count_misses<lanes>(
   })
 
   misses
+}
+
+// Does the same, a vector at a time. Ties can put most cells in doubt, as when only one taster
+// noticed an attribute.
+simd fn KeyCounter.count_many_misses<lanes>(
+  self,
+  tile: Size,
+  attribute: Size,
+  rows: Edge<side>,
+  steps: Edge<side>,
+) -> Int {
+  hint.no_inline()
+  (level, real) = (@levels[attribute], @study.attributes[attribute].observed)
+  var misses = [[u32(0); lanes / width]; line_count], left = @lines.needs[attribute].contested
+  while left != 0 {
+    line = next_line(edit left)
+    for vector in 0..lanes / width {
+      misses[line][vector] = masks.bitmask_x32(k => {
+        column = vector * width + k
+        (@strongest[line][column] -% level.maybe < level.sure - level.maybe)
+          & (column < @strip.columns.count)
+      })
+    }
+  }
+
+  // Each cell that's in doubt is a miss, until an attribute with a high enough key proves
+  // otherwise.
+  for weaker in reverse 0..attribute + 1 {
+    row_terms = @row_terms[weaker]
+    step_terms = @step_terms[tile * @row_terms.size + weaker]
+    var exact: ExactTest<lanes>? = none
+    left = @lines.needs[attribute].contested & @lines.needs[weaker].keys
+    while left != 0 {
+      line = next_line(edit left)
+      (row, step, line_term) = (line / side, line % side, @lines.terms[weaker][line])
+      for vector in 0..lanes / width {
+        first = vector * width
+        if misses[line][vector] == 0 { continue }
+        maybe = masks.bitmask_x32(
+          k => row_terms[row][first + k] +% step_terms[step][first + k] +% line_term >= level.maybe
+        )
+        if misses[line][vector] & maybe == 0 { continue }
+        if exact is none { exact = ExactTest.new(@study, @strip.columns, weaker, real) }
+        if exact is some(made) {
+          misses[line][vector] &= ~made.hits(rows.totals[row], steps.totals[step], first)
+        }
+      }
+    }
+  }
+
+  misses.sum(line => line.sum(mask => mask.count_ones()))
 }
 
 inline fn each_bit(mask: u64, visit: fn(Size)) {
