@@ -1,0 +1,18 @@
+import ./keys { Keys }
+import ./model
+import ./panel { Panel }
+import ./walk
+
+// Each target is a column's own strength, or is above it by the least that can be written.
+test "an exact test counts a tie, and not a miss by a hair" (seed: u32, chosen: u8) {
+  scores = model.random_scores(seed, 2, 3, 1, levels: each(3, 1000, 1_000_000))
+  study = Study.new(Panel.parse(model.to_csv(scores)))
+  var columns = Edge<32>.new(study)
+  walk.each_totals(study, 0, 2, 0, 32, totals => columns.push(Keys.new(study), totals))
+
+  scale = study.attributes[0].observed.scale
+  strengths = columns.totals.map(totals => Strength { spread: totals.spread(0), scale })
+  target = Strength { spread: strengths[Int(chosen) % 32].spread + each(0, 1), scale }
+  expect ExactTest.new(study, columns, 0, target).hits(Totals.new(study), Totals.new(study), 0)
+    == masks.bitmask_x32(k => strengths[k].reaches(target))
+}
