@@ -4,7 +4,6 @@
 // the others, and a cell's totals are its column's plus its row's. Both are sorted into *leaves* of
 // near neighbors. Where two leaves cross, the cells are nearly always all well above the real
 // strength, or all well below it. Elsewhere each cell is compared exactly, in a vector lane.
-import arrays
 import masks
 import ./arrangement
 import ./boxes { Boxes, Span }
@@ -104,7 +103,8 @@ simd fn count_leaves<N: Term + Number + Plain>(study: Study, columns: Cloud, row
   var row_terms = List.filled(recipe_count, [N.from_int(0); leaf_size]), hits = 0
   var unsettled = List.filled(leaf_count.ceil_div(boxes.lanes), u64(0))
   for points in rows.points.chunks(leaf_size) {
-    row_weights = arrays.map(rows.write_totals(points, edit totals), weight => u32(weight))
+    var row_weights = [u32(0); leaf_size]
+    for k, weight in rows.write_totals(points, edit totals) { row_weights[k] = weight }
     boxes.enclose(totals, edit spans)
     beyond = leaves.settle(spans, real_distance - margin, real_distance + margin, edit unsettled)
     hits += beyond * row_weights.sum()

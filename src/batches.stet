@@ -3,8 +3,6 @@
 // A few neighboring tasters make a *team*, whose points for a recipe are read from one small table,
 // a byte at a time. Strengths are compared as floats. The rare sample for which rounding might
 // matter is left to sampling.stet, so the counts are always the ones that it would give.
-import arrays
-import hint
 import masks
 import ./cutoffs { Gap }
 import ./sampling
@@ -116,7 +114,9 @@ fn table_of(study: Study, attribute: Size, first: Size, team_size: Size, shift: 
     size *= study.recipe_count
   }
 
-  arrays.map(sums, sum => u8.wrap(sum >> shift))
+  var bytes = [u8(0); table_size]
+  for i, sum in sums { bytes[i] = u8.wrap(sum >> shift) }
+  bytes
 }
 
 // Counts the samples numbered `start..end`, and gives just what `sampling.count` would.
@@ -164,7 +164,6 @@ simd fn Plan.write_picks(
   edit order: [Bytes],
   edit picks: [Bytes],
 ) {
-  hint.no_inline()
   for team in 0..taster_count.ceil_div(@team_size) {
     edit own = picks.chunk(team, @recipe_count - 1)
     var unit: u8 = 1
@@ -195,7 +194,6 @@ simd fn Plan.compare(
 ) -> u64 {
   require found.size == @attributes.size
 
-  hint.no_inline()
   var strongest = [F32(0); lanes], doubted: u64 = 0
   for i, lookups in @attributes {
     // The registers hold the sums of five recipes at a time.

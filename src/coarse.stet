@@ -1,6 +1,5 @@
 // Counts tiles of the grid by table lookups, for scales with so few points that lines keep having
 // the same totals. A cell's entry is exact and takes one byte, so this is faster than using keys.
-import hint
 import ./arrangement
 import ./counter { Counter, Strip }
 import ./edge { Edge, side }
@@ -179,7 +178,6 @@ fn Tables.write_numbers<bytes>(self, own: Edge<side>, edit numbers: [[u16; side]
 
 // Does what `Tally.add` does for the family counts, an attribute at a time.
 simd fn TableCounter.count_tile<bytes>(edit self, tile: Size) {
-  hint.no_inline()
   edit highest = @highest[..line_count]
   for edit line in highest { line = [0; bytes] }
   for attribute, own in @tables.by_attribute {

@@ -1,5 +1,4 @@
 // Decides cells whose keys are too close to a level to say which side they're on.
-import arrays
 import masks
 import ./edge { Edge, block, side }
 import ./keys { Level }
@@ -79,7 +78,9 @@ pub fn ExactTest.new<lanes>(
   ExactTest {
     attribute,
     columns: List.filled_by(study.recipe_count, recipe => {
-      arrays.filled_by(column => i32(columns.totals[column].get(recipe, attribute)))
+      var totals = [i32(0); lanes]
+      for column, own in columns.totals { totals[column] = i32(own.get(recipe, attribute)) }
+      totals
     }),
     highest_miss: Int(min(highest_miss, Int.max_value())),
   }

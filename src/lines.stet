@@ -3,7 +3,6 @@
 // One row and one step make a *line*, which has a cell for each column. The columns can only move
 // its point so far, so most comparisons come out the same in all of its cells, and most attributes
 // can't change the others.
-import hint
 import masks
 import ./edge { Edge, side }
 import ./keys { Keys, term }
@@ -98,8 +97,8 @@ fn Reach.new(scale: Keys, attribute: Size, radius: F64) -> Reach {
 
 fn rank_of(attribute: Size, count: Size) -> Rank { Rank(1 + attribute * (no_rank - 1) / count) }
 
+// Works out `needs` and `terms` for the tile where these cross.
 pub simd fn Lines.plan(edit self, rows: Edge<side>, steps: Edge<side>) {
-  hint.no_inline()
   lines = masks.bitmask_x64(k => k / side < rows.count and k % side < steps.count)
   var always = [Rank(0); line_count], at_most = [Rank(0); line_count]
   for attribute, reach in @reaches {

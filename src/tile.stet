@@ -1,6 +1,4 @@
 // Counts tiles of the grid by their keys, a line at a time, with a cell in each vector lane.
-import arrays
-import hint
 import masks
 import ./counter { Counter, Strip }
 import ./doubts { Cell, ExactTest }
@@ -99,7 +97,7 @@ simd fn write_terms<lanes>(
     column_points = columns.points.chunk(attribute, own.axis_count)
     var first = [offset; lanes]
     if attribute < squares.size {
-      first = arrays.map(squares[attribute], square => square + offset)
+      for k in 0..lanes { first[k] += squares[attribute][k] }
     }
 
     for i, edit line in own_terms[..own.count] {
@@ -116,7 +114,6 @@ simd fn write_terms<lanes>(
 
 // Does what `Tally.add` does for the family counts, an attribute at a time.
 simd fn KeyCounter.count_tile<lanes>(edit self, tile: Size, rows: Edge<side>, steps: Edge<side>) {
-  hint.no_inline()
   for edit cells in @strongest { cells = [0; lanes] }
   for attribute, level in @levels {
     needs = @lines.needs[attribute]
@@ -217,7 +214,6 @@ simd fn KeyCounter.count_misses<lanes>(
   lowest: [u16; lanes],
   doubted: u32,
 ) -> Int {
-  hint.no_inline()
   (level, strongest) = (@levels[attribute], @strongest[..line_count])
   var misses = 0
   each_bit(doubted, k => {
@@ -259,7 +255,6 @@ simd fn KeyCounter.count_many_misses<lanes>(
   rows: Edge<side>,
   steps: Edge<side>,
 ) -> Int {
-  hint.no_inline()
   (level, real) = (@levels[attribute], @study.attributes[attribute].observed)
   var misses = [[u32(0); lanes / width]; line_count], left = @lines.needs[attribute].contested
   while left != 0 {
