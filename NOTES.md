@@ -1,6 +1,12 @@
 # Notes
 
 ## Open questions about the spec
+- **Must exact mode really visit each arrangement?** We take the spec at its word, so each has its
+  own place in a thread's range, though bounds settle many comparisons for a group of them at once,
+  and an attribute's own count comes from a second pass that compares equal totals only once.
+  Renaming the recipes for all tasters at once never changes a strength, so visiting one arrangement
+  in every (recipes!) would give the same counts, about six times as fast for three recipes. We
+  don't.
 - **What is "a difference" among three or more recipes?** We test each attribute as a whole, by the
   F ratio of a randomized-block analysis of variance. With two recipes that's the two-sided paired
   test. It doesn't say which pair of recipes differs.

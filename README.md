@@ -45,7 +45,7 @@ Ann,new,6.5,4
 | `--exact` | Visits every arrangement, even if there are over ten billion |
 | `--samples N` | Estimates from N random arrangements |
 | `--seed N` | Chooses those arrangements (1) |
-| `--threads N` | Splits the work N ways (one for each core). It never changes a count |
+| `--threads N` | Splits the work up to N ways (16 for each core). It never changes a count |
 
 Left to itself, it's exact up to ten billion arrangements, and draws a million samples above that.
 An estimate says so, marks each p-value with `~`, and answers `unclear` where another seed might
@@ -58,27 +58,36 @@ and 3 if the output couldn't be written.
 
 ## How it works
 Arrangements are numbered in a Gray code (src/arrangement.stet), so a thread can jump to its own
-range, and each step swaps two of one taster's score sheets. Exact mode counts a grid of them in
-vector lanes (src/grid.stet). It uses floats only after checking that they decide every comparison
-as integers would (src/cutoffs.stet), and otherwise walks in integers (src/walk.stet).
+range, and each step swaps two of one taster's score sheets. src/walk.stet and src/sampling.stet
+count them one at a time, in integers. The rest gets the same counts faster:
 
-| Twelve tasters, on four cores with AVX-512 | Arrangements | Time |
-|-|-|-|
-| 2 recipes, 500 attributes | 4,096 | 0.02 s |
-| 3 recipes, 8 attributes | 2.2 billion | 0.8 s |
-| 3 recipes, 30 attributes | 2.2 billion | 3.5 s |
-| The same, with scores of four digits | 2.2 billion | 8 s |
-| 4 recipes, 30 attributes | a million samples | 0.3 s |
+- **Adjusted counts.** src/grid.stet visits every arrangement, one in each vector lane, in lines of
+  a few hundred. Bounds settle many comparisons for a whole line (src/lines.stet). The others use
+  16-bit keys (src/tile.stet), with floats and then integers where those are too close to call
+  (src/doubts.stet). Coarse scales use exact tables in place of keys (src/coarse.stet).
+- **Each attribute's own count.** src/alone.stet pairs every arrangement of half the tasters with
+  every one of the rest. Equal totals are compared once, and pairs that are far from the real
+  strength are settled in groups.
+- **Estimates.** src/batches.stet draws and counts 64 samples at a time.
 
-Scores of about eight digits need the integer walk, which is some 80 times slower than the fastest
-case. Round them if you can.
+| On four cores with AVX-512 | Arrangements | Time | Memory |
+|-|-|-|-|
+| 12 tasters, 3 recipes, 40 attributes, 1 to 9 | 2.2 billion | 0.25 s | 7 MB |
+| The same, 0 to 15 or 0 to 100 in tenths | 2.2 billion | 0.7 s | 9 MB |
+| 12 tasters, 6 recipes, 40 attributes | ten million samples | 0.14 s | 3 MB |
+| 120 tasters, 5 recipes, 20 attributes | two million samples | 0.10 s | 3 MB |
+
+`python3 bench/week.py tmp/main` times those panels. On a busy shared machine they take up to 1.7
+times as long, and without AVX-512 two or three times.
 
 ## What's proved
 - A taster's relabeling uses each of their own sheets exactly once, and a step to the next
   arrangement moves only the two sheets that it reports.
 - Given an arrangement's spreads, the integer code counts it once, for just the attributes whose
-  real strength it ties or beats, both alone and allowing for the weaker attributes.
-- The threads' ranges cover all the numbers, with no gap or overlap.
+  real strength it ties or beats, both alone and allowing for the weaker attributes. That code does
+  little of the counting now, but the vector code is tested against it.
+- The threads' ranges cover all the numbers that are handed out, with no gap or overlap. In the grid
+  those are bands of arrangements, and that the bands have every arrangement is only tested.
 - Each adjusted count is the step-down maximum, and is never below the attribute's own count. The
   second rests on a check that's made at run time whenever counts are added.
 - Given its count, an exact verdict is yes just when the p-value is at most alpha.
@@ -87,7 +96,8 @@ case. Round them if you can.
 ## What's only tested
 - Totals, spreads and the order of attributes, against a slow textbook model.
 - That the numbering meets every arrangement once, and that a jump lands where a walk does.
-- That the vector code, which does nearly all exact counting, matches the integer code. At full size
-  it's also compared with counts from convolution (test/full_size.py).
+- That the vector code, which does nearly all counting and sampling, matches the integer code. That
+  includes its bounds and its allowances for rounding. At full size, exact counts are also compared
+  with counts from convolution (test/full_size.py).
 - That counts match at any thread count, and that samples are uniform and close to exact answers.
 - Reading CSV and options, and the printed report with its labels.
