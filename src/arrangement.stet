@@ -4,17 +4,27 @@
 // but the first, which says how many of the earlier sheets it has moved in front of. From one
 // number to the next only one digit changes, and only by one, so two neighboring sheets of one
 // taster trade places. Within a taster, that's the Steinhaus-Johnson-Trotter order.
+import ./numbering { factorial }
 import ./order { Order }
 
 // Returns how many arrangements there are, or none if that doesn't fit in an Int.
 pub fn count(taster_count: Size, recipe_count: Size) -> Int? {
+  claim if result is some(all) { all == numbering.total(taster_count, recipe_count) }
+
   var orders = 1
-  for factor in 2..=recipe_count { orders = try orders.checked_mul(factor) }
+  for sheet in 0..recipe_count {
+    invariant orders == factorial(sheet)
+
+    orders = try orders.checked_mul(sheet + 1)
+  }
+
   orders.checked_pow(taster_count)
 }
 
 // The same, for some of the tasters of a panel whose arrangements all have numbers.
 pub fn count_of_few(taster_count: Size, recipe_count: Size) -> Int {
+  claim result == numbering.total(taster_count, recipe_count)
+
   count(taster_count, recipe_count) else panic("all of the tasters' arrangements have numbers")
 }
 
