@@ -38,7 +38,7 @@ pub fn count(study: Study, arrangements: Int, thread_count: ThreadCount) -> Tall
 
 fn count_families<lanes>(study: Study, thread_count: ThreadCount) -> Tally {
   // The less that the columns' tasters matter, the more comparisons a line's bounds settle.
-  cells = Grid<lanes>.new(study.quietest_first(), layout(study))
+  cells = Grid<lanes>.new(study.reordered(study.quietest_first()), layout(study))
   cells.count(0, cells.row_count, thread_count)
 }
 

@@ -22,6 +22,20 @@ pub spec fn is_at_least(a: Strength, b: Strength) -> Bool {
 
 // Takes one pass over the numbers, and not one over every pair.
 pub fn spread_of(numbers: [Int]) -> Spread {
+  claim result == exact_spread(numbers)
+
   sum = numbers.sum()
   numbers.size * numbers.sum(number => number * number) - sum * sum
+}
+
+pub spec fn exact_spread(numbers: [Int]) -> Int {
+  numbers.size * numbers.sum(number => number * number) - numbers.sum() * numbers.sum()
+}
+
+pub proof fn is_transitive(a: Strength, b: Strength, c: Strength) {
+  claim if is_at_least(a, b) and is_at_least(b, c) { is_at_least(a, c) }
+
+  scaling_keeps_order(a.spread * b.scale, b.spread * a.scale, c.scale)
+  scaling_keeps_order(b.spread * c.scale, c.spread * b.scale, a.scale)
+  scaling_keeps_order(a.spread * c.scale, c.spread * a.scale, b.scale)
 }

@@ -1,6 +1,6 @@
 // A panel in the form that the counting loops want: small integers, side by side.
 import ./panel { BadPanel, Panel }
-import ./strength { Spread, Strength, spread_of }
+import ./strength { Spread, Strength, exact_spread, is_at_least, spread_of }
 
 // The most that an attribute's reach may be, times the number of recipes. Every total then fits in
 // an i32, and every spread in an Int.
@@ -12,35 +12,167 @@ pub data Attribute {
   reach: Size,         // the highest total of points that any arrangement gives a recipe
 }
 
-// The attributes run from the weakest to the strongest.
 pub type Study {
   pub readonly taster_count: Size,
   pub readonly recipe_count: Size,
   pub readonly attributes: List<Attribute>,
-  points: List<i32>,  // by taster, then recipe, then attribute
+  points: List<i32>,                                // by taster, then recipe, then attribute
+  pub readonly ranges: ProofOnly<List<List<Int>>>,  // by attribute: each taster's highest points
 } where recipe_count >= 2, attributes.size >= 1
+  // The attributes run from the weakest to the strongest.
+  claim every i, stronger in @attributes {
+    every j in 0..i { is_at_least(stronger.observed, @attributes[j].observed) }
+  }
+
+  // No total can be too large to count.
+  claim @ranges.size == @attributes.size
+  claim @points.size == @taster_count * @recipe_count * @attributes.size
+  claim every a, attribute in @attributes {
+    @ranges[a].size == @taster_count
+      and @ranges[a].sum() == attribute.reach
+      and attribute.reach * @recipe_count <= max_span
+  }
+
+  claim every a in 0..@attributes.size {
+    every t in 0..@taster_count {
+      every sheet in 0..@recipe_count { 0 <= @point(t, sheet, a) <= @ranges[a][t] }
+    }
+  }
+
+// The points on one of a taster's sheets for an attribute.
+pub spec fn Study.point(self, taster: Int, sheet: Int, attribute: Int) -> Int {
+  Int(
+    @points.get(position(position(taster, sheet, @recipe_count), attribute, @attributes.size))
+      else 0
+  )
+}
+
+// Where an item is, in a list that has one row after another.
+pub spec fn position(row: Int, item: Int, width: Int) -> Int {
+  opaque
+
+  row * width + item
+}
+
+pub proof fn is_inside(row: Int, item: Int, rows: Int, width: Int) {
+  require 0 <= row < rows, 0 <= item < width
+
+  spec at = position(row, item, width)
+  claim 0 <= at < rows * width and at / width == row and at % width == item
+}
 
 pub fn Study.new(panel: Panel) -> Study {
-  var columns = List.filled_by(panel.attributes.size, column => Column.new(panel, column))
+  claim if succeeds {
+    result.taster_count == panel.tasters.size and result.recipe_count == panel.recipes.size
+  }
+
+  // Each of the panel's attributes is there once, with its own points and its real strength.
+  claim if succeeds {
+    is_permutation(
+      result.attributes.map(each => Int(each.column)),
+      range_list(0, panel.attributes.size),
+    )
+  }
+
+  claim if succeeds {
+    every a, attribute in result.attributes {
+      every t in 0..result.taster_count {
+        every sheet in 0..result.recipe_count {
+          result.point(t, sheet, a) == points_of(panel, attribute.column)[t][sheet]
+        }
+      }
+    }
+  }
+
+  claim if succeeds {
+    every attribute in result.attributes {
+      is_real_strength(attribute.observed, points_of(panel, attribute.column), panel.recipes.size)
+    }
+  }
+
+  var columns = List<Column>()
+  for column in 0..panel.attributes.size {
+    invariant columns.size == column
+    invariant every i, made in columns { made.attribute.column == i and made.is_from(panel) }
+
+    columns.push(Column.new(panel, column))
+  }
+
+  spec in_file_order = columns
+  prove columns.map(each => Int(each.attribute.column)) == range_list(0, panel.attributes.size)
   columns.reverse()  // Reports list the strongest first, and ties there keep the file's order.
-  columns.sort_with((a, b) => not a.attribute.observed.reaches(b.attribute.observed))
+  sort_weakest_first(edit columns)
+  prove is_permutation(columns, in_file_order)
+  proof permutation_map(columns, in_file_order, each => Int(each.attribute.column))
+  prove every made in columns { made.is_from(panel) }
 
-  var points = List<i32>()
-  for sheet in 0..panel.tasters.size * panel.recipes.size {
-    for column in columns { points.push(i32(column.points[sheet])) }
-  }
-
+  (taster_count, recipe_count) = (panel.tasters.size, panel.recipes.size)
+  attributes = columns.map(column => column.attribute)
+  prove attributes.map(each => Int(each.column)) == columns.map(each => Int(each.attribute.column))
   Study {
-    taster_count: panel.tasters.size,
-    recipe_count: panel.recipes.size,
-    attributes: columns.map(column => column.attribute),
-    points,
+    taster_count,
+    recipe_count,
+    attributes,
+    points: lay_out(columns.map(column => copy column.points), taster_count, recipe_count),
+    ranges: proof_only(columns.map(column => column.ranges)),
   }
+}
+
+fn sort_weakest_first(edit columns: [Column]) {
+  claim is_permutation(columns, old columns)
+  claim every i, stronger in columns {
+    every j in 0..i {
+      is_at_least(stronger.attribute.observed, columns[j].attribute.observed)
+    }
+  }
+
+  prove every a: Strength {
+    every b: Strength {
+      every c: Strength {
+        if is_at_least(a, b) and is_at_least(b, c) { is_at_least(a, c) }
+      }
+    }
+  } by {
+    strength.is_transitive(a, b, c)
+  }
+
+  columns.sort_with((a, b) => not a.attribute.observed.reaches(b.attribute.observed))
+}
+
+// Takes points by attribute, taster and sheet, and lists them by taster, sheet and attribute.
+fn lay_out(tables: [List<List<Int>>], tasters: Size, sheets: Size) -> List<i32> {
+  claim result.size == tasters * sheets * tables.size
+  claim every t in 0..tasters {
+    every sheet in 0..sheets {
+      every a in 0..tables.size {
+        result.get(position(position(t, sheet, sheets), a, tables.size)) is some(point)
+          and tables[a].get(t)?.get(sheet) == Int(point)
+      }
+    }
+  } by {
+    is_inside(t, sheet, tasters, sheets)
+    is_inside(position(t, sheet, sheets), a, tasters * sheets, tables.size)
+  }
+
+  List.filled_by(tasters * sheets * tables.size, at => {
+    i32(tables[at % tables.size][at / tables.size / sheets][at / tables.size % sheets])
+  })
+}
+
+// One taster's points for one attribute, by sheet.
+fn Study.own_points(self, taster: Size, attribute: Size) -> List<Int> {
+  claim result.size == @recipe_count
+  claim every sheet, point in result { point == @point(taster, sheet, attribute) }
+
+  List.filled_by(@recipe_count, recipe => Int(@sheet(taster, recipe)[attribute]))
 }
 
 // The points that a taster gave a recipe, for each attribute. A sheet is always moved whole, which
 // keeps the correlations between attributes.
 pub inline fn Study.sheet(self, taster: Size, recipe: Size) -> [i32] {
+  claim result.size == @attributes.size
+  claim every a, points in result { points == @point(taster, recipe, a) }
+
   @points[(taster * @recipe_count + recipe) * @attributes.size..][..@attributes.size]
 }
 
@@ -53,13 +185,14 @@ pub fn Study.sum(self, attribute: Size) -> Int {
 
 // The spread of one taster's own points for an attribute.
 pub fn Study.own_spread(self, taster: Size, attribute: Size) -> Spread {
-  spread_of(List.filled_by(@recipe_count, recipe => Int(@sheet(taster, recipe)[attribute])))
+  spread_of(@own_points(taster, attribute))
 }
 
-// The same study, starting with the tasters whose labels matter least. It has the same exact
-// counts.
-pub fn Study.quietest_first(self) -> Study {
-  tasters = List.filled_by(@taster_count, taster => taster).sorted_by(taster => {
+// The tasters, starting with those whose labels matter least.
+pub fn Study.quietest_first(self) -> List<Int> {
+  claim is_permutation(result, range_list(0, @taster_count))
+
+  influences = List.filled_by(@taster_count, taster => {
     var influence = 0.0
     for i, attribute in @attributes {
       influence += (F64(@own_spread(taster, i)) / F64(attribute.observed.scale)).sqrt()
@@ -68,52 +201,219 @@ pub fn Study.quietest_first(self) -> Study {
     influence
   })
 
-  size = @recipe_count * @attributes.size
-  Study { ..self, points: tasters.flat_map(taster => @points.chunk(taster, size).list()) }
+  var tasters = List.filled_by(@taster_count, taster => taster)
+  prove tasters == range_list(0, @taster_count)
+  tasters.sort_by(taster => influences[taster])
+  tasters
+}
+
+// The same study, with its tasters in another order. It has the same exact counts.
+pub fn Study.reordered(self, tasters: [Int]) -> Study {
+  // No taster is lost or repeated, and each keeps their own sheets.
+  proved require is_permutation(tasters, range_list(0, @taster_count))
+  claim result.taster_count == @taster_count and result.recipe_count == @recipe_count
+  claim result.attributes == @attributes
+  claim every t, taster in tasters {
+    every sheet in 0..@recipe_count {
+      every a in 0..@attributes.size { result.point(t, sheet, a) == @point(taster, sheet, a) }
+    }
+  }
+
+  prove tasters.size == @taster_count
+  prove every taster in tasters { 0 <= taster < @taster_count }
+  prove every own in @ranges { picked(own, tasters).sum() == own.sum() } by {
+    keeps_sum(own, tasters)
+  }
+
+  tables = List.filled_by(@attributes.size, a => tasters.map(taster => @own_points(taster, a)))
+  Study {
+    ..self,
+    points: lay_out(tables, @taster_count, @recipe_count),
+    ranges: proof_only(@ranges.map(own => picked(own, tasters))),
+  }
+}
+
+spec fn picked(numbers: [Int], positions: [Int]) -> List<Int> {
+  positions.map(at => numbers.get(at) else 0)
+}
+
+proof fn keeps_sum(numbers: [Int], positions: [Int]) {
+  require is_permutation(positions, range_list(0, numbers.size))
+  claim picked(numbers, positions).sum() == numbers.sum()
+
+  prove picked(numbers, range_list(0, numbers.size)) == numbers
+
+  permutation_map(positions, range_list(0, numbers.size), at => numbers.get(at) else 0)
 }
 
 // The study of just one of its attributes.
 pub fn Study.only(self, attribute: Size) -> Study {
-  points = @points.chunks(@attributes.size).map(sheet => sheet[attribute])
-  Study { ..self, attributes: [@attributes[attribute]], points }
+  require attribute < @attributes.size
+  claim result.taster_count == @taster_count and result.recipe_count == @recipe_count
+  claim result.attributes == [@attributes[attribute]]
+  claim every t in 0..@taster_count {
+    every sheet in 0..@recipe_count { result.point(t, sheet, 0) == @point(t, sheet, attribute) }
+  }
+
+  own = List.filled_by(@taster_count, taster => @own_points(taster, attribute))
+  Study {
+    ..self,
+    attributes: [@attributes[attribute]],
+    points: lay_out([own], @taster_count, @recipe_count),
+    ranges: proof_only([@ranges[attribute]]),
+  }
 }
 
-// One attribute's points, by taster and then recipe.
-data Column { attribute: Attribute, points: List<Int> }
+// One attribute's points by taster and then recipe, and each taster's highest.
+data Column { attribute: Attribute, points: List<List<Int>>, ranges: List<Int> }
+
+spec fn Column.is_from(self, panel: Panel) -> Bool {
+  recipes = panel.recipes.size
+  @points == points_of(panel, @attribute.column)
+    and is_real_strength(@attribute.observed, @points, recipes)
+    and @points.size == panel.tasters.size
+    and @ranges.size == @points.size
+    and @attribute.reach == @ranges.sum()
+    and @attribute.reach * recipes <= max_span
+    and every t, own in @points {
+      own.size == recipes and every point in own { 0 <= point <= @ranges[t] }
+    }
+}
+
+// The spread of the recipes' totals, over the sum of the tasters' own spreads.
+pub spec fn is_real_strength(real: Strength, points: [List<Int>], recipes: Int) -> Bool {
+  totals = range_list(0, recipes).map(recipe => points.sum(own => own.get(recipe) else 0))
+  real.spread == exact_spread(totals) and real.scale == max(points.sum(own => exact_spread(own)), 1)
+}
 
 fn Column.new(panel: Panel, column: Size) -> Column {
+  claim if succeeds { result.attribute.column == column and result.is_from(panel) }
+
   recipe_count = panel.recipes.size
   points = points_of(panel, column)
+  ranges = points.map(own => own.max() else panic("there are recipes"))
   var reach: i128 = 0
-  for own in points.chunks(recipe_count) { reach += own.max() else panic("there are recipes") }
+  for range in ranges { reach += range }
   if reach > max_span / recipe_count {
     name = panel.attributes[column]
     fail BadPanel { message: "the scores for {name} have too many digits to count; round them" }
   }
 
-  var totals = List.filled(recipe_count, 0), scale = 0
-  for own in points.chunks(recipe_count) {
+  observed = real_strength(points, recipe_count)
+  Column { attribute: Attribute { column, observed, reach: Int(reach) }, points, ranges }
+}
+
+fn real_strength(points: [List<Int>], recipe_count: Size) -> Strength {
+  claim is_real_strength(result, points, recipe_count)
+
+  var totals = List<Int>(), scale = 0
+  for recipe in 0..recipe_count {
+    invariant totals == range_list(0, recipe).map(r => points.sum(own => own.get(r) else 0))
+
+    var total = 0
+    for t, own in points {
+      invariant total == points[..t].sum(earlier => earlier.get(recipe) else 0)
+
+      total += own[recipe]
+    }
+
+    totals.push(total)
+  }
+
+  for t, own in points {
+    invariant scale >= 0 and scale == points[..t].sum(earlier => exact_spread(earlier))
+
     scale += spread_of(own)
-    for recipe, point in own { totals[recipe] += point }
   }
 
   // If no taster saw any difference, every spread is 0, and any scale will do.
-  observed = Strength { spread: spread_of(totals), scale: if scale == 0 { 1 } else { scale } }
-  Column { attribute: Attribute { column, observed, reach: Int(reach) }, points }
+  Strength { spread: spread_of(totals), scale: if scale == 0 { 1 } else { scale } }
 }
 
 // A point is the largest step that measures every score from its taster's lowest. Neither the
 // shift nor the unit changes a Strength.
-fn points_of(panel: Panel, column: Size) -> List<Int> {
-  var gaps = List<Int>(), step = 0
-  for taster in 0..panel.tasters.size {
-    own = List.filled_by(panel.recipes.size, recipe => panel.score(taster, recipe, column).units)
-    lowest = own.min() else panic("there are recipes")
-    for score in own {
-      gaps.push(score - lowest)
-      step = step.gcd(score - lowest)
+pub fn points_of(panel: Panel, column: Size) -> List<List<Int>> {
+  claim has_shape(result, panel)
+
+  // Nothing is rounded: the differences within each taster are the scores', all in one unit.
+  claim every t, own in result {
+    every r, point in own {
+      (point - own[0]) * step_of(gaps_of(panel, column))
+        == panel.score(t, r, column).units - panel.score(t, 0, column).units
     }
   }
 
-  if step == 0 { gaps } else { gaps.map(gap => gap / step) }
+  gaps = gaps_of(panel, column)
+  step = step_of(gaps)
+  prove every own in gaps {
+    every gap in own { gap / step * step == gap }
+  }
+
+  gaps.map(own => own.map(gap => gap / step))
+}
+
+spec fn has_shape(points: [List<Int>], panel: Panel) -> Bool {
+  points.size == panel.tasters.size and every own in points {
+    own.size == panel.recipes.size and every point in own { point >= 0 }
+  }
+}
+
+// How far each score is above its taster's lowest, in billionths.
+fn gaps_of(panel: Panel, column: Size) -> List<List<Int>> {
+  claim has_shape(result, panel)
+  claim every t, own in result {
+    every r, gap in own {
+      gap - own[0] == panel.score(t, r, column).units - panel.score(t, 0, column).units
+    }
+  }
+
+  List.filled_by(panel.tasters.size, taster => {
+    scores = List.filled_by(panel.recipes.size, recipe => panel.score(taster, recipe, column).units)
+    lowest = scores.min() else panic("there are recipes")
+    scores.map(score => score - lowest)
+  })
+}
+
+fn step_of(gaps: [List<Int>]) -> Int {
+  claim result >= 1 and every own in gaps {
+    every gap in own { gap % result == 0 }
+  }
+
+  var step = 0
+  for t, own in gaps {
+    invariant step >= 0 and every earlier in gaps[..t] {
+      every gap in earlier { measures(step, gap) }
+    }
+
+    for r, next in own {
+      invariant step >= 0 and every earlier in gaps[..t] {
+        every gap in earlier { measures(step, gap) }
+      }
+
+      invariant every gap in own[..r] { measures(step, gap) }
+
+      smaller = step.gcd(next)
+      prove measures(smaller, step) and measures(smaller, next)
+      prove every gap: Int {
+        if measures(step, gap) { measures(smaller, gap) }
+      } by {
+        measures_too(smaller, step, gap)
+      }
+
+      step = smaller
+    }
+  }
+
+  max(step, 1)
+}
+
+spec fn measures(step: Int, gap: Int) -> Bool {
+  if step == 0 { gap == 0 } else { gap % step == 0 }
+}
+
+proof fn measures_too(a: Int, b: Int, c: Int) {
+  require a >= 0, b >= 0
+  claim if measures(a, b) and measures(b, c) { measures(a, c) }
+
+  if a > 0 and b > 0 and b % a == 0 and c % b == 0 { prove c == c / b * (b / a) * a }
 }
