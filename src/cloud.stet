@@ -15,7 +15,7 @@ type Part {
 
 fn Part.new(study: Study, from: Size, to: Size, start: Int, end: Int) -> Part {
   var totals = List<i32>(), most = 0
-  walk.each_totals(study, from, to, start, end, each => {
+  walk.each_totals(study, from, to, start, end, (_, each) => {
     mean = (each.sum(0) + study.recipe_count / 2) / study.recipe_count
     var squares = 0
     for recipe in 0..study.recipe_count {

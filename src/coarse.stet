@@ -112,7 +112,7 @@ fn heights_of(study: Study, attribute: Size, radix: Int) -> List<Height> {
 fn numbers_of(study: Study, from: Size, to: Size, radix: Int) -> List<Int> {
   var numbers = List<Int>()
   end = arrangement.count_of_few(to - from, study.recipe_count)
-  walk.each_totals(study, from, to, 0, end, totals => numbers.push(totals.number(0, radix)))
+  walk.each_totals(study, from, to, 0, end, (_, totals) => numbers.push(totals.number(0, radix)))
   numbers
 }
 

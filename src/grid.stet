@@ -119,7 +119,7 @@ inline fn Grid.each_edge<lanes, size>(
   visit: fn(Edge<size>),
 ) {
   var filled = Edge<size>.new(@study), left = end - start
-  walk.each_totals(@study, from, to, start, end, totals => {
+  walk.each_totals(@study, from, to, start, end, (_, totals) => {
     filled.push(@keys, totals)
     left -= 1
     if filled.count == size or left == 0 {

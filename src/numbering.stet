@@ -45,6 +45,13 @@ pub spec fn sheets_at(number: Int, taster: Int, recipes: Int) -> [Int] {
   plain_change(number / total(taster, recipes), recipes)
 }
 
+pub proof fn zero_has_the_real_labels(taster: Int, recipes: Int) {
+  require recipes >= 0
+  claim sheets_at(0, taster, recipes) == range_list(0, recipes)
+
+  if recipes > 0 { zero_has_the_real_labels(taster, recipes - 1) }
+}
+
 // No arrangement has two numbers.
 pub proof fn none_is_repeated(tasters: Int, recipes: Int, a: Int, b: Int) {
   require tasters >= 0, recipes >= 0
