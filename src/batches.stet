@@ -4,11 +4,12 @@
 // a byte at a time. Strengths are compared as floats. The rare sample for which rounding might
 // matter is left to sampling.stet, so the counts are always the ones that it would give.
 import masks
+import ./bits { set_bits }
 import ./cutoffs { Gap }
 import ./sampling
 import ./shuffles { Bytes, RecipeCount, Shuffles, lanes }
 import ./study { Study }
-import ./tally { Hits, Tally }
+import ./tally { Hits, Numbers, Tally }
 
 // Has an entry for each way to pick one sheet from every taster of a team.
 const table_size = shuffles.max_recipes
@@ -121,6 +122,11 @@ fn table_of(study: Study, attribute: Size, first: Size, team_size: Size, shift: 
 
 // Counts the samples numbered `start..end`, and gives just what `sampling.count` would.
 pub simd fn Plan.count(self, study: Study, seed: Int, start: Int, end: Int) -> Tally {
+  require start <= end
+
+  // Each sample is counted once, either in its lane or by the integer code.
+  claim result.covers(start, end)
+
   var tally = Tally.new(@attributes.size)
   if start == end { return tally }
 
@@ -129,30 +135,61 @@ pub simd fn Plan.count(self, study: Study, seed: Int, start: Int, end: Int) -> T
   var picks = order[1..].repeat(study.taster_count.ceil_div(@team_size))
   var totals = List.filled(@recipe_count - 1, [i32(0); lanes])
   var found = List.filled(@attributes.size, Found { alone: 0, family: 0 })
-  for first in start..end by lanes {
-    wanted = u64.max_value() >> (lanes - min(end - first, lanes))
+  var first = start
+  while first < end {
+    invariant start <= first <= end and tally.covers(start, first)
+
+    size = min(end - first, lanes)
+    wanted = bits.lowest(size)
     var doubted = drawn.draw(seed, first)
     @write_picks(drawn, study.taster_count, edit order, edit picks)
     doubted |= @compare(picks, edit totals, edit found)
-
-    counted = wanted & ~doubted
-    tally.visited += counted.count_ones()
-    for i, own in found {
-      tally.hits[i].add(Hits {
-        alone: (own.alone & counted).count_ones(),
-        family: (own.family & counted).count_ones(),
-      })
-    }
-
-    var left = wanted & doubted
-    while left != 0 {
-      sample = first + masks.first_set_bit(left)
-      tally.merge(sampling.count(study, seed, sample, sample + 1))
-      left = masks.clear_first_set_bit(left)
-    }
+    add_lanes(edit tally, first, wanted & ~doubted, found)
+    add_plainly(edit tally, study, seed, first, wanted & doubted)
+    proof bits.splits(wanted, doubted)
+    first += size
   }
 
   tally
+}
+
+// Counts what was found in some lanes of the batch that starts with the sample `first`.
+inline fn add_lanes(edit tally: Tally, first: Int, counted: u64, found: [Found]) {
+  claim tally.visited == old tally.visited + counted.count_ones()
+  claim every n: Int {
+    tally.times(n) == (old tally).times(n) + Int(has_bit(counted, n - first))
+  }
+
+  proof bits.counts_ones(counted)
+  tally.visit(counted.count_ones(), proof_only(Numbers { list: set_bits(counted, 64, first) }))
+  for i, own in found {
+    tally.hits[i].add(Hits {
+      alone: (own.alone & counted).count_ones(),
+      family: (own.family & counted).count_ones(),
+    })
+  }
+}
+
+// Counts some lanes' samples afresh, in integers.
+inline fn add_plainly(edit tally: Tally, study: Study, seed: Int, first: Int, counted: u64) {
+  claim tally.visited == old tally.visited + counted.count_ones()
+  claim every n: Int {
+    tally.times(n) == (old tally).times(n) + Int(has_bit(counted, n - first))
+  }
+
+  var left = counted
+  while left != 0 {
+    invariant tally.visited + left.count_ones() == old tally.visited + counted.count_ones()
+    invariant every n: Int {
+      tally.times(n) + Int(has_bit(left, n - first))
+        == (old tally).times(n) + Int(has_bit(counted, n - first))
+    }
+
+    sample = first + masks.first_set_bit(left)
+    tally.merge(sampling.count(study, seed, sample, sample + 1))
+    proof bits.loses_one(left)
+    left = masks.clear_first_set_bit(left)
+  }
 }
 
 // Writes which entry of its tables each team gives each recipe but the last, which gets whatever

@@ -6,7 +6,7 @@ import ./edge { Edge, side }
 import ./lines { Lines, line_count, next_line }
 import ./strength { Strength, spread_of }
 import ./study { Study }
-import ./tally { Hits, Tally }
+import ./tally { Hits }
 import ./walk
 
 // How many attributes' real strengths a cell reaches. Since they're in order, it reaches the one at
@@ -121,7 +121,6 @@ pub type TableCounter<bytes> {
   tables: read Tables<bytes>,
   group: Size,
   column_count: Size,
-  steps: [Edge<side>],
   step_numbers: List<[u16; side]>,  // for each tile of a band in turn
   row_numbers: List<[u16; side]>,
   lines: Lines,
@@ -143,7 +142,6 @@ pub fn TableCounter.new<bytes, lanes>(
     tables,
     group: strip.group,
     column_count: strip.columns.count,
-    steps: strip.steps,
     step_numbers,
     row_numbers: List.filled(count, [u16(0); side]),
     lines: copy strip.lines,
@@ -153,18 +151,15 @@ pub fn TableCounter.new<bytes, lanes>(
 }
 
 pub TableCounter<bytes> is Counter {
-  fn count_band(edit self, rows: Edge<side>, edit tally: Tally) {
-    @tables.write_numbers(rows, edit @row_numbers)
-    all_steps = @steps
-    for tile, steps in all_steps {
-      @lines.plan(rows, steps)
-      @count_tile(tile)
-      tally.visited += rows.count * steps.count * @column_count
-    }
+  fn start_band(edit self, rows: Edge<side>) { @tables.write_numbers(rows, edit @row_numbers) }
 
-    for attribute, edit hits in @hits {
-      tally.hits[attribute].add(Hits { family: replace(edit hits, 0) })
-    }
+  fn add_tile(edit self, tile: Size, rows: Edge<side>, steps: Edge<side>) {
+    @lines.plan(rows, steps)
+    @count_tile(tile)
+  }
+
+  fn finish_band(edit self, edit hits: [Hits]) {
+    for attribute, edit own in @hits { hits[attribute].add(Hits { family: replace(edit own, 0) }) }
   }
 }
 

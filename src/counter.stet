@@ -1,7 +1,7 @@
 // What the grid gives each way of counting tiles, and what it needs back.
 import ./edge { Edge, side }
 import ./lines { Lines }
-import ./tally { Tally }
+import ./tally { Hits }
 
 // A group of columns and some steps, prepared once for all the threads.
 pub data Strip<lanes> {
@@ -12,8 +12,11 @@ pub data Strip<lanes> {
   lines: read Lines,        // for each thread to copy
 }
 
-// One thread's working space for a strip.
+// One thread's working space for a strip. A *band* has the tiles where some rows cross the strip.
 pub trait Counter {
-  // Counts the *band* of tiles where some rows cross the strip.
-  count_band(edit self, rows: Edge<side>, edit tally: Tally)
+  start_band(edit self, rows: Edge<side>)
+  add_tile(edit self, tile: Size, rows: Edge<side>, steps: Edge<side>)
+
+  // Adds the band's family counts to `hits`.
+  finish_band(edit self, edit hits: [Hits])
 }

@@ -3,21 +3,24 @@ import parallel
 import ./alone
 import ./arrangement
 import ./coarse
+import ./extremes { has_true_hits }
 import ./grid { Grid, Layout }
+import ./numbering { total }
 import ./study { Study }
 import ./tally { Hits, Tally }
 import ./threads { ThreadCount }
 import ./walk
 
 pub fn count(study: Study, arrangements: Int, thread_count: ThreadCount) -> Tally {
+  proved require arrangements == total(study.taster_count, study.recipe_count)
+
+  // Every arrangement is visited once, whatever the study's size and the number of threads.
+  claim result.covers(0, arrangements)
+
   // One taster makes no grid. Making keys looks at every pair of attributes, which doesn't pay for
   // a short walk.
   if study.taster_count == 1 or arrangements < max(8 * study.attributes.size, 1000) {
-    return threads.count_in_ranges(
-      arrangements,
-      thread_count,
-      (start, end) => walk.count(study, start, end),
-    )
+    return count_by_walking(study, arrangements, thread_count)
   }
 
   // Longer lines share more work, but 128, 576, 120 or 720 columns would leave too many spare
@@ -36,7 +39,20 @@ pub fn count(study: Study, arrangements: Int, thread_count: ThreadCount) -> Tall
   tally
 }
 
+fn count_by_walking(study: Study, arrangements: Int, thread_count: ThreadCount) -> Tally {
+  // The counts are the true ones, at any thread count.
+  claim result.covers(0, arrangements) and has_true_hits(result, study, 0, arrangements)
+
+  parts =
+    threads.count_parts(arrangements, thread_count, (start, end) => walk.count(study, start, end))
+  prove every part in parts { part.tally.covers(part.start, part.end) }
+  prove every part in parts { has_true_hits(part.tally, study, part.start, part.end) }
+  threads.add_up(parts)
+}
+
 fn count_families<lanes>(study: Study, thread_count: ThreadCount) -> Tally {
+  claim result.covers(0, total(study.taster_count, study.recipe_count))
+
   // The less that the columns' tasters matter, the more comparisons a line's bounds settle.
   cells = Grid<lanes>.new(study.reordered(study.quietest_first()), layout(study))
   cells.count(0, cells.row_count, thread_count)

@@ -3,6 +3,7 @@
 import ./numbering { sheets_at }
 import ./strength { Strength, exact_spread }
 import ./study { Study }
+import ./tally { Tally }
 
 // The points that the tasters `from..to` give a recipe, in their arrangement with this number.
 pub spec fn total_at(
@@ -48,6 +49,14 @@ pub spec fn family_reaches(study: Study, number: Int, attribute: Int) -> Bool {
   any weaker in 0..attribute + 1 { reaches(study, number, weaker, attribute) }
 }
 
+// Are the tally's hits just those of the arrangements `start..end`?
+pub spec fn has_true_hits(tally: Tally, study: Study, start: Int, end: Int) -> Bool {
+  tally.hits.size == study.attributes.size and every a, hits in tally.hits {
+    hits.alone == range_list(start, end).count(number => reaches(study, number, a, a))
+      and hits.family == range_list(start, end).count(number => family_reaches(study, number, a))
+  }
+}
+
 pub proof fn total_fits(
   study: Study,
   from: Int,
@@ -67,4 +76,28 @@ pub proof fn total_fits(
   prove every t in 0..study.taster_count { 0 <= study.point(t, 0, attribute) <= ranges[t] }
   prove ranges[..to].sum() >= 0 and ranges[to..].sum() >= 0
   if from < to { total_fits(study, from, to - 1, number, recipe, attribute) }
+}
+
+// The totals of two groups of tasters simply add.
+pub proof fn total_splits(
+  study: Study,
+  from: Int,
+  middle: Int,
+  to: Int,
+  number: Int,
+  r: Int,
+  a: Int,
+) {
+  require from <= middle, from <= to, number >= 0, 0 <= r < study.recipe_count
+  decreases to - from
+
+  spec size = numbering.total(middle - from, study.recipe_count)
+  claim total_at(study, from, to, number, r, a)
+    == total_at(study, from, min(middle, to), numbering.reflected(number, size), r, a)
+      + total_at(study, middle, to, number / size, r, a)
+
+  if from < to {
+    numbering.splits(number, middle - from, to - 1 - from, study.recipe_count)
+    total_splits(study, from, middle, to - 1, number, r, a)
+  }
 }

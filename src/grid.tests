@@ -7,8 +7,9 @@ fn study_of(scores: model.Scores) -> Study { Study.new(Panel.parse(model.to_csv(
 fn expect_walked_counts<lanes>(cells: Grid<lanes>, start: Int, end: Int) {
   row_size = cells.column_count * cells.step_count
   walked = walk.count(cells.study, start * row_size, end * row_size)
-  expect cells.count(start, end, thread_count: 3)
-    == Tally { ..walked, hits: walked.hits.map(hits => Hits { family: hits.family }) }
+  counted = cells.count(start, end, thread_count: 3)
+  expect counted.visited == walked.visited
+  expect counted.hits == walked.hits.map(hits => Hits { family: hits.family })
 }
 
 type Narrow = Int where 1 <= it <= 20

@@ -1,6 +1,7 @@
 // Chooses between visiting every arrangement and sampling, and does the one that's chosen.
 import ./batches { Plan }
 import ./exact
+import ./numbering
 import ./sampling
 import ./shuffles { RecipeCount }
 import ./study { Study }
@@ -38,7 +39,21 @@ pub fn choose(request: Request, arrangements: Count?, seed: Int) -> Method {
   }
 }
 
+// How many arrangements or samples a p-value is out of.
+pub spec fn Method.size(self) -> Int {
+  match self {
+    :exact(count) | :sampled(count, _) => count
+  }
+}
+
 pub fn Method.count(self, study: Study, thread_count: ThreadCount) -> Tally {
+  proved require if self is :exact(all) {
+    all == numbering.total(study.taster_count, study.recipe_count)
+  }
+
+  // Each arrangement or sample is visited once, so they're as many as a p-value is out of.
+  claim result.covers(0, @size())
+
   match self {
     :exact(arrangements) => exact.count(study, arrangements, thread_count)
     :sampled(samples, seed) => count_samples(study, samples, seed, thread_count)
@@ -46,6 +61,8 @@ pub fn Method.count(self, study: Study, thread_count: ThreadCount) -> Tally {
 }
 
 fn count_samples(study: Study, samples: Count, seed: Int, thread_count: ThreadCount) -> Tally {
+  claim result.covers(0, samples)
+
   // Making a plan looks at every pair of attributes, which doesn't pay for a few samples.
   if RecipeCount.of(study.recipe_count) is some(recipes) and samples >= study.attributes.size {
     plan = Plan.new(study, recipes)

@@ -77,3 +77,24 @@ pub proof fn none_is_missed(orders: [List<Int>], recipes: Int) {
 
   arrangement_number_is_right(orders, recipes, 0)
 }
+
+// An arrangement is made of one of the first `few` tasters' own, and one of the others'.
+pub proof fn splits(number: Int, few: Int, taster: Int, recipes: Int) {
+  require number >= 0, few >= 0, taster >= 0, recipes >= 0
+  claim sheets_at(number, taster, recipes)
+    == if taster < few {
+      sheets_at(reflected(number, total(few, recipes)), taster, recipes)
+    } else {
+      sheets_at(number / total(few, recipes), taster - few, recipes)
+    }
+
+  if taster < few {
+    total_splits(taster, few - taster, recipes)
+    reflects_digits(number, total(taster, recipes), total(few - taster, recipes))
+    prove total(few - taster, recipes) == factorial(recipes) * total(few - taster - 1, recipes)
+    reflects_order(number / total(taster, recipes), recipes, total(few - taster - 1, recipes))
+  } else {
+    total_splits(few, taster - few, recipes)
+    divides_twice(number, total(few, recipes), total(taster - few, recipes))
+  }
+}

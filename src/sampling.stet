@@ -10,10 +10,15 @@ import ./totals { Totals }
 // Counts the samples numbered `start..end`. A sample depends only on the seed and its own number,
 // so a thread can start at any of them.
 pub fn count(study: Study, seed: Int, start: Int, end: Int) -> Tally {
+  require start <= end
+  claim result.covers(start, end) and result.hits.size == study.attributes.size
+
   var tally = Tally.new(study.attributes.size), totals = Totals.new(study)
   var order = Order.new(study.recipe_count)
   var spreads = List<Spread>.filled(study.attributes.size, 0)
   for sample in start..end {
+    invariant tally.covers(start, sample)
+
     var rng = random.stream(seed, sample)
     totals.clear()
     for taster in 0..study.taster_count {
@@ -22,7 +27,7 @@ pub fn count(study: Study, seed: Int, start: Int, end: Int) -> Tally {
     }
 
     totals.write_spreads(edit spreads)
-    tally.add(study.attributes, spreads)
+    tally.add(sample, study.attributes, spreads)
   }
 
   tally

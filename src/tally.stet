@@ -13,18 +13,55 @@ pub fn Hits.add(edit self, more: Hits) {
 }
 
 // `hits` is in a Study's order, from the weakest attribute to the strongest.
-pub data Tally { visited: Int, hits: List<Hits> }
+pub type Tally {
+  pub readonly visited: Int,
+  pub hits: List<Hits>,
+  numbers: ProofOnly<Numbers>,  // of the arrangements or samples that were visited
+}
+  claim @visited == @numbers.list.size
+
+pub spec data Numbers { list: List<Int> }
+
+pub Tally is Equal {
+  fn equals(self, other: Tally) -> Bool { @visited == other.visited and @hits == other.hits }
+}
+
+// How many times this number was visited.
+pub spec fn Tally.times(self, number: Int) -> Int { @numbers.list.count_of(number) }
+
+// Was each of the numbers `start..end` visited once, and no other?
+pub spec fn Tally.covers(self, start: Int, end: Int) -> Bool {
+  @visited == end - start and every n: Int { @times(n) == Int(start <= n < end) }
+}
 
 pub fn Tally.new(attribute_count: Size) -> Tally {
-  Tally { visited: 0, hits: List.filled(attribute_count, Hits {}) }
+  claim result.covers(0, 0)
+  claim result.hits.size == attribute_count and every hits in result.hits { hits == Hits {} }
+
+  Tally {
+    visited: 0,
+    hits: List.filled(attribute_count, Hits {}),
+    numbers: proof_only(Numbers { list: [] }),
+  }
+}
+
+// Notes some visits, whose hits are the caller's to add.
+pub inline fn Tally.visit(edit self, count: Int, numbers: ProofOnly<Numbers>) {
+  proved require count == numbers.list.size
+  claim @visited == old @visited + count and identical(@hits, old @hits)
+  claim every n: Int { @times(n) == (old self).times(n) + numbers.list.count_of(n) }
+
+  @numbers = proof_only(Numbers { list: @numbers.list + numbers.list })
+  @visited += count
 }
 
 // Counts one arrangement, given each attribute's spread in it.
-pub fn Tally.add(edit self, attributes: [Attribute], spreads: [Spread]) {
+pub fn Tally.add(edit self, number: Int, attributes: [Attribute], spreads: [Spread]) {
   require attributes.size == @hits.size, spreads.size == @hits.size
 
   // The arrangement is counted once, for just the attributes whose real strength it ties or beats.
   claim @visited == old @visited + 1 and @hits.size == old @hits.size
+  claim every n: Int { @times(n) == (old self).times(n) + Int(n == number) }
   claim every i in 0..@hits.size { is_counted((old @hits)[i], @hits[i], attributes, spreads, i) }
 
   var strongest = Strength { spread: 0, scale: 1 }
@@ -43,7 +80,7 @@ pub fn Tally.add(edit self, attributes: [Attribute], spreads: [Spread]) {
     })
   }
 
-  @visited += 1
+  @visit(1, proof_only(Numbers { list: [number] }))
 }
 
 spec fn strength_at(attributes: [Attribute], spreads: [Spread], i: Int) -> Strength {
@@ -66,7 +103,13 @@ spec fn is_counted(
 // Adds the counts for other arrangements of the same study.
 pub fn Tally.merge(edit self, other: Tally) {
   require other.hits.size == @hits.size
+  claim @visited == old @visited + other.visited and @hits.size == old @hits.size
+  claim every n: Int { @times(n) == (old self).times(n) + other.times(n) }
+  claim every i, more in other.hits {
+    @hits[i].alone == (old @hits)[i].alone + more.alone
+      and @hits[i].family == (old @hits)[i].family + more.family
+  }
 
-  @visited += other.visited
+  @visit(other.visited, other.numbers)
   for i, more in other.hits { @hits[i].add(more) }
 }

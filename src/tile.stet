@@ -6,7 +6,7 @@ import ./edge { Edge, side }
 import ./keys { Level, offset, term }
 import ./lines { Lines, line_count, next_line }
 import ./study { Study }
-import ./tally { Hits, Tally }
+import ./tally { Hits }
 
 // How many keys fill a vector.
 const width = 32
@@ -63,24 +63,24 @@ pub fn KeyCounter.new<lanes>(
 }
 
 pub KeyCounter<lanes> is Counter {
-  fn count_band(edit self, rows: Edge<side>, edit tally: Tally) {
+  fn start_band(edit self, rows: Edge<side>) {
     strip = @strip
     write_terms(rows, strip.columns, strip.column_squares, edit @row_terms)
-    for tile, steps in strip.steps {
-      @lines.plan(rows, steps)
-      @count_tile(tile, rows, steps)
-      tally.visited += rows.count * steps.count * strip.columns.count
-    }
-
-    @flush(edit tally)
   }
+
+  fn add_tile(edit self, tile: Size, rows: Edge<side>, steps: Edge<side>) {
+    @lines.plan(rows, steps)
+    @count_tile(tile, rows, steps)
+  }
+
+  fn finish_band(edit self, edit hits: [Hits]) { @flush(edit hits) }
 }
 
-simd fn KeyCounter.flush<lanes>(edit self, edit tally: Tally) {
+simd fn KeyCounter.flush<lanes>(edit self, edit totals: [Hits]) {
   for attribute, edit hits in @hits {
     var sum: u32 = 0
     for count in hits[..@strip.columns.count] { sum +%= count }
-    tally.hits[attribute].add(Hits { family: sum + @other_hits[attribute] })
+    totals[attribute].add(Hits { family: sum + @other_hits[attribute] })
     (hits, @other_hits[attribute]) = ([0; lanes], 0)
   }
 }

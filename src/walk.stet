@@ -1,9 +1,9 @@
 // Steps through arrangements in order, and keeps their totals up to date.
 import ./arrangement { Arrangement, is_swap }
-import ./extremes { family_reaches, reaches, spread_at, total_at, total_fits }
+import ./extremes { family_reaches, has_true_hits, reaches, spread_at, total_at, total_fits }
 import ./numbering { sheets_at }
 import ./study { Study }
-import ./tally { Hits, Tally }
+import ./tally { Tally }
 import ./totals { Totals }
 import ./strength { Spread }
 
@@ -20,15 +20,46 @@ pub inline fn each_totals(
   require from <= to <= study.taster_count, 0 <= start <= end
 
   if start == end { return }
-  var current = Arrangement.at(to - from, study.recipe_count, start)
-  var totals = totals_of(study, from, current)
+  var walker = Walker.new(study, from, to, start)
   for number in start..end {
-    invariant current.number == max(number - 1, start)
-      and is_walking(study, from, to, current, totals)
+    invariant walker.next == number and walker.is_of(study, from, to)
 
-    if number > start { step(study, from, edit current, edit totals) }
-    visit(number, totals)
+    walker.advance(study)
+    visit(number, walker.totals)
   }
+}
+
+// A place among the arrangements of some tasters.
+pub type Walker {
+  pub readonly next: Int,  // the number that `advance` goes to
+  pub readonly totals: Totals,
+  pub readonly from: Size,
+  pub readonly to: Size,
+  current: Arrangement,
+}
+  claim @current.number <= @next <= @current.number + 1
+
+pub spec fn Walker.is_of(self, study: Study, from: Int, to: Int) -> Bool {
+  @from == from and @to == to and is_walking(study, from, to, @current, @totals)
+}
+
+pub fn Walker.new(study: Study, from: Size, to: Size, start: Int) -> Walker {
+  require from <= to <= study.taster_count
+  claim result.next == start and result.is_of(study, from, to)
+
+  current = Arrangement.at(to - from, study.recipe_count, start)
+  Walker { next: start, totals: totals_of(study, from, current), from, to, current }
+}
+
+pub inline fn Walker.advance(edit self, study: Study) {
+  proved require @is_of(study, @from, @to)
+  claim @next == old @next + 1 and @is_of(study, old @from, old @to)
+
+  // The totals depend only on the number, and not on where the walk began.
+  claim @totals.are_of(study, @from, @to, old @next)
+
+  if @current.number < @next { step(study, @from, edit @current, edit @totals) }
+  @next += 1
 }
 
 spec fn is_walking(study: Study, from: Int, to: Int, current: Arrangement, totals: Totals) -> Bool {
@@ -125,14 +156,12 @@ proof fn total_after_swap(
 // Counts the arrangements `start..end`, one at a time and in integers.
 pub fn count(study: Study, start: Int, end: Int) -> Tally {
   // Each count is just how many of those arrangements tie or beat the real strength.
-  claim result.visited == end - start and result.hits.size == study.attributes.size
-  claim every a, hits in result.hits { are_hits(hits, study, a, start, end) }
+  claim result.covers(start, end) and has_true_hits(result, study, start, end)
 
   var tally = Tally.new(study.attributes.size)
   var spreads = List<Spread>.filled(study.attributes.size, 0)
   each_totals(study, 0, study.taster_count, start, end, (number, totals) => {
-    invariant tally.visited == number - start and tally.hits.size == study.attributes.size
-    invariant every a, hits in tally.hits { are_hits(hits, study, a, start, number) }
+    invariant tally.covers(start, number) and has_true_hits(tally, study, start, number)
 
     totals.write_spreads(edit spreads)
     prove every a, spread in spreads { spread == spread_at(study, number, a) } by {
@@ -141,7 +170,7 @@ pub fn count(study: Study, start: Int, end: Int) -> Tally {
     }
 
     spec before = tally.hits
-    tally.add(study.attributes, spreads)
+    tally.add(number, study.attributes, spreads)
     prove every a, hits in tally.hits {
       hits.alone == before[a].alone + Int(reaches(study, number, a, a))
         and hits.family == before[a].family + Int(family_reaches(study, number, a))
@@ -149,12 +178,4 @@ pub fn count(study: Study, start: Int, end: Int) -> Tally {
   })
 
   tally
-}
-
-pub spec fn are_hits(hits: Hits, study: Study, attribute: Int, start: Int, end: Int) -> Bool {
-  require 0 <= attribute < study.attributes.size
-
-  hits.alone == range_list(start, end).count(number => reaches(study, number, attribute, attribute))
-    and hits.family
-      == range_list(start, end).count(number => family_reaches(study, number, attribute))
 }

@@ -14,8 +14,9 @@ fn count_all(study: Study) -> Tally {
 // The differences are 1, 2 and 3, so the sums are ±6, ±4, ±2, 0 and 0.
 test "a case that's worked by hand" {
   scores: model.Scores = [[[0, 1], [1, 0]], [[0, 0], [2, 2]], [[0, 0], [3, 3]]]
-  expect count_all(Study.new(Panel.parse(model.to_csv(scores))))
-    == Tally { visited: 8, hits: [Hits { alone: 4, family: 4 }, Hits { alone: 2, family: 4 }] }
+  tally = count_all(Study.new(Panel.parse(model.to_csv(scores))))
+  expect tally.visited == 8
+  expect tally.hits == [Hits { alone: 4, family: 4 }, Hits { alone: 2, family: 4 }]
 }
 
 test "tenths that floats would round still tie" {

@@ -127,3 +127,40 @@ proof fn arrangement_number_is_right(orders: [List<Int>], recipes: Int, above: I
     prove sheets_at(number, last, recipes) == orders[last]
   }
 }
+
+pub proof fn total_splits(first: Int, rest: Int, recipes: Int) {
+  claim if first >= 0 and rest >= 0 {
+    total(first + rest, recipes) == total(rest, recipes) * total(first, recipes)
+  }
+
+  if first >= 0 and rest >= 0 { power_of_sum(factorial(recipes), first, rest) }
+}
+
+// Reflecting a number as a whole reflects each of its digits.
+proof fn reflects_digits(n: Int, a: Int, b: Int) {
+  require n >= 0, a >= 1, b >= 1
+  claim reflected(n, a * b) / a == reflected(n / a, b)
+  claim reflected(reflected(n, a * b), a) == reflected(n, a)
+
+  divides_twice(n, a, b)
+  (high, middle, low) = (n / a / b, n / a % b, n % a)
+  if high % 2 == 0 {
+    has_digits(reflected(n, a * b), middle, a, low)
+    prove n / a == 2 * (high / 2 * b) + middle
+  } else {
+    has_digits(reflected(n, a * b), b - 1 - middle, a, a - 1 - low)
+    prove n / a == 2 * (high / 2 * b) + b + middle
+  }
+}
+
+proof fn reflects_order(n: Int, size: Int, above: Int) {
+  require n >= 0, size >= 0, above >= 1
+  decreases size
+  claim plain_change(reflected(n, factorial(size) * above), size) == plain_change(n, size)
+
+  if size > 0 {
+    prove factorial(size) * above == size * (factorial(size - 1) * above)
+    reflects_digits(n, size, factorial(size - 1) * above)
+    reflects_order(n / size, size - 1, above)
+  }
+}
