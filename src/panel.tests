@@ -1,3 +1,6 @@
+import random
+import ./model
+
 fn complaint(text: Str) -> Text {
   _ = Panel.parse(text) catch e { return e.message }
   "accepted"
@@ -45,4 +48,40 @@ test "a score is never rounded or guessed" {
 
 test "a quote that isn't closed is refused" {
   expect complaint("taster,recipe,x\nt,\"A,1\n") == "line 2: a quote isn't closed"
+}
+
+type Damage = missing_row | repeated_row | missing_score | unreadable_score
+
+test "a panel that's damaged anywhere is refused" (seed: u32, damage: Damage) {
+  var rng = random.new(seed)
+  (tasters, recipes, attributes) = (2 + rng.below(3), 2 + rng.below(3), 1 + rng.below(3))
+  scores = model.random_scores(seed, tasters, recipes, attributes, levels: 9)
+  text = model.to_csv(scores)
+  var rows = text.lines().map(line => line.split(',').list())
+  rng.shuffle(edit rows[1..])
+
+  // In any order of rows, each score goes to its own taster and recipe.
+  panel = Panel.parse(rows.map(row => row.join(",")).join("\n"))
+  for t, sheets in scores {
+    for r, sheet in sheets {
+      taster = panel.tasters.find("t{t}") else panic("no taster is lost")
+      recipe = panel.recipes.find("r{r}") else panic("no recipe is lost")
+      for a, score in sheet { expect panel.score(taster, recipe, a) == Billionths(score) }
+    }
+  }
+
+  (row, column) = (1 + rng.below(tasters * recipes), 2 + rng.below(attributes))
+  match damage {
+    :missing_row => _ = rows.remove(row)
+    :repeated_row => rows.insert(1 + rng.below(rows.size), rows[row])
+    :missing_score => rows[row][column] = ""
+    :unreadable_score => rows[row][column] = "n/a"
+  }
+
+  expect complaint(rows.map(cells => cells.join(",")).join("\n")).contains(match damage {
+    :missing_row => "has no scores for"
+    :repeated_row => "has already scored"
+    :missing_score => "is missing"
+    :unreadable_score => "not a number"
+  })
 }
