@@ -1,10 +1,45 @@
 // Turns counts into p-values and verdicts.
 import ./method { Method }
-import ./tally { Hits }
+import ./study { Study }
+import ./tally { Hits, Tally }
 
 // The accepted chance of reporting any difference that isn't there.
 pub type Fraction = Decimal(9)
 pub type Alpha = Fraction where 0 < it < 1, "must be above 0 and below 1"
+
+// What the test found for the attribute in one of the panel's columns.
+pub data Finding { column: Size, count: Int, adjusted: Int, verdict: Verdict }
+
+// The strongest attribute comes first.
+pub fn list(study: Study, method: Method, tally: Tally, alpha: Alpha) -> List<Finding> {
+  require tally.hits.size == study.attributes.size
+
+  // Each attribute has its own counts, and the verdict on its adjusted one.
+  claim result.size == study.attributes.size
+  claim every a, attribute in study.attributes {
+    finding = result[result.size - 1 - a]
+    finding.column == attribute.column
+      and finding.count == tally.hits[a].alone
+      and finding.adjusted == adjusted_counts(tally.hits)[a]
+      and finding.verdict == verdict(method, finding.adjusted, alpha)
+  }
+
+  // No difference looks more convincing than it does alone, or than a stronger one does.
+  claim every i, finding in result {
+    finding.adjusted >= finding.count and every j in 0..i { finding.adjusted >= result[j].adjusted }
+  }
+
+  adjusted = adjusted_counts(tally.hits)
+  List.filled_by(adjusted.size, i => {
+    a = adjusted.size - 1 - i
+    Finding {
+      column: study.attributes[a].column,
+      count: tally.hits[a].alone,
+      adjusted: adjusted[a],
+      verdict: verdict(method, adjusted[a], alpha),
+    }
+  })
+}
 
 // The last step of Westfall and Young's method: no attribute may look more convincing than a
 // stronger one. Both lists run from the weakest attribute to the strongest.
@@ -31,6 +66,8 @@ pub fn adjusted_counts(hits: [Hits]) -> List<Int> {
 pub data PValue { extreme: i128, out_of: i128 } where 1 <= extreme <= out_of <= 1 << 64
 
 pub fn p_value(method: Method, hits: Int) -> PValue {
+  claim if method is :exact(all) { result.extreme == hits and result.out_of == all }
+
   // An estimate is never 0, and never below the share of its samples that were as extreme.
   claim if method is :sampled(samples, _) and hits >= 0 {
     result.extreme > 0 and result.extreme * samples >= hits * result.out_of
@@ -53,6 +90,11 @@ pub fn verdict(method: Method, adjusted_hits: Int, alpha: Alpha) -> Verdict {
     result == if adjusted_hits * 1_000_000_000 <= alpha.units * all { :yes } else { :no }
   }
 
+  // An estimate never says yes if its p-value is above alpha, or no if it isn't.
+  claim if method is :sampled(samples, _) and result != :unclear {
+    (result == :yes) == ((adjusted_hits + 1) * 1_000_000_000 <= alpha.units * (samples + 1))
+  }
+
   if method is :sampled(samples, _) and is_too_close(adjusted_hits, samples, alpha) {
     return :unclear
   }
@@ -71,10 +113,25 @@ fn PValue.is_within(self, alpha: Alpha) -> Bool {
   @extreme * Fraction(1).units <= alpha.units * @out_of
 }
 
-// Three significant digits. It rounds up, so that a difference never looks surer than it is.
 pub fn PValue.text(self) -> Text {
-  var places = 0, unit: i128 = 1
-  while @extreme * unit < 100 * @out_of { (places, unit) = (places + 1, unit * 10) }
-  digits = (@extreme * unit + @out_of - 1) / @out_of
+  Rounded { digits, places, unit } = @rounded()
   "{digits / unit}.{Int(digits % unit).zero_pad(places)}"
+}
+
+// The number `digits / unit`.
+data Rounded { digits: i128, places: Int, unit: i128 }
+
+fn PValue.rounded(self) -> Rounded {
+  // It has three significant digits, and rounds up, so a difference never looks surer than it is.
+  claim result.digits >= 100 and result.unit == 10.power(result.places)
+  claim (result.digits - 1) * @out_of < @extreme * result.unit <= result.digits * @out_of
+
+  var places = 0, unit: i128 = 1
+  while @extreme * unit < 100 * @out_of {
+    invariant places >= 0 and unit == 10.power(places)
+
+    (places, unit) = (places + 1, unit * 10)
+  }
+
+  Rounded { digits: (@extreme * unit + @out_of - 1) / @out_of, places, unit }
 }

@@ -36,6 +36,18 @@ fn read_panel(file: cli.FileOrDash?) -> Panel {
 }
 
 fn run(options: Options) -> Text {
+  // The report is on the panel that was read, by the method and at the alpha that were asked for.
+  claim before report.report(shown, counted, used, _, alpha) {
+    last read_panel returned read_one
+      and identical(read_one, shown)
+      and last Study.new(source) returned made
+      and identical(source, shown)
+      and identical(made, counted)
+      and alpha == options.alpha
+      and (not options.exact or used is :exact(_))
+      and if options.samples is some(samples) { used == :sampled(samples, options.seed) }
+  }
+
   panel = read_panel(options.file)
   study = Study.new(panel)
   arrangements = arrangement.count(study.taster_count, study.recipe_count)
@@ -49,6 +61,9 @@ fn report_error(exit_code: u8, message: Str) -> u8 {
 }
 
 fn main() -> u8 {
+  // A panel that's refused never gets an answer.
+  claim before io.with_stdout { run returned _ and Panel.parse never failed }
+
   options = cli.read<Options>("tastetest") catch e { return cli.report(e) }
   output = run(options) catch e {
     return match e {

@@ -1,59 +1,125 @@
 // Lays out the results, with the strongest attribute first.
 import unicode
-import ./findings { Alpha, Verdict }
+import ./findings { Alpha, Finding }
 import ./method { Method }
+import ./numbering
 import ./panel { Billionths, Panel }
 import ./study { Study }
 import ./tally { Tally }
 
 pub fn report(panel: Panel, study: Study, method: Method, tally: Tally, alpha: Alpha) -> Text {
-  adjusted = findings.adjusted_counts(tally.hits)
-  verdicts = adjusted.map(hits => findings.verdict(method, hits, alpha))
+  // What was visited is just what the p-values are out of, which for an exact answer is everything.
+  proved require tally.covers(0, method.size())
+  proved require if method is :exact(all) {
+    all == numbering.total(panel.tasters.size, panel.recipes.size)
+  }
+
+  // It has these four parts, and nothing else.
+  spec found = findings.list(study, method, tally, alpha)
+  claim result
+    == heading(study)
+      + describe(method, method.size())
+      + aligned(table_of(panel, method, found))
+      + conclusion(method, found, alpha)
+
+  all = findings.list(study, method, tally, alpha)
+  heading(study)
+    + describe(method, tally.visited)
+    + aligned(table_of(panel, method, all))
+    + conclusion(method, all, alpha)
+}
+
+fn heading(study: Study) -> Text {
+  tasters = study.taster_count.with_noun("taster", "tasters")
+  attributes = study.attributes.size.with_noun("attribute", "attributes")
+  "{tasters}, {study.recipe_count} recipes, {attributes}\n"
+}
+
+fn describe(method: Method, visited: Int) -> Text {
+  claim match method {
+    :exact(_) => result.starts_with("Exact: all {visited.with_commas()} ")
+    :sampled(_, _) => result.starts_with("Estimate: a sample of {visited.with_commas()} ")
+  }
+
+  count = visited.with_commas()
+  match method {
+    :exact(_) => "Exact: all {count} arrangements were counted.\n"
+    :sampled(_, seed) => "Estimate: a sample of {count} was counted (seed {seed}).\n"
+  }
+}
+
+fn table_of(panel: Panel, method: Method, found: [Finding]) -> List<List<Text>> {
+  // Each attribute's name is beside its own figures, and each figure is below its own title.
+  claim result.size == found.size + 1
+  claim every i, finding in found { shows(result[0], result[i + 1], panel, method, finding) }
 
   var rows: List<List<Text>> = [
     ["attribute"] + panel.recipes + ["count", "p", "adj. count", "adj. p", "holds up"],
   ]
-  for i, attribute in reverse study.attributes {
-    var row: List<Text> = [panel.attributes[attribute.column]]
-    for recipe in 0..panel.recipes.size { row.push(mean(panel, recipe, attribute.column)) }
-    for hits in [tally.hits[i].alone, adjusted[i]] {
-      row.append([hits.with_commas(), p_text(method, hits)])
-    }
+  spec titles = rows[0]
+  for done, next in found {
+    invariant rows.size == done + 1 and rows[0] == titles
+    invariant every i in 0..done { shows(titles, rows[i + 1], panel, method, found[i]) }
 
-    row.push(verdicts[i].name)
-    rows.push(row)
+    rows.push(row_of(panel, method, next))
   }
 
+  rows
+}
+
+spec fn shows(titles: [Text], row: [Text], panel: Panel, method: Method, finding: Finding) -> Bool {
+  at = 1 + panel.recipes.size
+  titles.size == at + 5
+    and row.size == at + 5
+    and titles[0] == "attribute"
+    and panel.attributes.get(finding.column) == row[0]
+    and titles[at] == "count"
+    and row[at] == decimal_with_commas(finding.count)
+    and titles[at + 1] == "p"
+    and p_cell(method, finding.count) == row[at + 1]
+    and titles[at + 2] == "adj. count"
+    and row[at + 2] == decimal_with_commas(finding.adjusted)
+    and titles[at + 3] == "adj. p"
+    and p_cell(method, finding.adjusted) == row[at + 3]
+    and titles[at + 4] == "holds up"
+    and row[at + 4] == finding.verdict.name
+}
+
+// To a proof, this is none if the call would panic.
+fn p_cell(method: Method, hits: Int) -> Text? { p_text(method, hits) }
+
+fn row_of(panel: Panel, method: Method, finding: Finding) -> List<Text> {
+  means = List.filled_by(panel.recipes.size, recipe => mean(panel, recipe, finding.column))
+  figures: List<Text> = [
+    finding.count.with_commas(),
+    p_text(method, finding.count),
+    finding.adjusted.with_commas(),
+    p_text(method, finding.adjusted),
+    finding.verdict.name,
+  ]
+  [panel.attributes[finding.column]] + means + figures
+}
+
+// The table, with a blank line above and below it.
+fn aligned(rows: [List<Text>]) -> Text {
   alignments: List<unicode.Align> = [:left] + List.filled(rows[0].size - 2, unicode.Align.right)
-  tasters = study.taster_count.with_noun("taster", "tasters")
-  attributes = study.attributes.size.with_noun("attribute", "attributes")
-  """
-    {tasters}, {study.recipe_count} recipes, {attributes}
-    {describe(method, tally.visited)}
-
-    {unicode.format_table(rows, alignments)}
-    {conclusion(method, verdicts, alpha)}
-    """
+  "\n{unicode.format_table(rows, alignments)}\n"
 }
 
-fn describe(method: Method, visited: Int) -> Text {
-  match method {
-    :exact(_) => "Exact: all {visited.with_commas()} arrangements were counted."
-    :sampled(_, seed) => "Estimate: a sample of {visited.with_commas()} was counted (seed {seed})."
-  }
-}
-
-// Every estimate is marked, so that it's still labeled when one row is quoted by itself.
 fn p_text(method: Method, hits: Int) -> Text {
+  // Every estimate is marked, so that it's still labeled when one row is quoted by itself.
+  claim if method is :sampled(_, _) { result == "~{findings.p_value(method, hits).text()}" }
+  claim if method is :exact(_) { result == findings.p_value(method, hits).text() }
+
   text = findings.p_value(method, hits).text()
   if method is :exact(_) { text } else { "~{text}" }
 }
 
-fn conclusion(method: Method, verdicts: [Verdict], alpha: Alpha) -> Text {
-  holding = verdicts.count(verdict => verdict == :yes)
-  unclear = verdicts.count(verdict => verdict == :unclear)
+fn conclusion(method: Method, found: [Finding], alpha: Alpha) -> Text {
+  holding = found.count(finding => finding.verdict == :yes)
+  unclear = found.count(finding => finding.verdict == :unclear)
   level = alpha.text().without_trailing_zeros()
-  attributes = verdicts.size.with_noun("attribute", "attributes")
+  attributes = found.size.with_noun("attribute", "attributes")
   label = if method is :exact(_) { "" } else { " (estimate)" }
   var text = "Differences that hold up at {level}, allowing for {attributes}: {holding}{label}\n"
   if unclear > 0 {
