@@ -66,9 +66,36 @@ pub fn Plan.new(study: Study, recipe_count: RecipeCount) -> Plan {
 }
 
 fn Cutoff.new(gap: Gap, error: F64) -> Cutoff {
+  require 1e-6 <= error <= 1e-5, gap.highest_miss.abs() <= 1e19, 0.0 <= gap.lowest_hit <= 1e19
+  claim result.maybe <= result.sure
+
+  // A float that's as close as it should be never drops a tie, and never makes a miss sure.
+  claim every rounded: F32 {
+    every strength: F64 {
+      if is_near(rounded, strength, error) and strength >= gap.lowest_hit {
+        rounded >= result.maybe
+      }
+    }
+  }
+
+  claim every rounded: F32 {
+    every strength: F64 {
+      if is_near(rounded, strength, error) and strength <= gap.highest_miss {
+        rounded < result.sure
+      }
+    }
+  }
+
   maybe = F32(gap.lowest_hit * (1.0 - error))
-  above_misses = F32(gap.highest_miss * (1.0 + error)).nextafter(F32.infinity())
+  above_misses = F32(gap.highest_miss * (1.0 + error) + 1e-30)
   Cutoff { maybe, sure: if above_misses > maybe { above_misses } else { maybe } }
+}
+
+// No ratio of two Ints is between 0 and 1e-19. The 1e-7 leaves room to round a cutoff to an F32.
+fn is_near(rounded: F32, strength: F64, error: F64) -> Bool {
+  if strength == 0.0 { return rounded == 0.0 }
+  1e-19 <= strength <= 1e19
+    and strength * (1.0 - error + 1e-7) <= F64(rounded) <= strength * (1.0 + error - 1e-7)
 }
 
 fn planes_of(study: Study, attribute: Size, team_size: Size) -> List<Plane> {
@@ -315,6 +342,12 @@ inline fn Lookups.write_totals<count>(
 }
 
 inline fn Cutoff.hits(self, strengths: [F32; lanes], edit doubted: u64) -> u64 {
+  // A lane is a hit only if it's sure, and it's doubted if it's neither that nor surely a miss.
+  claim every k, strength in strengths {
+    has_bit(result, k) == (strength >= @sure)
+      and if has_bit(old doubted, k) or @maybe <= strength < @sure { has_bit(doubted, k) }
+  }
+
   sure = masks.bitmask_x64(k => strengths[k] >= @sure)
   if @maybe < @sure {
     doubted |= sure ^ masks.bitmask_x64(k => strengths[k] >= @maybe)

@@ -26,3 +26,11 @@ test "every strength is on the side of a gap that its exact ratio is" (
 fn expect_side(gap: Gap, strength: F64, is_hit: Bool) {
   expect (strength >= gap.lowest_hit) == is_hit and (strength <= gap.highest_miss) != is_hit
 }
+
+// The spread that the first attribute would need, to reach the second, doesn't fit in an Int.
+test "an attribute on a huge scale has a gap below a far stronger one" {
+  scores: model.Scores =
+    List.filled_by(40, t => [[0, 0], [if t == 0 { 999_999_999 } else { 1 }, 1]])
+  gap = find_gaps(Study.new(Panel.parse(model.to_csv(scores))))[1].family
+  expect gap.lowest_hit == 40.0 and (gap.highest_miss - 40.0).abs() < 1e-12
+}

@@ -1,5 +1,7 @@
 // Says which arrangements are at least as extreme as the real one, in exact integers. It's only for
 // claims, and none of it is compiled.
+part proofs/extremes
+
 import ./numbering { sheets_at }
 import ./strength { Strength, exact_spread }
 import ./study { Study }
@@ -22,14 +24,19 @@ pub spec fn total_at(
   total_at(study, from, to - 1, number, recipe, attribute) + study.point(to - 1, sheet, attribute)
 }
 
+// Each recipe's total from the first `tasters`.
+pub spec fn totals_at(study: Study, tasters: Int, number: Int, attribute: Int) -> List<Int> {
+  require number >= 0
+
+  range_list(0, study.recipe_count).map(r => total_at(study, 0, tasters, number, r, attribute))
+}
+
 pub spec fn spread_at(study: Study, number: Int, attribute: Int) -> Int {
   opaque
 
   require number >= 0
 
-  exact_spread(range_list(0, study.recipe_count).map(recipe => {
-    total_at(study, 0, study.taster_count, number, recipe, attribute)
-  }))
+  exact_spread(totals_at(study, study.taster_count, number, attribute))
 }
 
 // In this arrangement, does `attribute` tie or beat the real strength of `target`?
@@ -54,50 +61,5 @@ pub spec fn has_true_hits(tally: Tally, study: Study, start: Int, end: Int) -> B
   tally.hits.size == study.attributes.size and every a, hits in tally.hits {
     hits.alone == range_list(start, end).count(number => reaches(study, number, a, a))
       and hits.family == range_list(start, end).count(number => family_reaches(study, number, a))
-  }
-}
-
-pub proof fn total_fits(
-  study: Study,
-  from: Int,
-  to: Int,
-  number: Int,
-  recipe: Int,
-  attribute: Int,
-) {
-  require 0 <= from <= to <= study.taster_count, number >= 0
-  require 0 <= recipe < study.recipe_count, 0 <= attribute < study.attributes.size
-  decreases to - from
-
-  spec ranges = study.ranges[attribute]
-  claim 0 <= total_at(study, from, to, number, recipe, attribute) <= ranges[..to].sum()
-  claim ranges[..to].sum() <= study.attributes[attribute].reach <= 1 << 30
-
-  prove every t in 0..study.taster_count { 0 <= study.point(t, 0, attribute) <= ranges[t] }
-  prove ranges[..to].sum() >= 0 and ranges[to..].sum() >= 0
-  if from < to { total_fits(study, from, to - 1, number, recipe, attribute) }
-}
-
-// The totals of two groups of tasters simply add.
-pub proof fn total_splits(
-  study: Study,
-  from: Int,
-  middle: Int,
-  to: Int,
-  number: Int,
-  r: Int,
-  a: Int,
-) {
-  require from <= middle, from <= to, number >= 0, 0 <= r < study.recipe_count
-  decreases to - from
-
-  spec size = numbering.total(middle - from, study.recipe_count)
-  claim total_at(study, from, to, number, r, a)
-    == total_at(study, from, min(middle, to), numbering.reflected(number, size), r, a)
-      + total_at(study, middle, to, number / size, r, a)
-
-  if from < to {
-    numbering.splits(number, middle - from, to - 1 - from, study.recipe_count)
-    total_splits(study, from, middle, to - 1, number, r, a)
   }
 }

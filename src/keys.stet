@@ -62,6 +62,32 @@ pub fn Keys.new(study: Study) -> Keys {
 // No squared distance lies between `miss` and `hit`. If they're far enough apart, nothing is left
 // in doubt.
 fn Level.new(miss: F64, hit: F64, error: F64) -> Level {
+  require miss.abs() <= 1e7, 0.0 <= hit <= 65_001.0, miss <= 65_001.0, 0.01 <= error < 1.0
+  claim identical(result.square, hit) and result.maybe <= result.sure
+
+  // A key that's as close as it should be never drops a tie, and never makes a miss sure.
+  claim every key: u16 {
+    every square: F64 {
+      if is_key_for(key, square, error) and square >= hit { key >= result.maybe }
+    }
+  }
+
+  claim every key: u16 {
+    every square: F64 {
+      if is_key_for(key, square, error) and square <= miss { key < result.sure }
+    }
+  }
+
+  // Nor does a squared distance in F32s.
+  claim every rounded: F32 {
+    every square: F64 {
+      if is_near(rounded, square, error) {
+        (if square >= hit { rounded >= result.maybe_square })
+          and if square <= miss { rounded < result.sure_square }
+      }
+    }
+  }
+
   maybe = lowest_key_above(hit - error + F64(bias - 3))
   Level {
     square: hit,
@@ -72,7 +98,20 @@ fn Level.new(miss: F64, hit: F64, error: F64) -> Level {
   }
 }
 
+// The thousandth leaves room for the F64s' own rounding.
+pub fn is_key_for(key: u16, square: F64, error: F64) -> Bool {
+  0.0 <= square <= 65_001.0
+    and square + F64(bias - 3) - error + 0.001 <= F64(key) <= square + F64(bias) + error - 0.001
+}
+
+// The hundredth leaves room to round a level to an F32.
+pub fn is_near(rounded: F32, square: F64, error: F64) -> Bool {
+  0.0 <= square <= 65_001.0 and square - error + 0.01 <= F64(rounded) <= square + error - 0.01
+}
+
 fn lowest_key_above(value: F64) -> u16 {
+  claim F64(result) > value and (result == 0 or F64(result) <= value + 1.0001)
+
   if value < 0.0 { 0 } else { u16(1 + (value.to_int() else panic("a strength is finite"))) }
 }
 
@@ -104,3 +143,25 @@ pub const offset: F32 = 65_536
 
 // Rounds down a term, which is always within these limits.
 pub inline fn term(sum: F32) -> u16 { u16.wrap(sum.to_int_clamped(0, 1 << 18)) }
+
+// The terms may wrap, but their sum loses less than 1 for each, and never gains.
+pub proof fn terms_add_up(row: F32, step: F32, line: F32) {
+  require 0.0 <= row <= 262_144.0, 0.0 <= step <= 262_144.0, 0.0 <= line <= 262_144.0
+
+  spec sum = F64(row) + F64(step) + F64(line) - 2.0 * F64(offset)
+
+  require 3.001 <= sum <= 65_535.0
+
+  claim sum - 3.0001 <= F64(term(row) +% term(step) +% term(line)) <= sum + 0.0001
+
+  (a, b, c) = (
+    row.to_int_clamped(0, 1 << 18),
+    step.to_int_clamped(0, 1 << 18),
+    line.to_int_clamped(0, 1 << 18),
+  )
+  prove F64(a) <= F64(row) <= F64(a) + 1.0
+  prove F64(b) <= F64(step) <= F64(b) + 1.0
+  prove F64(c) <= F64(line) <= F64(c) + 1.0
+  prove 0 <= a + b + c - 131_072 <= 65_535
+  prove Int(term(row) +% term(step) +% term(line)) == a + b + c - 131_072
+}

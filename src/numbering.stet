@@ -52,6 +52,13 @@ pub proof fn zero_has_the_real_labels(taster: Int, recipes: Int) {
   if recipes > 0 { zero_has_the_real_labels(taster, recipes - 1) }
 }
 
+pub proof fn each_sheet_is_used_once(number: Int, taster: Int, recipes: Int) {
+  require number >= 0, recipes >= 0
+  claim is_permutation(sheets_at(number, taster, recipes), range_list(0, recipes))
+
+  change_is_permutation(number / total(taster, recipes), recipes)
+}
+
 // No arrangement has two numbers.
 pub proof fn none_is_repeated(tasters: Int, recipes: Int, a: Int, b: Int) {
   require tasters >= 0, recipes >= 0

@@ -39,6 +39,34 @@ pub type Study {
     }
   }
 
+  // The real spread is that of the totals with the real labels.
+  claim every a, attribute in @attributes {
+    attribute.observed.spread == exact_spread(@real_totals(a))
+  }
+
+pub spec fn Study.real_totals(self, attribute: Int) -> List<Int> {
+  range_list(0, @recipe_count).map(recipe => @given_to(recipe, attribute).sum())
+}
+
+// The points that each taster really gave a recipe.
+pub spec fn Study.given_to(self, recipe: Int, attribute: Int) -> List<Int> {
+  range_list(0, @taster_count).map(taster => @point(taster, recipe, attribute))
+}
+
+// One taster's points, by sheet.
+pub spec fn Study.given_by(self, taster: Int, attribute: Int) -> List<Int> {
+  range_list(0, @recipe_count).map(sheet => @point(taster, sheet, attribute))
+}
+
+// All the points of the first `tasters`.
+pub spec fn Study.all_points(self, tasters: Int, attribute: Int) -> Int {
+  if tasters <= 0 {
+    0
+  } else {
+    @all_points(tasters - 1, attribute) + @given_by(tasters - 1, attribute).sum()
+  }
+}
+
 // The points on one of a taster's sheets for an attribute.
 pub spec fn Study.point(self, taster: Int, sheet: Int, attribute: Int) -> Int {
   Int(
@@ -109,13 +137,23 @@ pub fn Study.new(panel: Panel) -> Study {
   (taster_count, recipe_count) = (panel.tasters.size, panel.recipes.size)
   attributes = columns.map(column => column.attribute)
   prove attributes.map(each => Int(each.column)) == columns.map(each => Int(each.attribute.column))
-  Study {
+  study = Study {
     taster_count,
     recipe_count,
     attributes,
     points: lay_out(columns.map(column => copy column.points), taster_count, recipe_count),
     ranges: proof_only(columns.map(column => column.ranges)),
   }
+
+  prove every a, column in columns {
+    study.real_totals(a) == totals_of(column.points, recipe_count)
+  } by {
+    prove every r in 0..recipe_count {
+      study.given_to(r, a) == column.points.map(own => own.get(r) else 0)
+    }
+  }
+
+  study
 }
 
 fn sort_weakest_first(edit columns: [Column]) {
@@ -178,8 +216,19 @@ pub inline fn Study.sheet(self, taster: Size, recipe: Size) -> [i32] {
 
 // All of an attribute's points, which the recipes' totals add up to in every arrangement.
 pub fn Study.sum(self, attribute: Size) -> Int {
+  claim result == @all_points(@taster_count, attribute)
+
   var sum = 0
-  for at in attribute..@points.size by @attributes.size { sum += @points[at] }
+  for taster in 0..@taster_count {
+    invariant sum == @all_points(taster, attribute)
+
+    for sheet in 0..@recipe_count {
+      invariant sum == @all_points(taster, attribute) + @given_by(taster, attribute)[..sheet].sum()
+
+      sum += @sheet(taster, sheet)[attribute]
+    }
+  }
+
   sum
 }
 
@@ -226,11 +275,20 @@ pub fn Study.reordered(self, tasters: [Int]) -> Study {
   }
 
   tables = List.filled_by(@attributes.size, a => tasters.map(taster => @own_points(taster, a)))
-  Study {
+  study = Study {
     ..self,
     points: lay_out(tables, @taster_count, @recipe_count),
     ranges: proof_only(@ranges.map(own => picked(own, tasters))),
   }
+
+  prove every a in 0..@attributes.size { study.real_totals(a) == @real_totals(a) } by {
+    prove every r in 0..@recipe_count { study.real_totals(a)[r] == @real_totals(a)[r] } by {
+      prove study.given_to(r, a) == picked(@given_to(r, a), tasters)
+      keeps_sum(@given_to(r, a), tasters)
+    }
+  }
+
+  study
 }
 
 spec fn picked(numbers: [Int], positions: [Int]) -> List<Int> {
@@ -256,12 +314,16 @@ pub fn Study.only(self, attribute: Size) -> Study {
   }
 
   own = List.filled_by(@taster_count, taster => @own_points(taster, attribute))
-  Study {
+  study = Study {
     ..self,
     attributes: [@attributes[attribute]],
     points: lay_out([own], @taster_count, @recipe_count),
     ranges: proof_only([@ranges[attribute]]),
   }
+
+  prove every r in 0..@recipe_count { study.given_to(r, 0) == @given_to(r, attribute) }
+  prove study.real_totals(0) == @real_totals(attribute)
+  study
 }
 
 // One attribute's points by taster and then recipe, and each taster's highest.
@@ -282,8 +344,12 @@ spec fn Column.is_from(self, panel: Panel) -> Bool {
 
 // The spread of the recipes' totals, over the sum of the tasters' own spreads.
 pub spec fn is_real_strength(real: Strength, points: [List<Int>], recipes: Int) -> Bool {
-  totals = range_list(0, recipes).map(recipe => points.sum(own => own.get(recipe) else 0))
-  real.spread == exact_spread(totals) and real.scale == max(points.sum(own => exact_spread(own)), 1)
+  real.spread == exact_spread(totals_of(points, recipes))
+    and real.scale == max(points.sum(own => exact_spread(own)), 1)
+}
+
+spec fn totals_of(points: [List<Int>], recipes: Int) -> List<Int> {
+  range_list(0, recipes).map(recipe => points.sum(own => own.get(recipe) else 0))
 }
 
 fn Column.new(panel: Panel, column: Size) -> Column {

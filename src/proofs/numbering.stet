@@ -22,6 +22,20 @@ pub proof fn next_taster(number: Int, taster: Int, recipes: Int) {
   divides_twice(number, total(taster, recipes), factorial(recipes))
 }
 
+proof fn change_is_permutation(number: Int, size: Int) {
+  require number >= 0, size >= 0
+  decreases size
+  claim is_permutation(plain_change(number, size), range_list(0, size))
+
+  if size > 0 {
+    change_is_permutation(number / size, size - 1)
+    (earlier, at) = (plain_change(number / size, size - 1), size - 1 - reflected(number, size))
+    prove earlier == earlier[..at] + earlier[at..]
+    prove range_list(0, size) == range_list(0, size - 1) + [size - 1]
+    prove is_permutation(plain_change(number, size), earlier + [size - 1])
+  }
+}
+
 proof fn same_order(size: Int, a: Int, b: Int) {
   require size >= 0, a >= 0, b >= 0
   require a / factorial(size) == b / factorial(size), plain_change(a, size) == plain_change(b, size)
