@@ -95,7 +95,15 @@ pub fn Edge.push<lanes>(edit self, scale: Keys, totals: Totals) {
 
 // One arrangement's points, by block of attributes and then axis.
 pub inline fn Edge.blocks_of<lanes>(self, number: Size) -> [[F32; block]] {
+  claim every at, own in result { identical(own, @block_at(number, at)) }
+
   @blocks.chunk(number, @blocks_each)
+}
+
+pub spec fn Edge.block_at<lanes>(self, number: Int, at: Int) -> [F32; block] {
+  opaque
+
+  @blocks.get(number * @blocks_each + at) else [F32(0); block]
 }
 
 // Each arrangement's squared distance from the origin, by attribute.
