@@ -43,3 +43,68 @@ pub proof fn loses_one(mask: u64) {
   require mask != 0
   claim masks.clear_first_set_bit(mask).count_ones() == mask.count_ones() - 1
 }
+
+// The sum of the values whose bits are set.
+pub spec fn sum_over(mask: u64, values: [Int]) -> Int {
+  claim if mask == 0 { result == 0 }
+  claim if every value in values { 0 <= value <= 1 } { 0 <= result <= values.size }
+
+  last = values.last() else return 0
+  sum_over(mask, values[..values.size - 1]) + if has_bit(mask, values.size - 1) { last } else { 0 }
+}
+
+pub proof fn sum_loses_first(mask: u64, values: [Int]) {
+  require mask != 0
+  claim sum_over(mask, values)
+    == sum_over(masks.clear_first_set_bit(mask), values)
+      + (values.get(masks.first_set_bit(mask)) else 0)
+
+  if values.size > 0 { sum_loses_first(mask, values[..values.size - 1]) }
+}
+
+pub proof fn sum_splits(mask: u64, other: u64, values: [Int]) {
+  claim sum_over(mask, values) == sum_over(mask & other, values) + sum_over(mask & ~other, values)
+
+  splits(mask, other)
+  if values.size > 0 { sum_splits(mask, other, values[..values.size - 1]) }
+}
+
+pub proof fn sum_is_whole(mask: u64, values: [Int]) {
+  require every i, value in values { value == 0 or has_bit(mask, i) }
+  claim sum_over(mask, values) == values.sum()
+
+  if values.size > 0 { sum_is_whole(mask, values[..values.size - 1]) }
+}
+
+// A column's hits are its settled lines, and those of the contested that count, less any misses.
+pub proof fn column_adds_up(
+  hits: [Int],
+  settled: u64,
+  contested: u64,
+  counted: [Int],
+  misses: [Int],
+) {
+  require counted.size == hits.size, misses.size == hits.size
+  require every i, hit in hits {
+    hit
+      == Int(has_bit(settled, i)) + (if has_bit(contested, i) { counted[i] } else { 0 }) - misses[i]
+  }
+
+  claim hits.sum() == ones(settled, hits.size) + sum_over(contested, counted) - misses.sum()
+
+  if hits.size > 0 {
+    last = hits.size - 1
+    column_adds_up(hits[..last], settled, contested, counted[..last], misses[..last])
+  }
+}
+
+pub proof fn counts_ones32(mask: u32) {
+  claim mask.count_ones() == ones(mask, 32) by { unfold ones(mask, 32) 33 }
+}
+
+pub proof fn counts_flags(mask: u64, flags: [Int]) {
+  require every k, flag in flags { flag == Int(has_bit(mask, k)) }
+  claim flags.sum() == ones(mask, flags.size)
+
+  if flags.size > 0 { counts_flags(mask, flags[..flags.size - 1]) }
+}

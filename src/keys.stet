@@ -24,7 +24,7 @@ pub data Level {
   sure: u16,          // a key that's at least this reaches it
   maybe_square: F32,  // the same two, for a squared distance that's worked out in F32s
   sure_square: F32,
-}
+} where maybe <= sure
 
 pub type Keys {
   pub readonly levels: List<Level>,  // by attribute
@@ -63,7 +63,7 @@ pub fn Keys.new(study: Study) -> Keys {
 // in doubt.
 fn Level.new(miss: F64, hit: F64, error: F64) -> Level {
   require miss.abs() <= 1e7, 0.0 <= hit <= 65_001.0, miss <= 65_001.0, 0.01 <= error < 1.0
-  claim identical(result.square, hit) and result.maybe <= result.sure
+  claim identical(result.square, hit)
 
   // A key that's as close as it should be never drops a tie, and never makes a miss sure.
   claim every key: u16 {

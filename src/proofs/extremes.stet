@@ -65,7 +65,7 @@ pub proof fn sum_is_fixed(study: Study, tasters: Int, number: Int, a: Int) {
   }
 }
 
-proof fn sums_add(a: [Int], b: [Int], both: [Int]) {
+pub proof fn sums_add(a: [Int], b: [Int], both: [Int]) {
   require a.size == both.size, b.size == both.size, every i, each in both { each == a[i] + b[i] }
   claim both.sum() == a.sum() + b.sum()
 
