@@ -1,10 +1,14 @@
 // Counts tiles of the grid by table lookups, for scales with so few points that lines keep having
 // the same totals. A cell's entry is exact and takes one byte, so this is faster than using keys.
+part proofs/coarse
+
+import masks
 import ./arrangement
+import ./bits { sum_over }
 import ./counter { Counter, Strip }
 import ./edge { Edge, side }
-import ./lines { Lines, line_count, next_line }
-import ./strength { Strength, spread_of }
+import ./lines { Lines, Needs, has_line, line_count, next_line }
+import ./strength { Strength, is_at_least, is_transitive, spread_of }
 import ./study { Study }
 import ./tally { Hits }
 import ./walk
@@ -103,9 +107,23 @@ fn heights_of(study: Study, attribute: Size, radix: Int) -> List<Height> {
     var rest = number
     for edit total in reverse totals[1..] { (total, rest) = (rest % radix, rest / radix) }
     totals[0] = sum - totals[1..].sum()
-    strength = Strength { spread: spread_of(totals), scale }
-    Height(study.attributes.partition_point(each => strength.reaches(each.observed)))
+    height_of(study, Strength { spread: spread_of(totals), scale })
   })
+}
+
+fn height_of(study: Study, own: Strength) -> Height {
+  // It's above just the attributes whose real strength is tied or beaten.
+  claim every i, attribute in study.attributes {
+    (result > i) == is_at_least(own, attribute.observed)
+  } by {
+    if i < result {
+      is_transitive(own, study.attributes[result - 1].observed, attribute.observed)
+    } else {
+      is_transitive(own, attribute.observed, study.attributes[result].observed)
+    }
+  }
+
+  Height(study.attributes.partition_point(each => own.reaches(each.observed)))
 }
 
 // Numbers the totals of each arrangement of the tasters `from..to`, in a study of one attribute.
@@ -126,7 +144,7 @@ pub type TableCounter<bytes> {
   lines: Lines,
   highest: List<[Height; bytes]>,  // by line: each cell's height among the attributes so far
   hits: List<Int>,
-}
+} where lines.needs.size == hits.size, highest.size == line_count
 
 pub fn TableCounter.new<bytes, lanes>(
   tables: Tables<bytes>,
@@ -155,7 +173,7 @@ pub TableCounter<bytes> is Counter {
 
   fn add_tile(edit self, tile: Size, rows: Edge<side>, steps: Edge<side>) {
     @lines.plan(rows, steps)
-    @count_tile(tile)
+    @count_tile(tile, proof_only(rows), proof_only(steps))
   }
 
   fn finish_band(edit self, edit hits: [Hits]) {
@@ -172,51 +190,127 @@ fn Tables.write_numbers<bytes>(self, own: Edge<side>, edit numbers: [[u16; side]
 }
 
 // Does what `Tally.add` does for the family counts, an attribute at a time.
-simd fn TableCounter.count_tile<bytes>(edit self, tile: Size) {
-  edit highest = @highest[..line_count]
-  for edit line in highest { line = [0; bytes] }
-  for attribute, own in @tables.by_attribute {
-    needs = @lines.needs[attribute]
-    @hits[attribute] += needs.all_hit.count_ones() * @column_count
+simd fn TableCounter.count_tile<bytes>(
+  edit self,
+  tile: Size,
+  rows: ProofOnly<Edge<side>>,
+  steps: ProofOnly<Edge<side>>,
+) {
+  spec view = (old self).view(tile, rows, steps)
+  proved require view.is_planned()
+
+  // If the lines' bounds hold, it counts just the cells where the tables reach each real strength.
+  claim every a, hits in @hits { view.is_counted(a, hits - (old @hits)[a]) }
+
+  for edit line in @highest { line = [0; bytes] }
+  for attribute in 0..@hits.size {
+    invariant view.has_highest(@highest, attribute)
+    invariant every a in 0..attribute { view.is_counted(a, @hits[a] - (old @hits)[a]) }
+    invariant every a in attribute..@hits.size { @hits[a] == (old @hits)[a] }
 
     // Only a line that the tile doesn't have could wrap.
-    (rows, steps) = (@row_numbers[attribute], @step_numbers[tile * @hits.size + attribute])
+    (from_rows, from_steps) =
+      (@row_numbers[attribute], @step_numbers[tile * @hits.size + attribute])
     var numbers = [u16(0); line_count]
-    for k in 0..line_count { numbers[k] = rows[k / side] +% steps[k % side] }
-    (slots, cells) = (own.slots[..], own.cells.chunk(@group, own.slot_count))
-
-    // Each kind of line has its own loop, since a branch on the kind would be unpredictable.
-    var left = needs.keys & ~needs.contested
-    while left != 0 {
-      line = next_line(edit left)
-      _ = raise(edit highest[line], cells[slots[numbers[line]]])
+    for k in 0..line_count { numbers[k] = from_rows[k / side] +% from_steps[k % side] }
+    own = @tables.by_attribute[attribute]
+    entries = Entries {
+      slots: own.slots[..],
+      cells: own.cells.chunk(@group, own.slot_count),
+      numbers,
     }
 
-    if needs.contested == 0 { continue }
-    var counts = [u8(0); bytes]
-    left = needs.keys & needs.contested
-    while left != 0 {
-      line = next_line(edit left)
-      compare(
-        raise(edit highest[line], cells[slots[numbers[line]]]),
-        Height(attribute),
-        edit counts,
-      )
-    }
+    prove every k in 0..line_count { entries.at(k) == view.heights(attribute, k) }
 
-    left = ~needs.keys & needs.contested
-    while left != 0 {
-      compare(highest[next_line(edit left)], Height(attribute), edit counts)
-    }
-
-    var sum = 0
-    for k in 0..bytes { sum += counts[k] }
-    @hits[attribute] += sum
+    needs = @lines.needs[attribute]
+    spec before = @highest
+    contested = count_lines(edit @highest, entries, needs, Height(attribute))
+    proof stays_highest(view, attribute, entries, before, @highest)
+    proof adds_up(view, attribute, @highest, bytes)
+    @hits[attribute] += needs.all_hit.count_ones() * @column_count + contested
   }
+}
+
+// Where one attribute's heights are, for each of a tile's lines.
+data Entries<bytes> { slots: [u16], cells: [[Height; bytes]], numbers: [u16; line_count] }
+
+// Brings one attribute's heights into the lines that need them, and counts the contested lines'
+// cells that are above its position.
+inline fn count_lines<bytes>(
+  edit highest: [[Height; bytes]],
+  entries: Entries<bytes>,
+  needs: Needs,
+  position: Height,
+) -> Int {
+  require highest.size == line_count
+  claim entries.are_raised(old highest, highest, needs.keys, 0)
+  claim result == cells_above(highest, needs.contested, position, bytes)
+
+  (slots, cells, numbers) = (entries.slots, entries.cells, entries.numbers)
+
+  // For each column, 1 for each line that will be above the position.
+  spec flags = entries.flags(highest, needs.keys, position)
+  proof bits.splits(needs.keys, needs.contested)
+  proof bits.splits(needs.contested, needs.keys)
+
+  // Each kind of line has its own loop, since a branch on the kind would be unpredictable.
+  var left = needs.keys & ~needs.contested
+  while left != 0 {
+    invariant entries.are_raised(old highest, highest, needs.keys & ~needs.contested, left)
+
+    line = next_line(edit left)
+    _ = raise(edit highest[line], cells[slots[numbers[line]]])
+  }
+
+  if needs.contested == 0 { return 0 }
+  spec before = highest
+  var counts = [u8(0); bytes]
+  left = needs.contested & needs.keys
+  while left != 0 {
+    invariant entries.are_raised(before, highest, needs.contested & needs.keys, left)
+    invariant every c, own in flags {
+      counts[c] + sum_over(left, own) == sum_over(needs.contested & needs.keys, own)
+    }
+
+    proof sums_lose_first(left, flags)
+    line = next_line(edit left)
+    compare(raise(edit highest[line], cells[slots[numbers[line]]]), position, edit counts)
+  }
+
+  prove entries.are_raised(old highest, highest, needs.keys, 0)
+  prove every c, own in flags { own == column_above(highest, c, position) }
+  left = needs.contested & ~needs.keys
+  prove every c, own in flags {
+    counts[c] + sum_over(left, own) == sum_over(needs.contested, own)
+  } by {
+    bits.sum_splits(needs.contested, needs.keys, own)
+  }
+
+  while left != 0 {
+    invariant every c, own in flags {
+      counts[c] + sum_over(left, own) == sum_over(needs.contested, own)
+    }
+
+    proof sums_lose_first(left, flags)
+    compare(highest[next_line(edit left)], position, edit counts)
+  }
+
+  var sum = 0
+  for k in 0..bytes {
+    invariant sum == cells_above(highest, needs.contested, position, k)
+
+    sum += counts[k]
+  }
+
+  sum
 }
 
 // Brings one attribute's heights into a line's cells, and returns what they then hold.
 inline fn raise<bytes>(edit cells: [Height; bytes], heights: [Height; bytes]) -> [Height; bytes] {
+  claim every k, height in heights {
+    cells[k] == max((old cells)[k], height) and result[k] == cells[k]
+  }
+
   var raised = [Height(0); bytes]
   for k in 0..bytes { raised[k] = max(cells[k], heights[k]) }
   for k in 0..bytes { cells[k] = raised[k] }
@@ -225,6 +319,10 @@ inline fn raise<bytes>(edit cells: [Height; bytes], heights: [Height; bytes]) ->
 
 // A tile has too few lines for a count to wrap.
 inline fn compare<bytes>(cells: [Height; bytes], position: Height, edit counts: [u8; bytes]) {
+  claim every k, before in old counts {
+    if before <= line_count { counts[k] == before + Int(cells[k] > position) }
+  }
+
   for k in 0..bytes {
     counts[k] = if cells[k] > position { counts[k] +% 1 } else { counts[k] }
   }
