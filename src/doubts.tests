@@ -1,3 +1,4 @@
+import ./crossing { Crossing, Shape }
 import ./keys { Keys }
 import ./model
 import ./panel { Panel }
@@ -15,4 +16,20 @@ test "an exact test counts a tie, and not a miss by a hair" (seed: u32, chosen: 
   target = Strength { spread: strengths[Int(chosen) % 32].spread + each(0, 1), scale }
   expect ExactTest.new(study, columns, 0, target).hits(Totals.new(study), Totals.new(study), 0)
     == masks.bitmask_x32(k => strengths[k].reaches(target))
+}
+
+test "each F32 is within its allowance of the true squared distance" (shape: Shape) {
+  cells = Crossing.new(shape)
+  for truth in cells.truths() {
+    cell = Cell {
+      rows: cells.rows,
+      row: truth.line / side,
+      steps: cells.steps,
+      step: truth.line % side,
+      columns: cells.columns,
+      column: truth.column,
+    }
+
+    expect keys.is_near(cell.squares(0)[truth.attribute], truth.square, cells.keys.error)
+  }
 }

@@ -34,14 +34,7 @@ pub type Keys {
 }
 
 pub fn Keys.new(study: Study) -> Keys {
-  // Strengths average 1, unless no taster saw any difference.
-  var highest = 1.0
-  for attribute in 0..study.attributes.size {
-    limit = strength_limit(study, attribute)
-    if limit > highest { highest = limit }
-  }
-
-  unit = max_square / highest
+  unit = unit_of(study)
 
   // Every sum is below 2^18, so each axis of each term is off by less than 1/100.
   error = 0.03 * F64(study.recipe_count + 4)
@@ -57,6 +50,18 @@ pub fn Keys.new(study: Study) -> Keys {
   }))
 
   Keys { levels, axis_count, error, units }
+}
+
+// The squared distance that a strength of 1 has.
+pub fn unit_of(study: Study) -> F64 {
+  // Strengths average 1, unless no taster saw any difference.
+  var highest = 1.0
+  for attribute in 0..study.attributes.size {
+    limit = strength_limit(study, attribute)
+    if limit > highest { highest = limit }
+  }
+
+  max_square / highest
 }
 
 // No squared distance lies between `miss` and `hit`. If they're far enough apart, nothing is left

@@ -52,12 +52,7 @@ pub type Lines {
 pub fn Lines.new<lanes>(scale: Keys, column_squares: [[F32; lanes]]) -> Lines {
   count = scale.levels.size
   reaches = List.filled_by(count, attribute => {
-    var most = F32(0)
-    for square in column_squares[attribute] {
-      most = if square > most { square } else { most }
-    }
-
-    Reach.new(scale, attribute, (F64(most) + scale.error).sqrt())
+    Reach.new(scale, attribute, radius_of(column_squares[attribute], scale.error))
   })
 
   Lines {
@@ -66,6 +61,15 @@ pub fn Lines.new<lanes>(scale: Keys, column_squares: [[F32; lanes]]) -> Lines {
     reaches,
     bounds: List.filled(count, Bounds { at_most: [0; line_count], contested: [0; line_count] }),
   }
+}
+
+fn radius_of(squares: [F32], error: F64) -> F64 {
+  var most = F32(0)
+  for square in squares {
+    most = if square > most { square } else { most }
+  }
+
+  (F64(most) + error).sqrt()
 }
 
 // No column is farther than `radius` from the origin.

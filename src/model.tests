@@ -28,6 +28,18 @@ pub fn random_scores(
   }))
 }
 
+// The same scores, but with every taster close to the first.
+pub fn agreed(scores: Scores) -> Scores {
+  var close = copy scores
+  for edit sheets in close {
+    for r, edit sheet in sheets {
+      for a, edit score in sheet { score = scores[0][r][a] + score / 64 }
+    }
+  }
+
+  close
+}
+
 // The attributes are named a0, a1 and so on.
 pub fn to_csv(scores: Scores) -> Text {
   var text = "taster,recipe,{List.filled_by(scores[0][0].size, i => "a{i}").join(",")}\n"
