@@ -36,7 +36,7 @@ type Shift = Int where 0 <= it < 32
 data Run { first_team: Size, tables: List<Table> }
 
 // A float strength is a miss below `maybe`, and a hit from `sure` up.
-data Cutoff { maybe: F32, sure: F32 }
+data Cutoff { maybe: F32, sure: F32 } where maybe <= sure
 
 pub fn Plan.new(study: Study, recipe_count: RecipeCount) -> Plan {
   require recipe_count == study.recipe_count
@@ -44,10 +44,7 @@ pub fn Plan.new(study: Study, recipe_count: RecipeCount) -> Plan {
   var team_size: Size = 1
   while recipe_count.pow(team_size + 1) <= table_size { team_size += 1 }
 
-  // Each recipe's term adds one rounding of a part in 2^24, and the other steps add a few. Taking
-  // away the remainder's square at most doubles all that.
-  error = F64(recipe_count + 8) / F64(1 << 23)
-
+  error = error_for(recipe_count)
   gaps = cutoffs.find_gaps(study)
   attributes = List.filled_by(gaps.size, attribute => {
     sum = study.sum(attribute)
@@ -65,9 +62,12 @@ pub fn Plan.new(study: Study, recipe_count: RecipeCount) -> Plan {
   Plan { recipe_count, team_size, attributes }
 }
 
+// Each recipe's term adds one rounding of a part in 2^24, and the other steps add a few. Taking
+// away the remainder's square at most doubles all that.
+fn error_for(recipe_count: RecipeCount) -> F64 { F64(recipe_count + 8) / F64(1 << 23) }
+
 fn Cutoff.new(gap: Gap, error: F64) -> Cutoff {
   require 1e-6 <= error <= 1e-5, gap.highest_miss.abs() <= 1e19, 0.0 <= gap.lowest_hit <= 1e19
-  claim result.maybe <= result.sure
 
   // A float that's as close as it should be never drops a tie, and never makes a miss sure.
   claim every rounded: F32 {
@@ -271,32 +271,64 @@ simd fn Plan.compare(
       }
     }
 
-    var squares = [F32(0); lanes], last = [lookups.remainder; lanes]
-    for total in totals {
-      for k in 0..lanes { last[k] -%= total[k] }
-      for k in 0..lanes {
-        squares[k] = F32(total[k]).mul_add(F32(total[k]), squares[k])
-      }
-    }
-
-    (recipes, excess) = (F32(@recipe_count), F32(lookups.remainder) * F32(lookups.remainder))
-    var strength = [F32(0); lanes]
-    for k in 0..lanes {
-      all = F32(last[k]).mul_add(F32(last[k]), squares[k])
-      strength[k] = all.mul_add(recipes, -excess) * lookups.weight
-    }
-
-    for k in 0..lanes {
-      strongest[k] = if strength[k] > strongest[k] { strength[k] } else { strongest[k] }
-    }
-
-    found[i] = Found {
-      alone: lookups.alone.hits(strength, edit doubted),
-      family: lookups.family.hits(strongest, edit doubted),
-    }
+    found[i] = lookups.judge(lookups.strengths(totals), edit strongest, edit doubted)
   }
 
   doubted
+}
+
+// Returns each lane's rounded strength, given the totals of all the recipes but the last.
+inline fn Lookups.strengths(self, totals: [[i32; lanes]]) -> [F32; lanes] {
+  var squares = [F32(0); lanes], last = [@remainder; lanes]
+  for total in totals {
+    for k in 0..lanes { last[k] -%= total[k] }
+    for k in 0..lanes {
+      squares[k] = F32(total[k]).mul_add(F32(total[k]), squares[k])
+    }
+  }
+
+  (recipes, excess) = (F32(totals.size + 1), F32(@remainder) * F32(@remainder))
+  var strengths = [F32(0); lanes]
+  for k in 0..lanes {
+    all = F32(last[k]).mul_add(F32(last[k]), squares[k])
+    strengths[k] = all.mul_add(recipes, -excess) * @weight
+  }
+
+  strengths
+}
+
+// Brings an attribute's strengths into the weaker ones' highest, and compares both with its own.
+inline fn Lookups.judge(
+  self,
+  strengths: [F32; lanes],
+  edit strongest: [F32; lanes],
+  edit doubted: u64,
+) -> Found {
+  claim every k, own in strengths {
+    identical(strongest[k], if own > (old strongest)[k] { own } else { (old strongest)[k] })
+  }
+
+  // A lane is left to the integers unless floats are sure of both its answers, and all earlier
+  // ones.
+  claim every k, own in strengths {
+    has_bit(doubted, k)
+      or (not has_bit(old doubted, k)
+        and @alone.is_sure(own, has_bit(result.alone, k))
+        and @family.is_sure(strongest[k], has_bit(result.family, k)))
+  }
+
+  for k in 0..lanes {
+    strongest[k] = if strengths[k] > strongest[k] { strengths[k] } else { strongest[k] }
+  }
+
+  Found {
+    alone: @alone.hits(strengths, edit doubted),
+    family: @family.hits(strongest, edit doubted),
+  }
+}
+
+spec fn Cutoff.is_sure(self, strength: F32, is_hit: Bool) -> Bool {
+  if is_hit { strength >= @sure } else { not strength >= @maybe }
 }
 
 // Writes the totals of the `count` recipes from `first`. Nothing wraps, since runs and planes are
@@ -342,10 +374,8 @@ inline fn Lookups.write_totals<count>(
 }
 
 inline fn Cutoff.hits(self, strengths: [F32; lanes], edit doubted: u64) -> u64 {
-  // A lane is a hit only if it's sure, and it's doubted if it's neither that nor surely a miss.
   claim every k, strength in strengths {
-    has_bit(result, k) == (strength >= @sure)
-      and if has_bit(old doubted, k) or @maybe <= strength < @sure { has_bit(doubted, k) }
+    has_bit(doubted, k) or (not has_bit(old doubted, k) and @is_sure(strength, has_bit(result, k)))
   }
 
   sure = masks.bitmask_x64(k => strengths[k] >= @sure)

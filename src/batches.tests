@@ -1,5 +1,7 @@
+import random
 import ./model
 import ./panel { Panel }
+import ./strength { spread_of }
 
 fn expect_plain_counts(scores: model.Scores, seed: Int, start: Int, end: Int) {
   study = Study.new(Panel.parse(model.to_csv(scores)))
@@ -47,4 +49,33 @@ test "a sample whose draws are doubted is still counted" {
 test "the last samples that can be numbered are counted" {
   last = Int.max_value()
   expect_plain_counts(model.random_scores(1, 4, 3, 2, levels: 9), -1, last - 70, last)
+}
+
+// Lane `k` moves up to 2^(k / 3) points at a time, so the totals run from nearly even, where most
+// digits cancel, to far apart.
+test "each float is within its allowance of the true strength" (seed: u32, recipes: RecipeCount) {
+  study =
+    Study.new(Panel.parse(model.to_csv(model.random_scores(seed, 3, recipes, 1, levels: 1 << 23))))
+  lookups = Plan.new(study, recipes).attributes[0]
+  var rng = random.new(seed), totals = List.filled(recipes, [i32(0); lanes])
+  for k in 0..lanes {
+    for edit own in totals[..Int(lookups.remainder).abs()] {
+      own[k] = i32(Int(lookups.remainder).sign())
+    }
+
+    for recipe in 1..recipes {
+      moved = i32(rng.below(1 << (k / 3)))
+      totals[recipe][k] += moved
+      totals[recipe - 1][k] -= moved
+    }
+  }
+
+  for k, rounded in lookups.strengths(totals[..recipes - 1]) {
+    spread = spread_of(totals.map(own => Int(own[k])))
+    expect is_near(
+      rounded,
+      F64(spread) / F64(study.attributes[0].observed.scale),
+      error_for(recipes),
+    )
+  }
 }
