@@ -36,7 +36,20 @@ pub fn count(study: Study, arrangements: Int, thread_count: ThreadCount) -> Tall
     hits = Hits { ..hits, alone: own }
   }
 
+  if not are_consistent(tally.hits, study.recipe_count) {
+    panic("the exact counts contradict each other")
+  }
+
   tally
+}
+
+// Tests two things that true counts obey, and that a tie lost to rounding is likely to upset.
+// Renaming the recipes for all tasters at once changes no strength, so hits come in whole sets of
+// renamings. And the weakest attribute's family is just itself, so both passes must agree on it.
+fn are_consistent(hits: [Hits], recipe_count: Size) -> Bool {
+  renamings = arrangement.count_of_few(1, recipe_count)
+  hits[0].alone == hits[0].family
+    and hits.all(own => own.alone % renamings == 0 and own.family % renamings == 0)
 }
 
 fn count_by_walking(study: Study, arrangements: Int, thread_count: ThreadCount) -> Tally {

@@ -54,3 +54,10 @@ test "strengths that are nearly equal are told apart" {
   low = each(1001, 1003, 50_000_000)
   expect_walked_counts(List.filled_by(10, t => [[0, 0], [low + t % 2, low + 1 + t % 2]]), 2)
 }
+
+test are_consistent {
+  [Hits { alone: 12, family: 12 }, Hits { alone: 6, family: 18 }], 3 => true
+  [Hits { alone: 12, family: 18 }, Hits { alone: 6, family: 18 }], 3 => false
+  [Hits { alone: 12, family: 12 }, Hits { alone: 3, family: 18 }], 3 => false
+  [Hits { alone: 12, family: 12 }, Hits { alone: 6, family: 16 }], 3 => false
+}
