@@ -4,10 +4,13 @@
 // the others, and a cell's totals are its column's plus its row's. Both are sorted into *leaves* of
 // near neighbors. Where two leaves cross, the cells are nearly always all well above the real
 // strength, or all well below it. Elsewhere each cell is compared exactly, in a vector lane.
+part proofs/alone
+
 import masks
 import ./arrangement
 import ./boxes { Boxes, Span }
 import ./cloud { Capacity, Cloud }
+import ./extremes
 import ./study { Study }
 
 const leaf_size = 16
@@ -90,28 +93,25 @@ simd fn count_leaves<N: Term + Number + Plain>(study: Study, columns: Cloud, row
 
     edit terms = column_terms.chunk(leaf, recipe_count)
     squares = squares_of(totals)
-    for k in 0..leaf_size { terms[0][k] = N.from_int(squares[k] >> 1) }
+    for k in 0..leaf_size { terms[0][k] = N.from_int(column_start(squares[k])) }
     for recipe in 1..recipe_count {
       for k in 0..leaf_size { terms[recipe][k] = N.from_int(totals[recipe][k]) }
     }
   }
 
-  // The margin is far more than rounding can move any distance.
-  margin = F32((columns.length() + rows.length()) * F64(recipe_count) * 1e-5)
-  real_distance = F32(F64(real_spread) / F64(recipe_count)).sqrt()
-
+  (inner, outer) = distances_around(real_spread, recipe_count, columns.length() + rows.length())
   var row_terms = List.filled(recipe_count, [N.from_int(0); leaf_size]), hits = 0
   var unsettled = List.filled(leaf_count.ceil_div(boxes.lanes), u64(0))
   for points in rows.points.chunks(leaf_size) {
     var row_weights = [u32(0); leaf_size]
     for k, weight in rows.write_totals(points, edit totals) { row_weights[k] = weight }
     boxes.enclose(totals, edit spans)
-    beyond = leaves.settle(spans, real_distance - margin, real_distance + margin, edit unsettled)
+    beyond = leaves.settle(spans, inner, outer, edit unsettled)
     hits += beyond * row_weights.sum()
 
     squares = squares_of(totals)
     for k in 0..leaf_size {
-      row_terms[0][k] = N.from_int(((real_squares - squares[k]) >> 1) - column_sum * totals[0][k])
+      row_terms[0][k] = N.from_int(row_goal(real_squares, squares[k], column_sum, totals[0][k]))
     }
 
     for recipe in 1..recipe_count {
@@ -124,6 +124,38 @@ simd fn count_leaves<N: Term + Number + Plain>(study: Study, columns: Cloud, row
   }
 
   hits
+}
+
+// Returns a distance on each side of a spread's. If no point is farther out than `length`, their
+// margin is far more than rounding can move any distance.
+fn distances_around(spread: Int, recipe_count: Size, length: F64) -> (F32, F32) {
+  margin = F32(length * F64(recipe_count) * 1e-5)
+  distance = F32(F64(spread) / F64(recipe_count)).sqrt()
+  (distance - margin, distance + margin)
+}
+
+inline fn column_start(squares: Int) -> Int { squares >> 1 }
+
+inline fn row_goal(real_squares: Int, squares: Int, column_sum: Int, first_total: Int) -> Int {
+  ((real_squares - squares) >> 1) - column_sum * first_total
+}
+
+// Halving and rounding down never turns a tie into a miss, or a miss into a tie.
+pub proof fn halves_compare_exactly(column: [Int], row: [Int], real_squares: Int) {
+  require row.size == column.size, row.size >= 1, real_squares >= 0
+  require squares_in(column) <= 1 << 62,
+    squares_in(row) <= 1 << 62,
+    -(1 << 31) <= column.sum() <= 1 << 31
+  require -(1 << 31) <= row[0] <= 1 << 31, (real_squares - column.sum() - row.sum()) % 2 == 0
+
+  spec cell = range_list(0, row.size).map(i => column[i] + row[i])
+  claim (squares_in(cell) >= real_squares)
+    == (column_start(squares_in(column)) + products(column, row, row.size)
+      >= row_goal(real_squares, squares_in(row), column.sum(), row[0]))
+
+  extremes.squares_keep_parity(column)
+  extremes.squares_keep_parity(row)
+  square_expands(column, row, cell, row.size)
 }
 
 inline fn squares_of(totals: [Leaf<i32>]) -> Leaf<Int> {

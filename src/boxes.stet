@@ -72,22 +72,62 @@ pub simd fn Boxes.settle(
     var nearest = [F32(0); lanes], farthest = [F32(0); lanes]
     for axis, own in @spans.chunk(group, other.size) {
       for k in 0..lanes {
-        middle = (own.middles[k] + other[axis].middle).abs()
-        reach = own.reaches[k] + other[axis].reach
-        near = if middle - reach > 0.0 { middle - reach } else { 0.0 }
+        (near, far) =
+          Span { middle: own.middles[k], reach: own.reaches[k] }.extent_with(other[axis])
         nearest[k] = near.mul_add(near, nearest[k])
-        farthest[k] = (middle + reach).mul_add(middle + reach, farthest[k])
+        farthest[k] = far.mul_add(far, farthest[k])
       }
     }
 
-    for k in 0..lanes {
-      beyond[k] = if nearest[k] > outer_square { beyond[k] +% weights[k] } else { beyond[k] }
-    }
-
-    unsettled[group] =
-      masks.bitmask_x64(k => (nearest[k] <= outer_square) & (farthest[k] >= inner_square))
+    unsettled[group] = sort_out(nearest, farthest, inner_square, outer_square, weights, edit beyond)
   }
 
   unsettled[unsettled.size - 1] &= u64.max_value() >> (unsettled.size * lanes - @count)
   beyond.sum()
+}
+
+// How near to 0, and how far from it, a point of this span plus one of the other can be.
+inline fn Span.extent_with(self, other: Span) -> (F32, F32) {
+  // Rounding narrows that by no more than a millionth of the farther one.
+  spec center = (F64(@middle) + F64(other.middle)).abs()
+  spec radius = F64(@reach) + F64(other.reach)
+  spec slack = 1e-6 * (center + radius) + 1e-30
+  claim if @is_modest() and other.is_modest() {
+    (result.0 == 0.0 or F64(result.0) <= center - radius + slack)
+      and F64(result.1) >= center + radius - slack
+  }
+
+  (middle, reach) = ((@middle + other.middle).abs(), @reach + other.reach)
+  (if middle - reach > 0.0 { middle - reach } else { 0.0 }, middle + reach)
+}
+
+spec fn Span.is_modest(self) -> Bool { @middle.abs() <= 1e12 and 0.0 <= @reach <= 1e12 }
+
+// Adds the weights of the boxes that lie beyond `outer`, and returns those that are unsettled.
+inline fn sort_out(
+  nearest: [F32; lanes],
+  farthest: [F32; lanes],
+  inner: F32,
+  outer: F32,
+  weights: [u32; lanes],
+  edit beyond: [u32; lanes],
+) -> u64 {
+  // No box is counted both here and cell by cell, and none that touches the margin is settled.
+  claim every k, before in old beyond {
+    if nearest[k] > outer {
+      beyond[k] == before +% weights[k] and not has_bit(result, k)
+    } else {
+      beyond[k] == before
+    }
+  }
+
+  claim every k in 0..lanes {
+    if nearest[k] <= outer and farthest[k] >= inner { has_bit(result, k) }
+  }
+
+  for k in 0..lanes {
+    beyond[k] = if nearest[k] > outer { beyond[k] +% weights[k] } else { beyond[k] }
+  }
+
+  masks.bitmask_x64(k => (nearest[k] <= outer) & (farthest[k] >= inner))
 }
