@@ -16,6 +16,9 @@ pub fn count(study: Study, arrangements: Int, thread_count: ThreadCount) -> Tall
 
   // Every arrangement is visited once, whatever the study's size and the number of threads.
   claim result.covers(0, arrangements)
+  claim if study.taster_count == 1 or arrangements < 1000 {
+    has_true_hits(result, study, 0, arrangements)
+  }
 
   // One taster makes no grid. Making keys looks at every pair of attributes, which doesn't pay for
   // a short walk.

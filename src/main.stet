@@ -63,6 +63,7 @@ fn report_error(exit_code: u8, message: Str) -> u8 {
 fn main() -> u8 {
   // A panel that's refused never gets an answer.
   claim before io.with_stdout { run returned _ and Panel.parse never failed }
+  claim never uses Stdout except [io.with_stdout, cli.read, cli.report]
 
   options = cli.read<Options>("tastetest") catch e { return cli.report(e) }
   output = run(options) catch e {

@@ -1,6 +1,7 @@
 // Chooses between visiting every arrangement and sampling, and does the one that's chosen.
 import ./batches { Plan }
 import ./exact
+import ./extremes { has_true_hits }
 import ./numbering
 import ./sampling
 import ./shuffles { RecipeCount }
@@ -53,6 +54,11 @@ pub fn Method.count(self, study: Study, thread_count: ThreadCount) -> Tally {
 
   // Each arrangement or sample is visited once, so they're as many as a p-value is out of.
   claim result.covers(0, @size())
+
+  // For these panels it's all done in integers, and an exact answer's counts are proved too.
+  claim if self is :exact(all) and (study.taster_count == 1 or all < 1000) {
+    has_true_hits(result, study, 0, all)
+  }
 
   match self {
     :exact(arrangements) => exact.count(study, arrangements, thread_count)

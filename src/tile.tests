@@ -34,15 +34,15 @@ test "each key is within its allowance of the true squared distance" (shape: Sha
   )
 }
 
+// A test can only reach a spec function through a claim.
 fn expect_close_enough(ready: KeyCounter<32>, cells: Crossing, line: Size, column: Size) {
   tested claim ready.view(0, cells.rows, cells.steps).is_close_at(line, column, 1)
   tested claim ready.levels[1].maybe > 0
 }
 
-test "real tiles meet the condition that their counts' proof rests on" (shape: Shape) {
+test "real tiles meet the condition that their counts' proof rests on" (shape: Shape, draw: u16) {
   cells = Crossing.new(shape)
-  with_counter(
-    cells,
-    ready => for column in 0..cells.columns.count { expect_close_enough(ready, cells, 0, column) },
-  )
+  truths = cells.truths()
+  chosen = truths[Int(draw) % truths.size]
+  with_counter(cells, ready => expect_close_enough(ready, cells, chosen.line, chosen.column))
 }
