@@ -154,7 +154,6 @@ pub proof fn halves_compare_exactly(column: [Int], row: [Int], real_squares: Int
       >= row_goal(real_squares, squares_in(row), column.sum(), row[0]))
 
   extremes.squares_keep_parity(column)
-  extremes.squares_keep_parity(row)
   square_expands(column, row, cell, row.size)
 }
 

@@ -68,10 +68,6 @@ pub fn Arrangement.at(taster_count: Size, recipe_count: Size, number: Int) -> Ar
   for taster in 0..taster_count {
     invariant rest == number / numbering.total(taster, recipe_count)
     invariant orders.size == taster and digits.size == taster
-    invariant every t, order in orders { order.sheets == sheets_at(number, t, recipe_count) }
-    invariant every t, own in digits {
-      are_digits(own, number / numbering.total(t, recipe_count), recipe_count)
-    }
 
     own_number = rest
     own = take_digits(edit rest, recipe_count)
@@ -92,7 +88,6 @@ fn take_digits(edit rest: Int, size: Size) -> List<Digit> {
   var digits = List.filled(size, Digit { value: 0, is_rising: true })
   for sheet in reverse 0..size {
     invariant digits.size == size and rest == left_for(old rest, sheet, size)
-    invariant every s in sheet..size { is_digit(digits[s], left_for(old rest, s + 1, size), s) }
 
     steps = rest % (sheet + 1)
     rest /= sheet + 1
@@ -110,13 +105,11 @@ fn order_of(digits: [Digit], number: ProofOnly<Int>) -> Order {
 
   var order = Order.new(digits.size)
   for sheet, digit in digits {
-    invariant order.sheets.size == digits.size
     invariant order.sheets[..sheet] == plain_change(left_for(number, sheet, digits.size), sheet)
     invariant every i in sheet..digits.size { order.sheets[i] == i }
 
     spec earlier = order.sheets
     for moved in 0..digit.value {
-      invariant order.sheets.size == digits.size
       invariant every i in 0..digits.size {
         order.sheets[i]
           == earlier[
@@ -126,8 +119,6 @@ fn order_of(digits: [Digit], number: ProofOnly<Int>) -> Order {
 
       order.swap(sheet - moved - 1, sheet - moved)
     }
-
-    proof is_inserted(left_for(number, sheet + 1, digits.size), sheet + 1)
   }
 
   order
@@ -194,7 +185,6 @@ inline fn count_up(edit digits: [Digit], number: ProofOnly<Int>) -> Move? {
 
   spec size = digits.size
   for sheet in reverse 0..digits.size {
-    invariant digits.size == size
     invariant left_for(number + 1, sheet, size) == left_for(number, sheet, size) + 1
     invariant mover(number, size) == mover(left_for(number, sheet, size), sheet)
     invariant every s in 0..sheet { is_digit(digits[s], left_for(number, s + 1, size), s) }

@@ -173,7 +173,6 @@ pub simd fn Plan.count(self, study: Study, seed: Int, start: Int, end: Int) -> T
     doubted |= @compare(picks, edit totals, edit found)
     add_lanes(edit tally, first, wanted & ~doubted, found)
     add_plainly(edit tally, study, seed, first, wanted & doubted)
-    proof bits.splits(wanted, doubted)
     first += size
   }
 

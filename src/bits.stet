@@ -27,9 +27,7 @@ pub spec fn set_bits(mask: u64, size: Int, first: Int) -> List<Int> {
   if has_bit(mask, size - 1) { earlier + [first + size - 1] } else { earlier }
 }
 
-pub proof fn counts_ones(mask: u64) {
-  claim mask.count_ones() == ones(mask, 64) by { unfold ones(mask, 64) 65 }
-}
+pub proof fn counts_ones(mask: u64) { claim mask.count_ones() == ones(mask, 64) }
 
 pub proof fn splits(mask: u64, other: u64) {
   claim (mask & other).count_ones() + (mask & ~other).count_ones() == mask.count_ones()
@@ -65,7 +63,6 @@ pub proof fn sum_loses_first(mask: u64, values: [Int]) {
 pub proof fn sum_splits(mask: u64, other: u64, values: [Int]) {
   claim sum_over(mask, values) == sum_over(mask & other, values) + sum_over(mask & ~other, values)
 
-  splits(mask, other)
   if values.size > 0 { sum_splits(mask, other, values[..values.size - 1]) }
 }
 
@@ -98,9 +95,7 @@ pub proof fn column_adds_up(
   }
 }
 
-pub proof fn counts_ones32(mask: u32) {
-  claim mask.count_ones() == ones(mask, 32) by { unfold ones(mask, 32) 33 }
-}
+pub proof fn counts_ones32(mask: u32) { claim mask.count_ones() == ones(mask, 32) }
 
 pub proof fn counts_flags(mask: u64, flags: [Int]) {
   require every k, flag in flags { flag == Int(has_bit(mask, k)) }

@@ -115,12 +115,6 @@ fn height_of(study: Study, own: Strength) -> Height {
   // It's above just the attributes whose real strength is tied or beaten.
   claim every i, attribute in study.attributes {
     (result > i) == is_at_least(own, attribute.observed)
-  } by {
-    if i < result {
-      is_transitive(own, study.attributes[result - 1].observed, attribute.observed)
-    } else {
-      is_transitive(own, attribute.observed, study.attributes[result].observed)
-    }
   }
 
   Height(study.attributes.partition_point(each => own.reaches(each.observed)))
@@ -204,10 +198,6 @@ simd fn TableCounter.count_tile<bytes>(
 
   for edit line in @highest { line = [0; bytes] }
   for attribute in 0..@hits.size {
-    invariant view.has_highest(@highest, attribute)
-    invariant every a in 0..attribute { view.is_counted(a, @hits[a] - (old @hits)[a]) }
-    invariant every a in attribute..@hits.size { @hits[a] == (old @hits)[a] }
-
     // Only a line that the tile doesn't have could wrap.
     (from_rows, from_steps) =
       (@row_numbers[attribute], @step_numbers[tile * @hits.size + attribute])
@@ -282,8 +272,6 @@ inline fn count_lines<bytes>(
   left = needs.contested & ~needs.keys
   prove every c, own in flags {
     counts[c] + sum_over(left, own) == sum_over(needs.contested, own)
-  } by {
-    bits.sum_splits(needs.contested, needs.keys, own)
   }
 
   while left != 0 {
@@ -296,11 +284,7 @@ inline fn count_lines<bytes>(
   }
 
   var sum = 0
-  for k in 0..bytes {
-    invariant sum == cells_above(highest, needs.contested, position, k)
-
-    sum += counts[k]
-  }
+  for k in 0..bytes { sum += counts[k] }
 
   sum
 }

@@ -84,12 +84,6 @@ fn highest_missing(study: Study, own: Size, target: Size) -> i128 {
     n < 0 or reaches(study, n, own, target) or spread_at(study, n, own) <= lowest - step
   } by {
     extremes.spreads_come_in_steps(study, n, own)
-    scaling_keeps_order(spread_at(study, n, own), lowest, real.scale)
-    scaling_keeps_order(
-      (spread_at(study, n, own) - observed.spread) / step,
-      (lowest - observed.spread) / step,
-      step,
-    )
   }
 
   lowest - step

@@ -55,7 +55,6 @@ pub inline fn Cell.reaches<lanes>(self, study: Study, attribute: Size, level: Le
         }
       }
     } by {
-      unfold @is_close_enough(study, attribute, level)
       prove own / block == number and own % block == own - number * block
     }
 
@@ -98,10 +97,6 @@ inline fn Cell.squares<lanes>(self, number: Size) -> [F32; block] {
 
     at = number * @rows.axis_count + axis
     for k in 0..block {
-      invariant every j, square in squares {
-        identical(square, @square(number, j, axis + Int(j < k)))
-      }
-
       position = row[at][k] + step[at][k] + column[at][k]
       squares[k] = position.mul_add(position, squares[k])
     }
@@ -145,12 +140,6 @@ fn highest_miss(study: Study, attribute: Size, real: Strength) -> Int {
   highest_spread =
     (i128(real.spread) * study.attributes[attribute].observed.scale - 1).floor_div(real.scale)
   highest = (highest_spread + sum * sum).floor_div(study.recipe_count)
-  prove every squares: Int {
-    (squares > highest) == squares_reach(squares, study, attribute, real)
-  } by {
-    scaling_keeps_order(squares, highest, study.recipe_count)
-    scaling_keeps_order(study.recipe_count * squares - sum * sum, highest_spread, real.scale)
-  }
 
   Int(min(highest, Int.max_value()))
 }
@@ -165,11 +154,6 @@ pub fn ExactTest.new<lanes>(
 
   var by_recipe = List<[i32; lanes]>()
   for recipe in 0..study.recipe_count {
-    invariant by_recipe.size == recipe
-    invariant every r, own in by_recipe {
-      every c, total in own { total == columns.totals[c].at(r, attribute) }
-    }
-
     var totals = [i32(0); lanes]
     for column, own in columns.totals { totals[column] = i32(own.get(recipe, attribute)) }
     by_recipe.push(totals)
@@ -186,10 +170,6 @@ pub inline fn ExactTest.hits<lanes>(self, row: Totals, step: Totals, first: Size
 
   var squares = [0; 32]
   for recipe, own in @columns {
-    invariant every j in 0..32 {
-      are_squares(squares[j], @totals(row, step, first + j), recipe)
-    }
-
     line = i32(row.get(recipe, @attribute) + step.get(recipe, @attribute))
     for k in 0..32 {
       invariant every j in 0..32 {

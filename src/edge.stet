@@ -63,7 +63,6 @@ pub fn Edge.refill<lanes>(edit self, study: Study, scale: Keys, edit walker: Wal
   (@first, @count) = (walker.next, 0)
   for filled in 0..min(end - @first, lanes) {
     invariant @count == filled and @first == (old self).end()
-    invariant @follows(study, old walker.from, old walker.to, walker)
 
     walker.advance(study)
     @push(scale, walker.totals)

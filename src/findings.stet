@@ -127,11 +127,7 @@ fn PValue.rounded(self) -> Rounded {
   claim (result.digits - 1) * @out_of < @extreme * result.unit <= result.digits * @out_of
 
   var places = 0, unit: i128 = 1
-  while @extreme * unit < 100 * @out_of {
-    invariant places >= 0 and unit == 10.power(places)
-
-    (places, unit) = (places + 1, unit * 10)
-  }
+  while @extreme * unit < 100 * @out_of { (places, unit) = (places + 1, unit * 10) }
 
   Rounded { digits: (@extreme * unit + @out_of - 1) / @out_of, places, unit }
 }

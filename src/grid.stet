@@ -84,8 +84,6 @@ pub fn Grid.count<lanes>(self, start: Int, end: Int, thread_count: ThreadCount) 
   var columns = Edge<lanes>.new(@study, 0)
   var walker = Walker.new(@study, 0, @layout.column_tasters, 0)
   while walker.next < @column_count {
-    invariant columns.follows(@study, 0, @layout.column_tasters, walker)
-      and walker.next <= @column_count
     invariant @has_block(tally, Block {
       rows: (start, end),
       steps: (0, @step_count),
@@ -116,7 +114,6 @@ fn Grid.count_group<lanes>(
   column_squares = columns.squares()
   lines = Lines.new(@keys, column_squares)
   while first_step < @step_count {
-    invariant 0 <= first_step <= @step_count
     invariant @has_block(tally, Block { rows: (start, end), steps: (0, first_step), columns: own })
 
     end_step = min(first_step + @layout.strip_steps, @step_count)
@@ -137,7 +134,6 @@ fn Grid.steps<lanes>(self, start: Int, end: Int) -> List<Edge<side>> {
   var steps = List<Edge<side>>()
   var next = Edge<side>.new(@study, start), walker = Walker.new(@study, from, to, start)
   while walker.next < end {
-    invariant next.follows(@study, from, to, walker) and walker.next <= end
     invariant @are_steps(steps, start) and end_of(steps, steps.size, start) == walker.next
 
     next.refill(@study, @keys, edit walker, end)
@@ -175,11 +171,6 @@ fn Grid.count_strip<lanes>(
     }
   })
 
-  prove threads.are_adjoining(parts) and threads.end_of(parts, parts.size) == band_count
-  prove every part in parts {
-    @has_block(part.tally, block_of(strip, start, end).bands(part.start, part.end))
-  }
-
   proof bands_add_up(self, parts, parts.size, block_of(strip, start, end))
   threads.add_up(parts)
 }
@@ -201,6 +192,8 @@ fn Grid.count_rows<lanes, C: Counter>(
   while walker.next < end {
     invariant rows.follows(@study, from, @study.taster_count, walker)
       and start <= walker.next <= end
+
+    // The rows so far have crossed the whole strip, each once.
     invariant @has_block(tally, block_of(strip, start, walker.next))
 
     rows.refill(@study, @keys, edit walker, end)

@@ -88,11 +88,6 @@ fn Reach.new(scale: Keys, attribute: Size, radius: F64) -> Reach {
   levels = scale.levels
   var always = [Rank(0); bucket_count], at_most = [Rank(0); bucket_count]
   for bucket in 0..bucket_count {
-    invariant every b in 0..bucket {
-      is_always(always[b], levels, nearest_square(b, scale.error, radius))
-        and is_at_most(at_most[b], levels, farthest_square(b, scale.error, radius))
-    }
-
     always[bucket] = rank_always(levels, nearest_square(bucket, scale.error, radius))
     at_most[bucket] = rank_at_most(levels, farthest_square(bucket, scale.error, radius))
   }
@@ -119,7 +114,6 @@ fn rank_always(levels: [Level], square: F64) -> Rank {
 
   missed = levels.partition_point(level => level.square <= square)
   if missed == levels.size { return no_rank - 1 }
-  proof ranks_rise(missed, levels.size)
   rank_of(missed, levels.size) - 1
 }
 
@@ -128,7 +122,6 @@ fn rank_at_most(levels: [Level], square: F64) -> Rank {
 
   reached = levels.partition_point(level => level.square <= square)
   if reached == 0 { return 0 }
-  proof ranks_rise(reached - 1, levels.size)
   rank_of(reached - 1, levels.size)
 }
 
@@ -194,7 +187,6 @@ pub simd fn Lines.plan(edit self, rows: Edge<side>, steps: Edge<side>) {
   }
 
   lines = masks.bitmask_x64(k => k / side < rows.count and k % side < steps.count)
-  prove every k in 0..line_count { has_bit(lines, k) == has_line(rows, steps, k) }
   @settle(rows, steps, lines)
   @choose_keys(lines)
 }
@@ -306,7 +298,6 @@ inline fn Lines.choose_keys(edit self, lines: u64) {
 
   var next = [no_rank; line_count]
   for attribute, bounds in reverse @bounds {
-    invariant every a, needs in @needs { needs == Needs { ..(old @needs)[a], keys: needs.keys } }
     invariant every a in attribute..@needs.size { has_keys(@needs[a], @bounds, a, lines) }
     invariant every a in attribute..@needs.size {
       every k in 0..line_count { next[k] <= @bounds[a].contested[k] }

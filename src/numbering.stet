@@ -78,10 +78,6 @@ pub proof fn none_is_missed(orders: [List<Int>], recipes: Int) {
   claim 0 <= number < total(orders.size, recipes)
   claim every t in 0..orders.size { sheets_at(number, t, recipes) == orders[t] }
 
-  prove every sheets in orders { is_order(sheets, recipes) } by {
-    permutation_is_order(sheets, recipes)
-  }
-
   arrangement_number_is_right(orders, recipes, 0)
 }
 
@@ -102,6 +98,5 @@ pub proof fn splits(number: Int, few: Int, taster: Int, recipes: Int) {
     reflects_order(number / total(taster, recipes), recipes, total(few - taster - 1, recipes))
   } else {
     total_splits(few, taster - few, recipes)
-    divides_twice(number, total(few, recipes), total(taster - few, recipes))
   }
 }

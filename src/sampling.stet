@@ -17,8 +17,6 @@ pub fn count(study: Study, seed: Int, start: Int, end: Int) -> Tally {
   var order = Order.new(study.recipe_count)
   var spreads = List<Spread>.filled(study.attributes.size, 0)
   for sample in start..end {
-    invariant tally.covers(start, sample)
-
     var rng = random.stream(seed, sample)
     totals.clear()
     for taster in 0..study.taster_count {

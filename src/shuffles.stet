@@ -43,11 +43,6 @@ const max_carry = 46
 pub proof fn carry_is_small(b: u64) {
   spec scrambled = (b *% 5).rotate_left(7) *% 9
   claim u32.wrap(scrambled >> 32) -% u32.wrap(b >> 25) *% 45 < max_carry
-
-  turned = (b *% 5).rotate_left(7)
-  prove u32.wrap(turned >> 32) == u32.wrap((b *% 5) >> 25) by bits
-  prove u32.wrap((b *% 5) >> 25) -% u32.wrap(b >> 25) *% 5 <= 4
-  prove u32.wrap((turned *% 9) >> 32) -% u32.wrap(turned >> 32) *% 9 <= 8
 }
 
 simd fn draw_half(seed: Int, first: Int, from: Size, choices: [u8], edit moves: [Bytes]) -> u32 {

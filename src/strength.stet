@@ -34,8 +34,4 @@ pub spec fn exact_spread(numbers: [Int]) -> Int {
 
 pub proof fn is_transitive(a: Strength, b: Strength, c: Strength) {
   claim if is_at_least(a, b) and is_at_least(b, c) { is_at_least(a, c) }
-
-  scaling_keeps_order(a.spread * b.scale, b.spread * a.scale, c.scale)
-  scaling_keeps_order(b.spread * c.scale, c.spread * b.scale, a.scale)
-  scaling_keeps_order(a.spread * c.scale, c.spread * a.scale, b.scale)
 }

@@ -164,16 +164,6 @@ fn sort_weakest_first(edit columns: [Column]) {
     }
   }
 
-  prove every a: Strength {
-    every b: Strength {
-      every c: Strength {
-        if is_at_least(a, b) and is_at_least(b, c) { is_at_least(a, c) }
-      }
-    }
-  } by {
-    strength.is_transitive(a, b, c)
-  }
-
   columns.sort_with((a, b) => not a.attribute.observed.reaches(b.attribute.observed))
 }
 
@@ -188,7 +178,6 @@ fn lay_out(tables: [List<List<Int>>], tasters: Size, sheets: Size) -> List<i32> 
       }
     }
   } by {
-    is_inside(t, sheet, tasters, sheets)
     is_inside(position(t, sheet, sheets), a, tasters * sheets, tables.size)
   }
 
@@ -251,7 +240,6 @@ pub fn Study.quietest_first(self) -> List<Int> {
   })
 
   var tasters = List.filled_by(@taster_count, taster => taster)
-  prove tasters == range_list(0, @taster_count)
   tasters.sort_by(taster => influences[taster])
   tasters
 }
@@ -298,10 +286,6 @@ spec fn picked(numbers: [Int], positions: [Int]) -> List<Int> {
 proof fn keeps_sum(numbers: [Int], positions: [Int]) {
   require is_permutation(positions, range_list(0, numbers.size))
   claim picked(numbers, positions).sum() == numbers.sum()
-
-  prove picked(numbers, range_list(0, numbers.size)) == numbers
-
-  permutation_map(positions, range_list(0, numbers.size), at => numbers.get(at) else 0)
 }
 
 // The study of just one of its attributes.
@@ -411,9 +395,6 @@ pub fn points_of(panel: Panel, column: Size) -> List<List<Int>> {
 
   gaps = gaps_of(panel, column)
   step = step_of(gaps)
-  prove every own in gaps {
-    every gap in own { gap / step * step == gap }
-  }
 
   gaps.map(own => own.map(gap => gap / step))
 }
@@ -451,19 +432,11 @@ fn step_of(gaps: [List<Int>]) -> Int {
       every gap in earlier { measures(step, gap) }
     }
 
-    for r, next in own {
-      invariant step >= 0 and every earlier in gaps[..t] {
-        every gap in earlier { measures(step, gap) }
-      }
-
-      invariant every gap in own[..r] { measures(step, gap) }
-
+    for next in own {
       smaller = step.gcd(next)
       prove measures(smaller, step) and measures(smaller, next)
       prove every gap: Int {
         if measures(step, gap) { measures(smaller, gap) }
-      } by {
-        measures_too(smaller, step, gap)
       }
 
       step = smaller
@@ -475,11 +448,4 @@ fn step_of(gaps: [List<Int>]) -> Int {
 
 spec fn measures(step: Int, gap: Int) -> Bool {
   if step == 0 { gap == 0 } else { gap % step == 0 }
-}
-
-proof fn measures_too(a: Int, b: Int, c: Int) {
-  require a >= 0, b >= 0
-  claim if measures(a, b) and measures(b, c) { measures(a, c) }
-
-  if a > 0 and b > 0 and b % a == 0 and c % b == 0 { prove c == c / b * (b / a) * a }
 }

@@ -68,12 +68,7 @@ pub fn add_up(parts: [Part]) -> Tally {
   var sum = Tally.new(parts[0].tally.hits.size)
   for i, next in parts {
     invariant end_of(parts, i) >= 0
-    invariant if every part in parts { part.tally.covers(part.start, part.end) } {
-      sum.covers(0, end_of(parts, i))
-    }
 
-    invariant sum.visited == parts[..i].sum(part => part.tally.visited)
-    invariant every n: Int { sum.times(n) == times_in(parts[..i], n) }
     invariant every study: Study {
       if every part in parts { has_true_hits(part.tally, study, part.start, part.end) } {
         has_true_hits(sum, study, 0, end_of(parts, i))
@@ -81,7 +76,6 @@ pub fn add_up(parts: [Part]) -> Tally {
     }
 
     sum.merge(next.tally)
-    proof range_list_join(0, next.start, next.end)
   }
 
   sum

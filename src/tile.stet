@@ -132,8 +132,6 @@ simd fn KeyCounter.count_tile<lanes>(edit self, tile: Size, rows: Edge<side>, st
 
   for edit cells in @strongest { cells = [0; lanes] }
   for attribute in 0..@levels.size {
-    invariant view.has_strongest(@strongest, attribute)
-    invariant every a in 0..attribute { view.is_counted(a, (old self).counts(a), @counts(a)) }
     invariant every a in attribute..@levels.size { @counts(a) == (old self).counts(a) }
 
     @count_attribute(tile, attribute, rows, steps)
@@ -160,15 +158,11 @@ inline fn KeyCounter.count_attribute<lanes>(
   row_terms = @row_terms[attribute]
   step_terms = @step_terms[tile * @row_terms.size + attribute]
   line_terms = @lines.terms[attribute]
-  spec own = OwnTerms { rows: row_terms, steps: step_terms, lines: line_terms }
-  prove view.terms(attribute) == own
 
   // Each kind of line has its own loop, since a branch on the kind would be unpredictable.
   raise_lines(edit @strongest, needs.keys & ~needs.contested, row_terms, step_terms, line_terms)
-  proof bits.splits(needs.keys, needs.contested)
   if needs.contested == 0 {
     proof stays_strongest(view, attribute, old @strongest, @strongest)
-    proof has_no_misses(view, attribute, @strongest)
     proof adds_up(view, attribute, @strongest, (old self).counts(attribute), @counts(attribute))
     return
   }
@@ -184,7 +178,6 @@ inline fn KeyCounter.count_attribute<lanes>(
     edit counts,
     edit lowest,
   )
-  proof bits.splits(needs.contested, needs.keys)
   proof stays_strongest(view, attribute, old @strongest, @strongest)
 
   edit hits = @hits[attribute]
@@ -360,11 +353,7 @@ inline fn positions_below<lanes>(lowest: [u16; lanes], sure: u16) -> u32 {
   for vector in 0..lanes / width {
     invariant every c in 0..vector * width { least[c % width] <= lowest[c] }
 
-    for k in 0..width {
-      invariant every c in 0..vector * width + k { least[c % width] <= lowest[c] }
-
-      least[k] = min(least[k], lowest[vector * width + k])
-    }
+    for k in 0..width { least[k] = min(least[k], lowest[vector * width + k]) }
   }
 
   masks.bitmask_x32(k => least[k] < sure)
@@ -448,14 +437,8 @@ inline fn vectors_below<lanes>(
   var vectors: u64 = 0
   proof zero_has_no_bits()
   for vector in 0..lanes / width {
-    invariant every v in 0..64 {
-      has_bit(vectors, v)
-        == (v < vector and lowest[v * width + k] < sure and v * width + k < column_count)
-    }
-
     column = vector * width + k
     is_set = (lowest[column] < sure) & (column < column_count)
-    proof set_bit_if(vectors, vector, is_set)
     vectors |= if is_set { u64(1) <<% vector } else { 0 }
   }
 
@@ -481,9 +464,6 @@ inline fn KeyCounter.misses_in<lanes>(
   var misses = 0
   var left =
     masks.bitmask_x64(line => is_in_doubt(cells[line], level)) & @lines.needs[attribute].contested
-  prove every k in 0..line_count {
-    has_bit(left, k) == view.is_doubted(attribute, @strongest, k, column)
-  }
 
   spec by_line = view.column_misses(attribute, @strongest, column)
   proof bits.sum_is_whole(left, by_line)
@@ -567,10 +547,6 @@ inline fn cells_in_doubt<lanes>(
 
   var doubted = [u32(0); lanes / width]
   for vector in 0..lanes / width {
-    invariant every c in 0..vector * width {
-      has_column(doubted, c) == (level.maybe <= cells[c] < level.sure and c < column_count)
-    }
-
     first = vector * width
     doubted[vector] =
       masks.bitmask_x32(k => is_in_doubt(cells[first + k], level) & (first + k < column_count))

@@ -94,8 +94,6 @@ inline fn Totals.add_sheet(edit self, recipe: Size, points: [i32]) {
     every a in 0..@attribute_count {
       is_sum(@at(r, a), (old self).at(r, a), if r == recipe { points[a] } else { 0 })
     }
-  } by {
-    scaling_keeps_order(r, recipe, @attribute_count)
   }
 
   edit sums = @sums[recipe * @attribute_count..][..@attribute_count]
@@ -135,8 +133,6 @@ inline fn Totals.replace_sheet(edit self, recipe: Size, left: [i32], arrived: [i
         if r == recipe { Int(arrived[a]) - left[a] } else { 0 },
       )
     }
-  } by {
-    scaling_keeps_order(r, recipe, @attribute_count)
   }
 
   edit sums = @sums[recipe * @attribute_count..][..@attribute_count]

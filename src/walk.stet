@@ -76,8 +76,6 @@ fn totals_of(study: Study, from: Size, current: Arrangement) -> Totals {
 
   var totals = Totals.new(study)
   for i, order in current.orders {
-    invariant totals.are_of(study, from, from + i, current.number)
-
     totals.add_taster(study, from + i, order)
     prove every r in 0..study.recipe_count {
       every a in 0..study.attributes.size {

@@ -47,10 +47,7 @@ proof fn left_for_none(number: Int, sheets: Int, size: Int) {
   decreases sheets
   claim left_for(number, 0, size) == left_for(number, sheets, size) / factorial(sheets)
 
-  if sheets > 0 {
-    left_for_none(number, sheets - 1, size)
-    numbering.divides_twice(left_for(number, sheets, size), sheets, factorial(sheets - 1))
-  }
+  if sheets > 0 { left_for_none(number, sheets - 1, size) }
 }
 
 proof fn slower_digits_stay(a: Int, b: Int, sheets: Int, size: Int) {

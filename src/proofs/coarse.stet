@@ -202,13 +202,6 @@ proof fn stays_highest<bytes>(
   require every k in 0..line_count { entries.at(k) == view.heights(a, k) }
   require entries.are_raised(before, after, view.lines.needs[a].keys, 0)
   claim view.has_highest(after, a + 1)
-
-  unfold view.has_highest(before, a)
-  prove every line in 0..line_count {
-    every c in 0..bytes { view.is_highest(after[line][c], line, c, a + 1) }
-  } by {
-    prove view.is_highest(before[line][c], line, c, a)
-  }
 }
 
 proof fn adds_up<bytes>(view: Tile<bytes>, a: Int, highest: [[Height; bytes]], columns: Int) {
@@ -246,13 +239,10 @@ proof fn column_is_right<bytes>(view: Tile<bytes>, a: Int, highest: [[Height; by
   } by {
     unfold view.is_bounded(a)
     unfold view.has_highest(highest, a + 1)
-    prove view.is_highest(highest[line][c], line, c, a + 1)
-    prove view.lines.is_planned(line, a, has_line(view.rows, view.steps, line))
     prove if has_line(view.rows, view.steps, line) { view.is_bounded_at(line, c, a) }
   }
 
   no_misses = hits.map(_ => 0)
-  bits.sum_is_whole(0, no_misses)
   bits.column_adds_up(hits, settled, needs.contested, above, no_misses)
   bits.counts_ones(settled)
 }

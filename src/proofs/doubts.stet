@@ -141,10 +141,6 @@ proof fn one_more_square(squares: Int, totals: [Int], at: Int, column: i32, line
   spec total = Int(column +% line)
   claim if fit(totals) { 0 <= squares and squares + total * total <= 1 << 62 }
   claim are_squares(squares + total * total, totals, at + 1)
-
-  unfold fit(totals)
-  prove totals[..at].sum(each => each * each) >= 0
-    and totals[at + 1..].sum(each => each * each) >= 0
 }
 
 // What an exact test says of a cell is just whether it ties or beats the real strength.
@@ -169,10 +165,5 @@ pub proof fn is_exact<lanes>(
   totals = parts.totals(study.recipe_count, own)
   prove totals == made.totals(row, step, column)
   squares = totals.sum(total => total * total)
-  prove squares >= 0
-  if parts.are_possible(study, own) {
-    unfold parts.are_possible(study, own)
-    unfold fit(totals)
-    prove is_hit == squares_reach(squares, study, own, real)
-  }
+  if parts.are_possible(study, own) { prove is_hit == squares_reach(squares, study, own, real) }
 }

@@ -17,7 +17,6 @@ pub proof fn total_fits(
   claim ranges[..to].sum() <= study.attributes[attribute].reach <= 1 << 30
 
   prove every t in 0..study.taster_count { 0 <= study.point(t, 0, attribute) <= ranges[t] }
-  prove ranges[..to].sum() >= 0 and ranges[to..].sum() >= 0
   if from < to { total_fits(study, from, to - 1, number, recipe, attribute) }
 }
 
@@ -56,7 +55,6 @@ pub proof fn sum_is_fixed(study: Study, tasters: Int, number: Int, a: Int) {
     sheets = sheets_at(number, last, study.recipe_count)
     sum_is_fixed(study, last, number, a)
     numbering.each_sheet_is_used_once(number, last, study.recipe_count)
-    permutation_sum(sheets, recipes, sheet => study.point(last, sheet, a))
     sums_add(
       totals_at(study, last, number, a),
       sheets.map(sheet => study.point(last, sheet, a)),
@@ -82,8 +80,6 @@ pub proof fn real_one_ties(study: Study, a: Int) {
   } by {
     real_total(study, study.taster_count, r, a)
   }
-
-  prove totals_at(study, study.taster_count, 0, a) == study.real_totals(a)
 }
 
 proof fn real_total(study: Study, tasters: Int, r: Int, a: Int) {
@@ -108,13 +104,8 @@ pub proof fn spreads_come_in_steps(study: Study, number: Int, a: Int) {
   (own, real) =
     (totals_at(study, study.taster_count, number, a), totals_at(study, study.taster_count, 0, a))
   real_one_ties(study, a)
-  sum_is_fixed(study, study.taster_count, number, a)
   sum_is_fixed(study, study.taster_count, 0, a)
-  squares_keep_parity(own)
   squares_keep_parity(real)
-  steps = (own.sum(n => n * n) - real.sum(n => n * n)) / 2
-  prove own.sum(n => n * n) - real.sum(n => n * n) == 2 * steps
-  prove exact_spread(own) - exact_spread(real) == steps * (2 * study.recipe_count)
 }
 
 pub proof fn squares_keep_parity(numbers: [Int]) {

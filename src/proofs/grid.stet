@@ -141,13 +141,7 @@ proof fn counts_line(high: Int, start: Int, end: Int, size: Int, n: Int) {
   claim line_of(high, start, end, size).count_of(n)
     == Int(n >= 0 and n / size == high and start <= reflected(n, size) < end)
 
-  if start < end {
-    counts_line(high, start, end - 1, size, n)
-    last = joined(high, end - 1, size)
-    prove line_of(high, start, end, size) == line_of(high, start, end - 1, size) + [last]
-    numbering.has_digits(last, high, size, last - high * size)
-    prove (n == last) == (n >= 0 and n / size == high and reflected(n, size) == end - 1)
-  }
+  if start < end { counts_line(high, start, end - 1, size, n) }
 }
 
 proof fn counts_crossed(highs: [Int], lows: (Int, Int), size: Int, n: Int) {
@@ -182,11 +176,7 @@ proof fn bands_add_up<lanes>(cells: Grid<lanes>, parts: [Part], count: Int, bloc
     threads.times_in(parts[..count], n) == Int(cells.is_in(done, n))
   }
 
-  if count > 0 {
-    bands_add_up(cells, parts, count - 1, block)
-    last = parts[count - 1]
-    prove cells.has_block(last.tally, block.bands(last.start, last.end))
-  }
+  if count > 0 { bands_add_up(cells, parts, count - 1, block) }
 }
 
 proof fn every_row_is_a_range<lanes>(cells: Grid<lanes>, start: Int, end: Int) {
@@ -195,11 +185,5 @@ proof fn every_row_is_a_range<lanes>(cells: Grid<lanes>, start: Int, end: Int) {
   spec size = cells.column_count * cells.step_count
   claim every n: Int {
     (start <= cells.row_of(n) < end) == (start * size <= n < end * size)
-  } by {
-    if n >= 0 {
-      numbering.divides_twice(n, cells.column_count, cells.step_count)
-      scaling_keeps_order(n / size, start, size)
-      scaling_keeps_order(n / size, end, size)
-    }
   }
 }

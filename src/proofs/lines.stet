@@ -9,17 +9,6 @@ spec fn exact_rank(attribute: Int, count: Int) -> Int {
   1 + attribute * (no_rank - 1) / count
 }
 
-proof fn ranks_rise(at: Int, count: Int) {
-  require 0 <= at < count
-  claim every i in 0..count {
-    if i <= at {
-      exact_rank(i, count) <= exact_rank(at, count)
-    } else {
-      exact_rank(i, count) >= exact_rank(at, count)
-    }
-  }
-}
-
 spec fn lowest(reach: Reach, key: u16) -> Int {
   reach.always[min(Int(key) >> bucket_bits, bucket_count - 1)]
 }

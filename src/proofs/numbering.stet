@@ -4,9 +4,6 @@ pub proof fn divides_twice(n: Int, a: Int, b: Int) {
   require n >= 0, a >= 1, b >= 1
   claim n / a / b == n / (a * b)
   claim n % (a * b) == n / a % b * a + n % a
-
-  scaling_keeps_order(n / a % b, b, a)
-  has_digits(n, n / a / b, a * b, n / a % b * a + n % a)
 }
 
 pub proof fn has_digits(n: Int, high: Int, size: Int, low: Int) {
@@ -27,13 +24,7 @@ proof fn change_is_permutation(number: Int, size: Int) {
   decreases size
   claim is_permutation(plain_change(number, size), range_list(0, size))
 
-  if size > 0 {
-    change_is_permutation(number / size, size - 1)
-    (earlier, at) = (plain_change(number / size, size - 1), size - 1 - reflected(number, size))
-    prove earlier == earlier[..at] + earlier[at..]
-    prove range_list(0, size) == range_list(0, size - 1) + [size - 1]
-    prove is_permutation(plain_change(number, size), earlier + [size - 1])
-  }
+  if size > 0 { change_is_permutation(number / size, size - 1) }
 }
 
 proof fn same_order(size: Int, a: Int, b: Int) {
@@ -45,9 +36,9 @@ proof fn same_order(size: Int, a: Int, b: Int) {
   if size > 0 {
     at = size - 1 - reflected(a, size)
     prove plain_change(a, size)[at] == size - 1
+
+    // The last sheet's place gives away the fastest digit.
     prove reflected(a, size) == reflected(b, size)
-    prove plain_change(a, size).without(at) == plain_change(a / size, size - 1)
-    prove plain_change(b, size).without(at) == plain_change(b / size, size - 1)
     divides_twice(a, size, factorial(size - 1))
     divides_twice(b, size, factorial(size - 1))
     same_order(size - 1, a / size, b / size)
@@ -65,7 +56,6 @@ proof fn same_arrangement(tasters: Int, recipes: Int, a: Int, b: Int) {
     last = tasters - 1
     next_taster(a, last, recipes)
     next_taster(b, last, recipes)
-    prove sheets_at(a, last, recipes) == sheets_at(b, last, recipes)
     same_order(recipes, a / total(last, recipes), b / total(last, recipes))
     same_arrangement(last, recipes, a, b)
   }
@@ -73,15 +63,6 @@ proof fn same_arrangement(tasters: Int, recipes: Int, a: Int, b: Int) {
 
 spec fn is_order(sheets: [Int], size: Int) -> Bool {
   sheets.size == size and every sheet in 0..size { sheets.has(sheet) }
-}
-
-proof fn permutation_is_order(sheets: [Int], size: Int) {
-  require size >= 0, is_permutation(sheets, range_list(0, size))
-  claim is_order(sheets, size)
-
-  prove every sheet in 0..size { sheets.has(sheet) } by {
-    prove range_list(0, size)[sheet] == sheet
-  }
 }
 
 // Undoes `plain_change`. The slower digits make `above`.
@@ -106,13 +87,10 @@ proof fn order_number_is_right(sheets: [Int], size: Int, above: Int) {
     prove sheets.has(size - 1)
     at = sheets.find_where(sheet => sheet == size - 1) else 0
     earlier = sheets.without(at)
-    prove sheets == earlier[..at] + [size - 1] + earlier[at..]
-    prove every sheet in 0..size - 1 { earlier.has(sheet) } by { prove sheets.has(sheet) }
     order_number_is_right(earlier, size - 1, above)
     (number, rest) = (order_number(sheets, above), order_number(earlier, above))
     has_digits(number, rest, size, if rest % 2 == 0 { size - 1 - at } else { at })
     divides_twice(number, size, factorial(size - 1))
-    prove reflected(number, size) == size - 1 - at
   }
 }
 
@@ -138,7 +116,6 @@ proof fn arrangement_number_is_right(orders: [List<Int>], recipes: Int, above: I
     order_number_is_right(orders[last], recipes, above)
     arrangement_number_is_right(orders[..last], recipes, order_number(orders[last], above))
     next_taster(number, last, recipes)
-    prove sheets_at(number, last, recipes) == orders[last]
   }
 }
 
@@ -146,8 +123,6 @@ pub proof fn total_splits(first: Int, rest: Int, recipes: Int) {
   claim if first >= 0 and rest >= 0 {
     total(first + rest, recipes) == total(rest, recipes) * total(first, recipes)
   }
-
-  if first >= 0 and rest >= 0 { power_of_sum(factorial(recipes), first, rest) }
 }
 
 // Reflecting a number as a whole reflects each of its digits.
@@ -157,14 +132,8 @@ proof fn reflects_digits(n: Int, a: Int, b: Int) {
   claim reflected(reflected(n, a * b), a) == reflected(n, a)
 
   divides_twice(n, a, b)
-  (high, middle, low) = (n / a / b, n / a % b, n % a)
-  if high % 2 == 0 {
-    has_digits(reflected(n, a * b), middle, a, low)
-    prove n / a == 2 * (high / 2 * b) + middle
-  } else {
-    has_digits(reflected(n, a * b), b - 1 - middle, a, a - 1 - low)
-    prove n / a == 2 * (high / 2 * b) + b + middle
-  }
+  (high, middle) = (n / a / b, n / a % b)
+  if high % 2 == 1 { prove n / a == 2 * (high / 2 * b) + b + middle }
 }
 
 proof fn reflects_order(n: Int, size: Int, above: Int) {
@@ -173,7 +142,6 @@ proof fn reflects_order(n: Int, size: Int, above: Int) {
   claim plain_change(reflected(n, factorial(size) * above), size) == plain_change(n, size)
 
   if size > 0 {
-    prove factorial(size) * above == size * (factorial(size - 1) * above)
     reflects_digits(n, size, factorial(size - 1) * above)
     reflects_order(n / size, size - 1, above)
   }

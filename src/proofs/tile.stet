@@ -218,13 +218,6 @@ proof fn stays_strongest<lanes>(
   require view.has_attribute(a), view.has_strongest(before, a)
   require view.terms(a).are_raised(before, after, view.lines.needs[a].keys, 0)
   claim view.has_strongest(after, a + 1)
-
-  unfold view.has_strongest(before, a)
-  prove every line in 0..line_count {
-    every c in 0..lanes { view.is_strongest(after[line][c], line, c, a + 1) }
-  } by {
-    prove view.is_strongest(before[line][c], line, c, a)
-  }
 }
 
 spec fn counted(keys: [u16], maybe: u16) -> List<Int> { keys.map(key => Int(key >= maybe)) }
@@ -272,7 +265,6 @@ proof fn compares_the_rest(keys: [u16], maybe: u16, mask: u64, done: u64, count:
   require is_compared(keys, maybe, mask & done, 0, count, lowest)
   claim is_compared(keys, maybe, mask, mask & ~done, count, lowest)
 
-  bits.splits(mask, done)
   bits.sum_splits(mask, done, counted(keys, maybe))
 }
 
@@ -329,10 +321,6 @@ proof fn needs_a_miss<lanes>(view: Tile<lanes>, a: Int, strongest: [[u16; lanes]
   require view.has_attribute(a), strongest.size == line_count, 0 <= c < lanes
   claim view.misses(a, strongest)[c] == 0
     or any line in 0..line_count { view.is_doubted(a, strongest, line, c) }
-
-  if every line in 0..line_count { not view.is_doubted(a, strongest, line, c) } {
-    bits.sum_is_whole(0, view.column_misses(a, strongest, c))
-  }
 }
 
 proof fn has_no_misses<lanes>(view: Tile<lanes>, a: Int, strongest: [[u16; lanes]]) {
@@ -343,11 +331,7 @@ proof fn has_no_misses<lanes>(view: Tile<lanes>, a: Int, strongest: [[u16; lanes
 
   claim view.misses(a, strongest).sum() == 0
 
-  prove every c in 0..lanes { view.misses(a, strongest)[c] == 0 } by {
-    needs_a_miss(view, a, strongest, c)
-  }
-
-  bits.sum_is_whole(0, view.misses(a, strongest))
+  prove every c in 0..lanes { view.misses(a, strongest)[c] == 0 }
 }
 
 proof fn cell_is_close<lanes>(view: Tile<lanes>, a: Int, line: Int, c: Int) {
@@ -359,8 +343,6 @@ proof fn cell_is_close<lanes>(view: Tile<lanes>, a: Int, line: Int, c: Int) {
   claim if view.is_close_enough(a) and has_line(view.rows, view.steps, line) {
     view.levels[a].maybe > 0 and view.is_close_at(line, c, a)
   }
-
-  unfold view.is_close_enough(a)
 }
 
 proof fn column_is_right<lanes>(view: Tile<lanes>, a: Int, strongest: [[u16; lanes]], c: Int) {
@@ -436,7 +418,6 @@ proof fn adds_up<lanes>(
 
   claim view.is_counted(a, before, after)
 
-  unfold view.is_counted(a, before, after)
   if view.is_close_enough(a) and every hits in before.by_column { hits + line_count <= 65_535 } {
     (misses, count) = (view.misses(a, strongest), view.columns.count)
     settled = view.lines.needs[a].all_hit.count_ones()
@@ -449,7 +430,6 @@ proof fn adds_up<lanes>(
     columns_add_up(view, a, count, settled, before.by_column, after.by_column, misses)
     prove every c in count..lanes { misses[c] == 0 } by { needs_a_miss(view, a, strongest, c) }
     bits.sum_is_whole(0, misses[count..])
-    prove misses.sum() == misses[..count].sum()
   }
 }
 
@@ -490,16 +470,10 @@ proof fn positions_have_all(values: [Int]) {
   decreases values.size
   claim by_position(values).sum() == values.sum()
 
-  if values.size == 0 {
-    bits.sum_is_whole(0, by_position(values))
-  } else {
+  if values.size == 0 {} else {
     (earlier, last) = (values[..values.size - width], values[values.size - width..])
     positions_have_all(earlier)
-    prove every k in 0..width { by_position(values)[k] == by_position(earlier)[k] + last[k] } by {
-      prove at_position(values, k) == at_position(earlier, k) + [last[k]]
-    }
-
-    extremes.sums_add(by_position(earlier), last, by_position(values))
+    prove every k in 0..width { by_position(values)[k] == by_position(earlier)[k] + last[k] }
   }
 }
 
@@ -512,7 +486,6 @@ proof fn positions_add_up(values: [Int], positions: u64) {
     bits.sum_is_whole(0, at_position(values, k))
   }
 
-  bits.sum_is_whole(positions, by_position(values))
   positions_have_all(values)
 }
 
