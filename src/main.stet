@@ -48,6 +48,13 @@ fn run(options: Options) -> Text {
       and if options.samples is some(samples) { used == :sampled(samples, options.seed) }
   }
 
+  // Its counts are that study's, just as they were counted.
+  claim before report.report(_, shown, _, figures, _) {
+    last method.Method.count(_, counted, _) returned found
+      and identical(counted, shown)
+      and identical(found, figures)
+  }
+
   panel = read_panel(options.file)
   study = Study.new(panel)
   arrangements = arrangement.count(study.taster_count, study.recipe_count)
