@@ -19,7 +19,7 @@
 ## Rules that must always hold
 1. A taster's scores are never handed to another taster, lost or repeated.
 2. A tie counts as at least as extreme, and rounding never decides one.
-3. An exact answer has counted every arrangement once.
+3. An exact answer has counted every arrangement once, and its p-values are out of that many.
 4. I get the same counts with any number of threads, and from the same seed.
 5. An estimate is never passed off as exact, and its p-value is never 0.
 6. Allowing for multiple comparisons never makes a difference look more convincing.

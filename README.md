@@ -81,23 +81,59 @@ count them one at a time, in integers. The rest gets the same counts faster:
 times as long, and without AVX-512 two or three times.
 
 ## What's proved
-- A taster's relabeling uses each of their own sheets exactly once, and a step to the next
-  arrangement moves only the two sheets that it reports.
-- Given an arrangement's spreads, the integer code counts it once, for just the attributes whose
-  real strength it ties or beats, both alone and allowing for the weaker attributes. That code does
-  little of the counting now, but the vector code is tested against it.
-- The threads' ranges cover all the numbers that are handed out, with no gap or overlap. In the grid
-  those are bands of arrangements, and that the bands have every arrangement is only tested.
-- Each adjusted count is the step-down maximum, and is never below the attribute's own count. The
-  second rests on a check that's made at run time whenever counts are added.
-- Given its count, an exact verdict is yes just when the p-value is at most alpha.
-- A request for an exact answer never gets sampling, and an estimated p-value is never 0.
+These hold for every run that gives an answer. No claim rules out a panic.
+
+- **Every arrangement is visited once.** Each way to reorder every taster's own sheets has exactly
+  one number, and a jump to it gives the same sheets and totals as steps do. In any layout and at
+  any thread count, the walk or the grid's tiles have each number once, with that arrangement's
+  totals. So the number that's printed, the number that p-values divide by and (recipes!)^tasters
+  are all the same. This leaves out the second pass, which finds each attribute's own count.
+- **Every sample's number is counted once,** in its lane or by the integer code, at any thread
+  count.
+- **What's counted is the panel's scores.** Each attribute keeps its own, unrounded, and the
+  attributes are in order of their real strength. No taster's sheet is lost, repeated or handed to
+  another, in the walk or the grid.
+- **The integer walk's counts are right.** They're just how many arrangements tie or beat each real
+  strength, alone and allowing for the weaker attributes. That proves the counts of an exact answer
+  with one taster or under 1,000 arrangements. Larger ones are tested against the walk.
+- **The report's table has each attribute's own figures** beside its name and below their titles.
+  Given the counts, each adjusted one is the step-down maximum, and an exact verdict is yes just
+  when its p-value is at most alpha. An estimate's is that or `unclear`. P-values are rounded up.
+- **An estimate says so** above the table and on each p-value, which is never 0. `--exact` never
+  gets one, and a panel that's refused gets no report.
+
+### Ties in the vector code
+That rounding never decides a tie is proved only in pieces. They suppose that each float is within
+its *allowance* of the true value, **which is only tested**, as is the code that joins the pieces.
+
+| Piece | What's proved |
+|-|-|
+| Gaps | No arrangement that misses a real strength has a spread above the one that its gap is worked out from |
+| Levels and cutoffs | A key or a float that's within its allowance never drops a tie, and never makes a miss sure |
+| Lines | A comparison is skipped only where the line's bounds settle it, and keys only where the bounds say that they can't matter |
+| Keys and doubts | If no bound, key or float is on the wrong side of a level, and totals and counts fit, a tile's count is the one that exact integers give |
+| Tables | A strength's height counts ties. If the lines' bounds hold, a tile's count is the one that its heights give |
+| Boxes | A box that's found to touch the margin is left to be compared cell by cell. The halved integers that compare those cells keep ties |
+| Batches | An attribute marks a sample as doubted unless its floats are sure of both answers |
+
+## What's checked on every run
+A failure of one of these ends the program, with no answer.
+- An adjusted count is never below the attribute's own, and no p-value is 0 or above 1.
+- In an exact answer from the grid, both passes agree on the weakest attribute, and every count is a
+  multiple of (recipes!), as true ones are.
 
 ## What's only tested
-- Totals, spreads and the order of attributes, against a slow textbook model.
-- That the numbering meets every arrangement once, and that a jump lands where a walk does.
-- That the vector code, which does nearly all counting and sampling, matches the integer code. That
-  includes its bounds and its allowances for rounding. At full size, exact counts are also compared
-  with counts from convolution (test/full_size.py).
-- That counts match at any thread count, and that samples are uniform and close to exact answers.
-- Reading CSV and options, and the printed report with its labels.
+- The allowances: keys, floats, line bounds and box margins are compared with exact strengths.
+- The vector code as a whole, against the integer code. That's the only check on how tables are
+  filled, how a band's hits are added up, the second pass's clouds, and a batch's totals. So outside
+  the walk, it's only tested that the *hits* match at any thread count.
+- The built program's exact counts, against convolution, for every size of panel with up to ten
+  recipes and ten billion arrangements (test/shapes.py, test/full_size.py).
+- That strengths rank attributes as the F ratio does, against a slow textbook model, and that the
+  order of the tasters doesn't change an exact count.
+- That samples are uniform, repeat with their seed, and are close to exact answers.
+- Reading CSV and options, which includes finding a missing, repeated or unreadable score.
+- The report's means, its first and last lines, a p-value's digits as text, and the table's spacing.
+
+src/numbering.stet and src/extremes.stet define what the claims mean by an arrangement and a hit,
+and src/proofs/ has most of the lemmas.
