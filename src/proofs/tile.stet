@@ -470,7 +470,7 @@ proof fn positions_have_all(values: [Int]) {
   decreases values.size
   claim by_position(values).sum() == values.sum()
 
-  if values.size == 0 {} else {
+  if values.size > 0 {
     (earlier, last) = (values[..values.size - width], values[values.size - width..])
     positions_have_all(earlier)
     prove every k in 0..width { by_position(values)[k] == by_position(earlier)[k] + last[k] }
