@@ -23,7 +23,7 @@ def seconds_for(tasters=2, recipes=2, attributes=2):
     command = [os.environ["PROGRAM"], "--samples", "100", "--threads", "1"]
     start = seconds_so_far()
     report = subprocess.check_output(command, input="\n".join(lines), text=True)
-    assert report.startswith(f"{tasters} tasters, {recipes} recipes, {attributes} attributes\n")
+    assert report.startswith(f"{tasters:,} tasters, {recipes} recipes, {attributes:,} attributes")
     return seconds_so_far() - start
 
 
@@ -35,4 +35,5 @@ def check_growth(dimension):
     assert large < 8 * GROWTH * max(small, 0.01), f"{dimension}: {small:.2f} s, then {large:.2f} s"
 
 
-check_growth("recipes")
+for dimension in ["tasters", "attributes", "recipes"]:
+    check_growth(dimension)
