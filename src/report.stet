@@ -89,7 +89,6 @@ spec fn shows(titles: [Text], row: [Text], panel: Panel, method: Method, finding
 fn p_cell(method: Method, hits: Int) -> Text? { p_text(method, hits) }
 
 fn row_of(panel: Panel, method: Method, finding: Finding) -> List<Text> {
-  means = List.filled_by(panel.recipes.size, recipe => mean(panel, recipe, finding.column))
   figures: List<Text> = [
     finding.count.with_commas(),
     p_text(method, finding.count),
@@ -97,7 +96,7 @@ fn row_of(panel: Panel, method: Method, finding: Finding) -> List<Text> {
     p_text(method, finding.adjusted),
     finding.verdict.name,
   ]
-  [panel.attributes[finding.column]] + means + figures
+  [panel.attributes[finding.column]] + means(panel, finding.column) + figures
 }
 
 // The table, with a blank line above and below it.
@@ -129,15 +128,22 @@ fn conclusion(method: Method, found: [Finding], alpha: Alpha) -> Text {
   text
 }
 
-// A recipe's mean score, to two more places than the attribute's scores have.
-fn mean(panel: Panel, recipe: Size, attribute: Size) -> Text {
-  var sum: i128 = 0, step = Billionths(1).units
+// Each recipe's mean score, to two more places than the attribute's scores have.
+fn means(panel: Panel, attribute: Size) -> List<Text> {
+  var step = Billionths(1).units
   for taster in 0..panel.tasters.size {
-    sum += panel.score(taster, recipe, attribute).units
-    for any_recipe in 0..panel.recipes.size {
-      while panel.score(taster, any_recipe, attribute).units % step != 0 { step /= 10 }
+    for recipe in 0..panel.recipes.size {
+      while panel.score(taster, recipe, attribute).units % step != 0 { step /= 10 }
     }
   }
+
+  List.filled_by(panel.recipes.size, recipe => mean(panel, recipe, attribute, step))
+}
+
+// `step` is what the scores' last decimal place is worth, in billionths.
+fn mean(panel: Panel, recipe: Size, attribute: Size, step: Int) -> Text {
+  var sum: i128 = 0
+  for taster in 0..panel.tasters.size { sum += panel.score(taster, recipe, attribute).units }
 
   places = Billionths.places - step.ilog10() + 2
   rounded =
