@@ -131,3 +131,10 @@ test "a reader that goes away ends the tool with 141" with scenarios {
     expect process.wait_for_exit(1m) == 141
   })
 }
+
+test "--help gives the number of threads that's really used" with scenarios {
+  with_tool(() => {
+    per_core = threads.default_count(4) / 4
+    expect run_command("--help").stdout.contains("if not {per_core} for each core")
+  })
+}
