@@ -132,9 +132,15 @@ test "a reader that goes away ends the tool with 141" with scenarios {
   })
 }
 
-test "--help gives the number of threads that's really used" with scenarios {
+test "each default that --help words by hand is the real one" with scenarios {
   with_tool(() => {
-    per_core = threads.default_count(4) / 4
-    expect run_command("--help").stdout.contains("if not {per_core} for each core")
+    help = run_command("--help").stdout
+    for core_count in 2..=16 {
+      expect help.contains("if not {threads.default_count(core_count) / core_count} for each core")
+    }
+
+    expect help.contains("over ten billion")
+    expect method.choose(:automatic, 10.pow(10), 1) is :exact(_)
+    expect method.choose(:automatic, 10.pow(10) + 1, 1) is :sampled(_, _)
   })
 }
