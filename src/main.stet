@@ -20,7 +20,7 @@ data Options {
   exact: Bool,            // visit every arrangement, even if there are over ten billion
   samples: Count?,        // estimate from this many random arrangements
   seed: Int = 1,          // which random arrangements an estimate uses
-  threads: ThreadCount?,  // how many threads to use, if not one for each core
+  threads: ThreadCount?,  // how many ways to split the work, if not 16 for each core
 } where not exact or samples is none, "--exact and --samples can't be used together"
 
 Options is cli.Cli { file as "FILE" }
