@@ -63,6 +63,12 @@ fn run(options: Options) -> Text {
   report.report(panel, study, chosen, tally, options.alpha)
 }
 
+fn print(text: Str) {
+  claim if succeeds { io.printed() == text.bytes }
+
+  io.with_stdout(add => add(text))
+}
+
 fn report_error(exit_code: u8, message: Str) -> u8 {
   io.report(exit_code, "tastetest: {system.unquoted_line(message)}")
 }
@@ -70,7 +76,11 @@ fn report_error(exit_code: u8, message: Str) -> u8 {
 fn main() -> u8 {
   // A panel that's refused never gets an answer.
   claim before io.with_stdout { run returned _ and Panel.parse never failed }
-  claim never uses Stdout except [io.with_stdout, cli.read, cli.report]
+  claim never uses Stdout except [print, cli.read, cli.report]
+
+  // What's printed is the report, whole and unchanged, and a run that loses it doesn't succeed.
+  claim if result == 0 { print returned _ or cli.report called }
+  claim before print(text) { last run returned made and text == made }
 
   options = cli.read<Options>("tastetest") catch e { return cli.report(e) }
   output = run(options) catch e {
@@ -81,9 +91,7 @@ fn main() -> u8 {
     }
   }
 
-  io.with_stdout(add => add(output)) catch e {
-    return report_error(3, "the output is incomplete: {e}")
-  }
+  print(output) catch e { return report_error(3, "the output is incomplete: {e}") }
 
   0
 }

@@ -101,6 +101,11 @@ fn row_of(panel: Panel, method: Method, finding: Finding) -> List<Text> {
 
 // The table, with a blank line above and below it.
 fn aligned(rows: [List<Text>]) -> Text {
+  // No row is lost or changed on its way to the library, or back.
+  claim any unicode.format_table(given, _) returned lines {
+    given == rows and result == "\n{lines}\n"
+  }
+
   alignments: List<unicode.Align> = [:left] + List.filled(rows[0].size - 2, unicode.Align.right)
   "\n{unicode.format_table(rows, alignments)}\n"
 }
