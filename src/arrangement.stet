@@ -12,11 +12,15 @@ import ./order { Order }
 // Returns how many arrangements there are, or none if that doesn't fit in an Int.
 pub fn count(taster_count: Size, recipe_count: Size) -> Int? {
   claim if result is some(all) { all == numbering.total(taster_count, recipe_count) }
+  claim if result is none and taster_count >= 1 {
+    numbering.total(taster_count, recipe_count) > Int.max_value()
+  }
 
   var orders = 1
   for sheet in 0..recipe_count {
     invariant orders == factorial(sheet)
 
+    proof numbering.total_is_at_least(sheet + 1, taster_count, recipe_count)
     orders = try orders.checked_mul(sheet + 1)
   }
 

@@ -29,6 +29,16 @@ pub fn choose(request: Request, arrangements: Count?, seed: Int) -> Method {
     if arrangements is none { fails } else { succeeds and result is :exact(_) }
   }
 
+  // Left to itself, it's exact up to ten billion arrangements, and draws a million samples above.
+  claim if request is :automatic {
+    succeeds
+      and if arrangements is some(all) and all <= 10_000_000_000 {
+        result is :exact(_)
+      } else {
+        result == :sampled(1_000_000, seed)
+      }
+  }
+
   match request {
     :exact => :exact(arrangements else fail TooManyArrangements {})
     :samples(samples) => :sampled(samples, seed)

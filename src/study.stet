@@ -55,6 +55,13 @@ pub spec fn Study.point(self, taster: Int, sheet: Int, attribute: Int) -> Int {
 }
 
 pub fn Study.new(panel: Panel) -> Study {
+  // A panel is refused only if it has an attribute whose totals wouldn't fit.
+  claim if fails {
+    any column in 0..panel.attributes.size {
+      is_too_wide(points_of(panel, column), panel.recipes.size)
+    }
+  }
+
   claim if succeeds {
     result.taster_count == panel.tasters.size and result.recipe_count == panel.recipes.size
   }
@@ -279,7 +286,13 @@ spec fn totals_of(points: [List<Int>], recipes: Int) -> List<Int> {
   range_list(0, recipes).map(recipe => points.sum(own => own.get(recipe) else 0))
 }
 
+// Do the tasters' ranges add up to more than 2^31, divided by the number of recipes?
+spec fn is_too_wide(points: [List<Int>], recipes: Int) -> Bool {
+  points.sum(own => own.max() else 0) * recipes > 1 << 31
+}
+
 fn Column.new(panel: Panel, column: Size) -> Column {
+  claim fails == is_too_wide(points_of(panel, column), panel.recipes.size)
   claim if succeeds { result.attribute.column == column and result.is_from(panel) }
 
   recipe_count = panel.recipes.size

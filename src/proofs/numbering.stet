@@ -146,3 +146,12 @@ proof fn reflects_order(n: Int, size: Int, above: Int) {
     reflects_order(n / size, size - 1, above)
   }
 }
+
+pub proof fn total_is_at_least(few: Int, tasters: Int, recipes: Int) {
+  require 0 <= few <= recipes
+  decreases recipes
+  claim factorial(few) <= factorial(recipes)
+  claim if tasters >= 1 { factorial(recipes) <= total(tasters, recipes) }
+
+  if few < recipes { total_is_at_least(few, tasters, recipes - 1) }
+}
