@@ -15,6 +15,7 @@ pub fn Order.new(recipe_count: Size) -> Order {
 pub inline fn Order.swap(edit self, a: Size, b: Size) {
   require a < @sheets.size, b < @sheets.size
   claim @sheets.size == old @sheets.size
+  claim @sheets == (old @sheets).with_item_at(a, (old @sheets)[b]).with_item_at(b, (old @sheets)[a])
 
   @sheets.swap(a, b)
 }

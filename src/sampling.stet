@@ -1,8 +1,12 @@
 // Counts random arrangements one at a time, for panels that have too many to visit. This defines
 // what a seed's samples are, and batches.stet counts the same ones faster.
+part proofs/sampling
+
 import random
+import ./extremes { spread_at, total_at }
+import ./numbering { sheets_at }
 import ./order { Order }
-import ./strength { Spread }
+import ./strength { Spread, exact_spread }
 import ./study { Study }
 import ./tally { Tally }
 import ./totals { Totals }
@@ -13,18 +17,42 @@ pub fn count(study: Study, seed: Int, start: Int, end: Int) -> Tally {
   require start <= end
   claim result.covers(start, end) and result.hits.size == study.attributes.size
 
+  // Each sample is one of the study's arrangements, so no score ever leaves its own taster.
+  claim before Tally.add(_, _, attributes, counted) {
+    attributes == study.attributes
+      and any drawn: Numbered { are_spreads(counted, study, drawn.number) }
+  }
+
   var tally = Tally.new(study.attributes.size), totals = Totals.new(study)
   var order = Order.new(study.recipe_count)
   var spreads = List<Spread>.filled(study.attributes.size, 0)
   for sample in start..end {
+    invariant order.sheets.size == study.recipe_count
+
     var rng = random.stream(seed, sample)
     totals.clear()
+    spec var orders = List<List<Int>>()
     for taster in 0..study.taster_count {
+      invariant orders.size == taster and are_orders(orders, study)
+      invariant are_totals(totals, study, orders) and order.sheets.size == study.recipe_count
+
       shuffle(edit order, edit rng)
       totals.add_taster(study, taster, order)
+      spec sheets = order.sheets.map(sheet => Int(sheet))
+      prove sheets == order.sheets and is_permutation(sheets, range_list(0, study.recipe_count))
+      spec orders = orders + [sheets]
+      prove are_orders(orders, study)
+      prove every r in 0..study.recipe_count {
+        every a in 0..study.attributes.size { totals.at(r, a) == total_in(study, orders, r, a) }
+      } by {
+        total_fits(study, orders, r, a)
+      }
     }
 
     totals.write_spreads(edit spreads)
+    proof is_an_arrangement(study, orders, totals, spreads)
+    spec own = Numbered { number: numbering.arrangement_number(orders, 0) }
+    prove are_spreads(spreads, study, own.number)
     tally.add(sample, study.attributes, spreads)
   }
 
@@ -33,6 +61,8 @@ pub fn count(study: Study, seed: Int, start: Int, end: Int) -> Tally {
 
 // Fisher and Yates's shuffle. It starts afresh, or a sample would depend on the one before it.
 pub inline fn shuffle(edit order: Order, edit rng: random.Rng) {
+  claim order.sheets.size == old order.sheets.size
+
   order.reset()
   for recipe in 1..order.sheets.size { order.swap(recipe, rng.below(recipe + 1)) }
 }
