@@ -184,7 +184,7 @@ fn Tables.write_numbers<bytes>(self, own: Edge<side>, edit numbers: [[u16; side]
 }
 
 // Does what `Tally.add` does for the family counts, an attribute at a time.
-simd fn TableCounter.count_tile<bytes>(
+pub simd fn TableCounter.count_tile<bytes>(
   edit self,
   tile: Size,
   rows: ProofOnly<Edge<side>>,

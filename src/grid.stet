@@ -246,6 +246,9 @@ inline fn Grid.count_tile<lanes, C: Counter>(
 
   claim @adds_block(old tally, tally, block)
 
+  // A tile that's noted as visited is counted once, by keys or by tables.
+  claim KeyCounter.count_tile.calls.size + TableCounter.count_tile.calls.size == 1
+
   // The counter is given the totals of the very arrangements that are noted as visited.
   claim every n: Int {
     every r in 0..@study.recipe_count {

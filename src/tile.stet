@@ -122,7 +122,12 @@ simd fn write_terms<lanes>(
 }
 
 // Does what `Tally.add` does for the family counts, an attribute at a time.
-simd fn KeyCounter.count_tile<lanes>(edit self, tile: Size, rows: Edge<side>, steps: Edge<side>) {
+pub simd fn KeyCounter.count_tile<lanes>(
+  edit self,
+  tile: Size,
+  rows: Edge<side>,
+  steps: Edge<side>,
+) {
   spec view = (old self).view(tile, rows, steps)
   proved require view.is_planned()
 
