@@ -75,8 +75,27 @@ data Row { taster: Text, recipe: Text, scores: List<Score> }
 
 // Columns are found by name, since a file with tasters and recipes swapped would still look valid.
 fn Header.parse(cells: [Text]) -> Header {
+  claim if succeeds {
+    cells.get(result.taster) is some(taster_cell)
+      and unicode.name_key(unicode.trim(taster_cell)) == "taster"
+      and cells.get(result.recipe) is some(recipe_cell)
+      and unicode.name_key(unicode.trim(recipe_cell)) == "recipe"
+      and every column in result.attributes {
+        cells.get(column.position) is some(own)
+          and column.name == unicode.trim(own)
+          and column.position != result.taster
+          and column.position != result.recipe
+      }
+  }
+
   var columns = Map<Text, Column>()
   for position, cell in cells {
+    invariant every known, column in columns {
+      column.position < position
+        and column.name == unicode.trim(cells[column.position])
+        and known == unicode.name_key(column.name)
+    }
+
     name = unicode.trim(cell)
     key = unicode.name_key(name)
     if name.is_empty() {
@@ -95,6 +114,17 @@ fn Header.parse(cells: [Text]) -> Header {
 }
 
 fn Header.parse_row(self, cells: [Text]) -> Row {
+  // Each name and score comes from its own column, and no cell is left over.
+  claim if succeeds {
+    cells.size == @attributes.size + 2
+      and result.taster == unicode.trim(cells[@taster])
+      and result.recipe == unicode.trim(cells[@recipe])
+      and result.scores.size == @attributes.size
+      and every a, column in @attributes {
+        Billionths.read(unicode.trim(cells[column.position])) == result.scores[a]
+      }
+  }
+
   width = @attributes.size + 2
   if cells.size != width {
     fail BadPanel { message: "expected {width} cells, but found {cells.size}" }
@@ -109,6 +139,13 @@ fn Header.parse_row(self, cells: [Text]) -> Row {
 }
 
 fn parse_score(cell: Str, attribute: Str) -> Score {
+  // A score is the number that's written, and nothing else ever stands in for one.
+  claim if Billionths.read(cell) is some(written) and -1_000_000_000 < written < 1_000_000_000 {
+    succeeds and result == written
+  } else {
+    fails
+  }
+
   if cell.is_empty() {
     fail BadPanel { message: "the score for {attribute} is missing" }
   }
