@@ -1,4 +1,6 @@
 // Reads a panel's scores from CSV, with one row for each taster and recipe.
+part proofs/panel
+
 import csv
 import unicode
 
@@ -18,16 +20,35 @@ pub type Panel {
 pub data BadPanel { message: Text }
 
 pub fn Panel.score(self, taster: Size, recipe: Size, attribute: Size) -> Score {
+  claim @sheet(taster, recipe)?.get(attribute) == result
+
   @sheets[taster * @recipes.size + recipe][attribute]
 }
 
 pub fn Panel.parse(text: Str) -> Panel {
+  // A panel has each row that was read, and just one for each taster and recipe.
+  claim if succeeds {
+    every Header.parse_row returned each { result.has_row(each) }
+  }
+
+  claim if succeeds {
+    Header.parse_row never failed
+      and Header.parse_row.calls.size == result.tasters.size * result.recipes.size
+  }
+
   var reader = csv.reader(text, ',')
   if not next_row(edit reader) { fail BadPanel { message: "the file is empty" } }
   header = Header.parse(reader.row)
 
-  var tasters = Names {}, recipes = Names {}, sheets = Map<(Size, Size), List<Score>>()
+  var tasters = Names {}, recipes = Names {}, sheets: Sheets = Map()
   while next_row(edit reader) {
+    invariant Header.parse_row.calls.size == sheets.size
+    invariant every at, _ in sheets {
+      at.0 < tasters.spellings.size and at.1 < recipes.spellings.size
+    }
+
+    invariant every Header.parse_row returned each { is_filed(each, sheets, tasters, recipes) }
+
     row = header.parse_row(reader.row) catch e { fail at_line(reader.line, e.message) }
     key = (tasters.number(row.taster), recipes.number(row.recipe))
     if sheets.has(key) {
@@ -41,21 +62,49 @@ pub fn Panel.parse(text: Str) -> Panel {
     fail BadPanel { message: "there must be scores for at least two recipes" }
   }
 
-  var ordered = List<List<Score>>()
-  for t, taster in tasters.spellings {
-    for r, recipe in recipes.spellings {
-      sheet = sheets.get((t, r))
-        else fail BadPanel { message: "taster {taster} has no scores for recipe {recipe}" }
-      ordered.push(sheet)
-    }
-  }
-
-  Panel {
+  spec (filed, taster_names, recipe_names) = (sheets, tasters, recipes)
+  ordered = in_order(sheets, tasters.spellings, recipes.spellings)
+  panel = Panel {
     tasters: tasters.spellings,
     recipes: recipes.spellings,
     attributes: header.attributes.map(column => column.name),
     sheets: ordered,
   }
+
+  prove every each: Row {
+    if is_filed(each, filed, taster_names, recipe_names) { panel.has_row(each) }
+  } by {
+    keeps_row(panel, each, filed, taster_names, recipe_names)
+  }
+
+  panel
+}
+
+// Lists the sheets by taster and then recipe, and fails if one is missing.
+fn in_order(take sheets: Sheets, tasters: [Text], recipes: [Text]) -> List<List<Score>> {
+  proved require every key, _ in sheets { key.0 < tasters.size and key.1 < recipes.size }
+  claim if succeeds {
+    result.size == sheets.size
+      and result.size == tasters.size * recipes.size
+      and every key, scores in sheets { result.get(key.0 * recipes.size + key.1) == scores }
+  }
+
+  spec all = sheets
+  var left = sheets, ordered = List<List<Score>>()
+  for t, taster in tasters {
+    invariant are_moved(all, left, ordered, t, 0, recipes.size)
+
+    for r, recipe in recipes {
+      invariant are_moved(all, left, ordered, t, r, recipes.size)
+
+      sheet = left.swap_remove((t, r))
+        else fail BadPanel { message: "taster {taster} has no scores for recipe {recipe}" }
+      ordered.push(sheet)
+    }
+  }
+
+  prove left.size == 0
+  ordered
 }
 
 // Skips rows of empty cells, which spreadsheets leave at the end of a file.
@@ -68,6 +117,9 @@ fn next_row(edit reader: csv.Reader) -> Bool {
 }
 
 fn at_line(line: Int, message: Str) -> BadPanel { BadPanel { message: "line {line}: {message}" } }
+
+// By the numbers of a taster and a recipe.
+type Sheets = Map<(Size, Size), List<Score>>
 
 data Column { name: Text, position: Size }
 data Header { taster: Size, recipe: Size, attributes: List<Column> }
@@ -158,6 +210,9 @@ fn parse_score(cell: Str, attribute: Str) -> Score {
 
 // Numbers names in the order that they appear. "Ann" and "ann" are one name.
 type Names { numbers: Map<Text, Size> = Map(), spellings: List<Text> = [] }
+  claim every key, number in @numbers {
+    @spellings.get(number) is some(name) and unicode.name_key(name) == key
+  }
 
 fn Names.number(edit self, name: Str) -> Size {
   key = unicode.name_key(name)

@@ -1,0 +1,58 @@
+part of panel
+
+spec fn Panel.sheet(self, taster: Int, recipe: Int) -> List<Score>? {
+  @sheets.get(taster * @recipes.size + recipe)
+}
+
+// Does the row's own taster have its scores, for its own recipe?
+spec fn Panel.has_row(self, row: Row) -> Bool {
+  any t, taster in @tasters {
+    any r, recipe in @recipes {
+      is_same_name(taster, row.taster)
+        and is_same_name(recipe, row.recipe)
+        and @sheet(t, r) == row.scores
+    }
+  }
+}
+
+spec fn is_same_name(a: Text, b: Text) -> Bool { unicode.name_key(a) == unicode.name_key(b) }
+
+// Have just the sheets before this taster's and recipe's been moved, each to its own place?
+spec fn are_moved(
+  all: Sheets,
+  left: Sheets,
+  ordered: [List<Score>],
+  t: Int,
+  r: Int,
+  width: Int,
+) -> Bool {
+  ordered.size == t * width + r
+    and ordered.size + left.size == all.size
+    and (every key, scores in left {
+      all.get(key) == scores and (key.0 > t or (key.0 == t and key.1 >= r))
+    })
+    and every key, scores in all {
+      left.has(key) or ordered.get(key.0 * width + key.1) == scores
+    }
+}
+
+// Are the row's scores under the numbers of its two names?
+spec fn is_filed(row: Row, sheets: Sheets, tasters: Names, recipes: Names) -> Bool {
+  tasters.numbers.get(unicode.name_key(row.taster)) is some(t)
+    and recipes.numbers.get(unicode.name_key(row.recipe)) is some(r)
+    and sheets.get((t, r)) == row.scores
+}
+
+proof fn keeps_row(panel: Panel, row: Row, sheets: Sheets, tasters: Names, recipes: Names) {
+  require panel.tasters == tasters.spellings, panel.recipes == recipes.spellings
+  require every key, scores in sheets {
+    panel.sheets.get(key.0 * panel.recipes.size + key.1) == scores
+  }
+
+  claim if is_filed(row, sheets, tasters, recipes) { panel.has_row(row) }
+
+  if tasters.numbers.get(unicode.name_key(row.taster)) is some(t)
+      and recipes.numbers.get(unicode.name_key(row.recipe)) is some(r) {
+    prove is_same_name(panel.tasters[t], row.taster) and is_same_name(panel.recipes[r], row.recipe)
+  }
+}
