@@ -38,6 +38,14 @@ test "any scores have the walk's counts, at any thread count" (
   )
 }
 
+test "awkward attributes side by side have the walk's counts" (
+  seed: u32,
+  thread_count: ThreadCount,
+) {
+  (tasters, recipes) = each((10, 2), (4, 3))
+  expect_walked_counts(model.awkward_scores(seed, tasters, recipes, 6), thread_count)
+}
+
 test "columns that take several groups have the walk's counts" {
   (tasters, recipes) = each((3, 4), (2, 5))
   expect_walked_counts(model.random_scores(3, tasters, recipes, 5, levels: each(2, 9, 10_000)), 3)

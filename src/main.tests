@@ -51,6 +51,34 @@ test "a panel is read from a file or from standard input" with scenarios {
   })
 }
 
+// A thorough run damages this too, so it has each part of the format.
+test "a spreadsheet's export gets a whole report" with scenarios {
+  rows = [
+    "\u{feff}Recipe,\"hot, \"\"dry\"\"\",TASTER",
+    "old,-1.5,Zoë",
+    " new ,\"2e1\",ZOË",
+    "",
+    "NEW,+.5,\"Bo\nB\"",
+    "old,0,\"Bo\nB\"",
+    ",,",
+  ]
+
+  // Both tasters found the new recipe hotter, so only flipping both or neither is as extreme.
+  expected = """
+    2 tasters, 2 recipes, 1 attribute
+    Exact: all 4 arrangements were counted.
+
+    attribute      old     new  count      p  adj. count  adj. p  holds up
+    hot, "dry"  -0.750  10.250      2  0.500           2   0.500  no
+
+    Differences that hold up at 0.05, allowing for 1 attribute: 0
+
+    """
+  with_tool(() => {
+    expect run_command("", input: rows.join("\r\n")) == CommandResult { stdout: expected }
+  })
+}
+
 test "a difference holds up if its adjusted p-value is at most alpha" with scenarios {
   with_tool(() => {
     expect run_command("small.csv --alpha 0.015625").stdout.ends_with("3 attributes: 1\n")

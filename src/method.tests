@@ -15,3 +15,12 @@ test "each way of sampling gives a seed's own counts, at any thread count" {
   expect Method.sampled(samples, 7).count(study, each(1, 3, 256))
     == sampling.count(study, 7, 0, samples)
 }
+
+test "awkward attributes side by side have a seed's own counts" (
+  seed: Int,
+  thread_count: ThreadCount,
+) {
+  (tasters, recipes) = each((12, 2), (5, 3), (3, 7))
+  study = Study.new(Panel.parse(model.to_csv(model.awkward_scores(seed, tasters, recipes, 6))))
+  expect Method.sampled(200, seed).count(study, thread_count) == sampling.count(study, seed, 0, 200)
+}

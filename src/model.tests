@@ -40,6 +40,34 @@ pub fn agreed(scores: Scores) -> Scores {
   close
 }
 
+// Uniform scores seldom come within rounding of a tie. These kinds of attribute often do.
+type Kind = uniform | agreed | balanced | two_ends | one_taster | like_the_last
+
+// Each attribute has its own kind and its own scale, up to the widest that's accepted.
+pub fn awkward_scores(seed: Int, tasters: Size, recipes: Size, attributes: Size) -> Scores {
+  var rng = random.new(seed), scores = random_scores(seed, tasters, recipes, attributes, levels: 1)
+  for a in 0..attributes {
+    kind = Kind.all[rng.below(Kind.all.size)]
+    top = max(((1 << 31) / recipes / tasters - attributes) >> rng.below(30), 1)
+    noise = 1 + rng.below(2)
+    usual = List.filled_by(recipes, _ => rng.below(top + 1))
+    for t, edit sheets in scores {
+      for r, edit sheet in sheets {
+        sheet[a] = rng.below(noise) + match kind {
+          :uniform => rng.below(top + 1)
+          :agreed => usual[r]
+          :balanced => usual[(r + t) % recipes]
+          :two_ends => top * rng.below(2)
+          :one_taster => if t == 1 { usual[r] } else { 0 }
+          :like_the_last => if a > 0 { sheet[a - 1] } else { 0 }
+        }
+      }
+    }
+  }
+
+  scores
+}
+
 // The attributes are named a0, a1 and so on.
 pub fn to_csv(scores: Scores) -> Text {
   var text = "taster,recipe,{List.filled_by(scores[0][0].size, i => "a{i}").join(",")}\n"
