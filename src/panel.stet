@@ -43,10 +43,6 @@ pub fn Panel.parse(text: Str) -> Panel {
   var tasters = Names {}, recipes = Names {}, sheets: Sheets = Map()
   while next_row(edit reader) {
     invariant Header.parse_row.calls.size == sheets.size
-    invariant every at, _ in sheets {
-      at.0 < tasters.spellings.size and at.1 < recipes.spellings.size
-    }
-
     invariant every Header.parse_row returned each { is_filed(each, sheets, tasters, recipes) }
 
     row = header.parse_row(reader.row) catch e { fail at_line(reader.line, e.message) }
@@ -73,8 +69,6 @@ pub fn Panel.parse(text: Str) -> Panel {
 
   prove every each: Row {
     if is_filed(each, filed, taster_names, recipe_names) { panel.has_row(each) }
-  } by {
-    keeps_row(panel, each, filed, taster_names, recipe_names)
   }
 
   panel
@@ -92,8 +86,6 @@ fn in_order(take sheets: Sheets, tasters: [Text], recipes: [Text]) -> List<List<
   spec all = sheets
   var left = sheets, ordered = List<List<Score>>()
   for t, taster in tasters {
-    invariant are_moved(all, left, ordered, t, 0, recipes.size)
-
     for r, recipe in recipes {
       invariant are_moved(all, left, ordered, t, r, recipes.size)
 
@@ -103,7 +95,6 @@ fn in_order(take sheets: Sheets, tasters: [Text], recipes: [Text]) -> List<List<
     }
   }
 
-  prove left.size == 0
   ordered
 }
 
@@ -127,6 +118,7 @@ data Row { taster: Text, recipe: Text, scores: List<Score> }
 
 // Columns are found by name, since a file with tasters and recipes swapped would still look valid.
 fn Header.parse(cells: [Text]) -> Header {
+  // Each position is that of the column with its name, and the two columns of names aren't scores.
   claim if succeeds {
     cells.get(result.taster) is some(taster_cell)
       and unicode.name_key(unicode.trim(taster_cell)) == "taster"

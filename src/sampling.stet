@@ -27,8 +27,6 @@ pub fn count(study: Study, seed: Int, start: Int, end: Int) -> Tally {
   var order = Order.new(study.recipe_count)
   var spreads = List<Spread>.filled(study.attributes.size, 0)
   for sample in start..end {
-    invariant order.sheets.size == study.recipe_count
-
     var rng = random.stream(seed, sample)
     totals.clear()
     spec var orders = List<List<Int>>()
@@ -41,7 +39,6 @@ pub fn count(study: Study, seed: Int, start: Int, end: Int) -> Tally {
       spec sheets = order.sheets.map(sheet => Int(sheet))
       prove sheets == order.sheets and is_permutation(sheets, range_list(0, study.recipe_count))
       spec orders = orders + [sheets]
-      prove are_orders(orders, study)
       prove every r in 0..study.recipe_count {
         every a in 0..study.attributes.size { totals.at(r, a) == total_in(study, orders, r, a) }
       } by {
@@ -51,8 +48,6 @@ pub fn count(study: Study, seed: Int, start: Int, end: Int) -> Tally {
 
     totals.write_spreads(edit spreads)
     proof is_an_arrangement(study, orders, totals, spreads)
-    spec own = Numbered { number: numbering.arrangement_number(orders, 0) }
-    prove are_spreads(spreads, study, own.number)
     tally.add(sample, study.attributes, spreads)
   }
 

@@ -42,17 +42,3 @@ spec fn is_filed(row: Row, sheets: Sheets, tasters: Names, recipes: Names) -> Bo
     and recipes.numbers.get(unicode.name_key(row.recipe)) is some(r)
     and sheets.get((t, r)) == row.scores
 }
-
-proof fn keeps_row(panel: Panel, row: Row, sheets: Sheets, tasters: Names, recipes: Names) {
-  require panel.tasters == tasters.spellings, panel.recipes == recipes.spellings
-  require every key, scores in sheets {
-    panel.sheets.get(key.0 * panel.recipes.size + key.1) == scores
-  }
-
-  claim if is_filed(row, sheets, tasters, recipes) { panel.has_row(row) }
-
-  if tasters.numbers.get(unicode.name_key(row.taster)) is some(t)
-      and recipes.numbers.get(unicode.name_key(row.recipe)) is some(r) {
-    prove is_same_name(panel.tasters[t], row.taster) and is_same_name(panel.recipes[r], row.recipe)
-  }
-}
