@@ -29,6 +29,8 @@ pub fn choose(request: Request, arrangements: Count?, seed: Int) -> Method {
     if arrangements is none { fails } else { succeeds and result is :exact(_) }
   }
 
+  claim if request is :samples(samples) { succeeds and result == :sampled(samples, seed) }
+
   // Left to itself, it's exact up to ten billion arrangements, and draws a million samples above.
   claim if request is :automatic {
     succeeds
