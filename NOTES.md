@@ -15,6 +15,12 @@
 - **May a taster skip a recipe, or score it twice?** We refuse such a panel, and don't guess.
 - **Where do "larger problems" begin?** Above ten billion arrangements, so that twelve tasters with
   three recipes are counted exactly.
+- **Should a score that's far off the scale be refused?** A code for "missing", such as 999, is
+  counted as a real score, since the file doesn't give its scale. That can change the verdicts with
+  no warning, and a very large one makes the run slow. An option could give the scale's two ends.
+- **Should very fine scores be accepted?** Twelve tasters' averages, written as 3.333333333, are
+  refused because their totals wouldn't fit. We ask the user to round them, which can change a tie.
+  Accepting them would need wider, slower integers.
 
 ## Rules that must always hold
 1. A taster's scores are never handed to another taster, lost or repeated.
@@ -27,7 +33,10 @@
 
 ## Other rules that a user would notice
 - Names of columns, tasters and recipes ignore case and surrounding spaces. Blank rows are skipped.
-- Every column but `taster` and `recipe` is an attribute. Cells are separated by commas, in UTF-8.
+- Every column but `taster` and `recipe` is an attribute. Cells are separated by commas, in UTF-8,
+  and lines end in LF or CR LF.
+- A control character in a name, even a line break, is printed as U+FFFD.
+- A score may have a sign or an exponent, as in `+.5` or `2e1`.
 - A score is an exact decimal with at most nine digits on each side of the point, and is never
   rounded. An attribute is refused if its totals wouldn't fit: the tasters' ranges, counted in the
   largest step that measures them all, may add up to 2^31 divided by the number of recipes.

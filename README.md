@@ -54,7 +54,7 @@ well change the verdict.
     tmp/main examples/ketchup.csv --samples 100000 --seed 7
 
 It exits with 0 for any answer, 1 for a bad panel, 2 for a bad option or a file that can't be read,
-and 3 if the output couldn't be written.
+and 3 if the report couldn't be written. A closed pipe ends it quietly, with 141.
 
 ## How it works
 Arrangements are numbered in a Gray code (src/arrangement.stet), so a thread can jump to its own
@@ -80,25 +80,39 @@ count them one at a time, in integers. The rest gets the same counts faster:
 `python3 bench/week.py tmp/main` times those panels. On a busy shared machine they take up to 1.7
 times as long, and without AVX-512 two or three times.
 
+Some odd panels are far slower. If one sheet is 999999 throughout, floats can't tell the strengths
+apart, so the first panel above takes about a minute, and the time grows with the square of the
+number of attributes. One taster's arrangements are counted one at a time, so 12 recipes with 8
+attributes take 15 s.
+
 ## What's proved
 These hold for every run that gives an answer. No claim rules out a panic.
 
 - **Every arrangement is visited once.** Each way to reorder every taster's own sheets has exactly
   one number, and a jump to it gives the same sheets and totals as steps do. In any layout and at
   any thread count, the walk or the grid's tiles have each number once, with that arrangement's
-  totals. So the number that's printed, the number that p-values divide by and (recipes!)^tasters
-  are all the same. This leaves out the second pass, which finds each attribute's own count.
+  totals, and each tile is counted once. So the number that's printed, the number that p-values
+  divide by and (recipes!)^tasters are all the same. This leaves out the second pass, which finds
+  each attribute's own count.
 - **Every sample's number is counted once,** in its lane or by the integer code, at any thread
   count.
+- **A panel has just the rows that were read,** one for each taster and recipe, and each score is
+  the number written in its own column. So a row that's missing, repeated or unreadable never gets
+  an answer. Splitting the file into rows, and skipping the blank ones, is only tested.
+- **A panel that's been read is refused only if it's too large:** its totals wouldn't fit, or
+  `--exact` would need 2^63 arrangements or more. Unless you ask for samples, it's exact up to ten
+  billion.
 - **What's counted is the panel's scores.** Each attribute keeps its own, unrounded, and the
   attributes are in order of their real strength. No taster's sheet is lost, repeated or handed to
-  another, in the walk or the grid.
+  another, in the walk, the grid or the integer code's samples. For the batches, which draw nearly
+  all samples, and for the second pass, that's only tested.
 - **The integer walk's counts are right.** They're just how many arrangements tie or beat each real
   strength, alone and allowing for the weaker attributes. That proves the counts of an exact answer
   with one taster or under 1,000 arrangements. Larger ones are tested against the walk.
 - **The report's table has each attribute's own figures** beside its name and below their titles.
   Given the counts, each adjusted one is the step-down maximum, and an exact verdict is yes just
   when its p-value is at most alpha. An estimate's is that or `unclear`. P-values are rounded up.
+  The whole table goes to the library that lines it up, and the report is printed unchanged.
 - **An estimate says so** above the table and on each p-value, which is never 0. `--exact` never
   gets one, and a panel that's refused gets no report.
 
@@ -132,8 +146,11 @@ A failure of one of these ends the program, with no answer.
 - That strengths rank attributes as the F ratio does, against a slow textbook model, and that the
   order of the tasters doesn't change an exact count.
 - That samples are uniform, repeat with their seed, and are close to exact answers.
-- Reading CSV and options, which includes finding a missing, repeated or unreadable score.
-- The report's means, its first and last lines, a p-value's digits as text, and the table's spacing.
+- Reading the options, splitting CSV into rows, that a good file is accepted, and that none of its
+  columns is left out.
+- That an estimate is `unclear` only when it's close to alpha.
+- The report's means and the recipes' names above them, its first and last lines, a p-value's
+  digits as text, and the table's spacing.
 
 src/numbering.stet and src/extremes.stet define what the claims mean by an arrangement and a hit,
 and src/proofs/ has most of the lemmas.
