@@ -86,7 +86,7 @@ number of attributes. One taster's arrangements are counted one at a time, so 12
 attributes take 15 s.
 
 ## What's proved
-These hold for every run that gives an answer. No claim rules out a panic.
+These hold for every run that gives an answer or a refusal. No claim rules out a panic.
 
 - **Every arrangement is visited once.** Each way to reorder every taster's own sheets has exactly
   one number, and a jump to it gives the same sheets and totals as steps do. In any layout and at

@@ -8,6 +8,7 @@ import system
 import ./arrangement
 import ./findings { Alpha }
 import ./method { Count, Request, TooManyArrangements }
+import ./numbering
 import ./panel { BadPanel, Panel }
 import ./report
 import ./study { Study }
@@ -53,6 +54,18 @@ fn run(options: Options) -> Text {
     last method.Method.count(_, counted, _) returned found
       and identical(counted, shown)
       and identical(found, figures)
+  }
+
+  // It never refuses a panel for a reason of its own, or samples a small one unasked.
+  claim if fails {
+    read_panel failed _ or Study.new failed _ or method.choose failed _
+  }
+
+  claim before report.report(shown, _, used, _, _) {
+    if options.samples is none
+        and numbering.total(shown.tasters.size, shown.recipes.size) <= 10_000_000_000 {
+      used is :exact(_)
+    }
   }
 
   panel = read_panel(options.file)
