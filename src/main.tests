@@ -172,3 +172,46 @@ test "each default that --help words by hand is the real one" with scenarios {
     expect method.choose(:automatic, 10.pow(10) + 1, 1) is :sampled(_, _)
   })
 }
+
+// It's scored from 1 to 9.
+const ketchup: Str = embed "../examples/ketchup.csv"
+
+test "a code for a missing score is refused, and the error points to its cell" with scenarios {
+  with_tool(() => {
+    input = ketchup.replace("Ana,current,4,", "Ana,current,999,")
+    expect run_command("--min 1 --max 9", input)
+      == refusal(1, "line 2: sweet is 999, above the scale")
+  })
+}
+
+test "a doubled digit is refused in any row" with scenarios {
+  with_tool(() => {
+    for row in 1..=36 {
+      var rows = ketchup.lines().map(line => line.split(',').list())
+      doubled = rows[row][2].repeat(2)
+      rows[row][2] = doubled
+      expect run_command("--min 1 --max 9", input: rows.map(cells => cells.join(",")).join("\n"))
+        == refusal(1, "line {row + 1}: sweet is {doubled}, above the scale")
+    }
+  })
+}
+
+test "a whole sheet of codes is refused before the slow count" with scenarios {
+  var scores = model.random_scores(1, 12, 3, 40, levels: 9)
+  scores[1][0] = List.filled(40, 999_999)
+  with_tool(() => {
+    expect run_command("--max 9", input: model.to_csv(scores))
+      == refusal(1, "line 5: a0 is 999999, above the scale")
+  })
+}
+
+test "one end of the scale is enough, for an estimate or an exact count" with scenarios {
+  low = "salty,taster,recipe,sweet\n5,Ann,old,3\n\n -1.0 ,Ann,new,0\n4,Bo,old,NA\n4,Bo,new,6\n"
+  high = "taster,recipe,sweet\nAnn,old,9\nAnn,new,9.000000001\n"
+  with_tool(() => {
+    expect run_command("--min 1 --samples 1000", input: low)
+      == refusal(1, "line 4: salty is -1.0, below the scale")
+    expect run_command("--max 9 --exact", input: high)
+      == refusal(1, "line 3: sweet is 9.000000001, above the scale")
+  })
+}
