@@ -11,20 +11,25 @@ import ./method { Count, Request, TooManyArrangements }
 import ./numbering
 import ./panel { BadPanel, Panel }
 import ./report
+import ./scale { End }
 import ./study { Study }
 import ./threads { ThreadCount }
 
 // Tests whether tasters really told recipes apart, by rearranging each taster's scores.
 data Options {
   file: cli.FileOrDash?,  // CSV with the columns taster, recipe and one for each attribute
+  min: End?,              // the lowest allowed score, for every attribute
+  max: End?,              // the highest allowed score, for every attribute
   alpha: Alpha = 0.05,    // the accepted chance of reporting any difference that isn't there
   exact: Bool,            // visit every arrangement, even if there are over ten billion
   samples: Count?,        // estimate from this many random arrangements
   seed: Int = 1,          // which random arrangements an estimate uses
   threads: ThreadCount?,  // how many ways to split the work, if not 16 for each core
-} where not exact or samples is none, "--exact and --samples can't be used together"
+}
+  where not exact or samples is none, "--exact and --samples can't be used together",
+    if min is some(low) and max is some(high) { low.is_below(high) }, "--min has to be below --max"
 
-Options is cli.Cli { file as "FILE" }
+Options is cli.Cli { file as "FILE", min as "--min N", max as "--max N" }
 
 fn Options.request(self) -> Request {
   if @samples is some(samples) { :samples(samples) } else if @exact { :exact } else { :automatic }

@@ -215,3 +215,85 @@ test "one end of the scale is enough, for an estimate or an exact count" with sc
       == refusal(1, "line 3: sweet is 9.000000001, above the scale")
   })
 }
+
+test "scores that are on the scale get their usual report" with scenarios {
+  // The names are numbers off the scale, and both of its ends are used.
+  coded = """
+    taster,recipe,sweet,salty
+    101,472,1,5
+    101,815,9.0,4
+    102,472,3,1e0
+    102,815,9,2
+    103,472,4,6
+    103,815,6.5,6
+    """
+  coded_report = """
+    3 tasters, 2 recipes, 2 attributes
+    Exact: all 8 arrangements were counted.
+
+    attribute    472    815  count      p  adj. count  adj. p  holds up
+    sweet      2.667  8.167      2  0.250           2   0.250  no
+    salty       4.00   4.00      8   1.00           8    1.00  no
+
+    Differences that hold up at 0.05, allowing for 2 attributes: 0
+
+    """
+  signed = "taster,recipe,sweet\nAnn,old,-3\nAnn,new,0\nBo,old,-0.5\nBo,new,+3\n"
+  signed_report = """
+    2 tasters, 2 recipes, 1 attribute
+    Exact: all 4 arrangements were counted.
+
+    attribute     old    new  count      p  adj. count  adj. p  holds up
+    sweet      -1.750  1.500      2  0.500           2   0.500  no
+
+    Differences that hold up at 0.05, allowing for 1 attribute: 0
+
+    """
+  with_tool(() => {
+    expect run_command("--min 1 --max 9", input: coded) == CommandResult { stdout: coded_report }
+    for options in ["--min -3 --max 3", "--max 9999999999", "--min -1e400"] {
+      expect run_command(options, input: signed) == CommandResult { stdout: signed_report }
+    }
+  })
+}
+
+test "without a scale, any number counts as a score" with scenarios {
+  input = "taster,recipe,sweet\nAnn,old,999\nAnn,new,6\nBo,old,3\nBo,new,7\n"
+  expected = """
+    2 tasters, 2 recipes, 1 attribute
+    Exact: all 4 arrangements were counted.
+
+    attribute     old   new  count     p  adj. count  adj. p  holds up
+    sweet      501.00  6.50      4  1.00           4    1.00  no
+
+    Differences that hold up at 0.05, allowing for 1 attribute: 0
+
+    """
+  with_tool(() => {
+    expect run_command("", input) == CommandResult { stdout: expected }
+  })
+}
+
+test "an end of the scale has to be a number with at most nine places" with scenarios {
+  with_tool(() => {
+    for option in ["--min", "--max"] {
+      expect run_command("--help").stdout.contains("{option} N")
+      for number in ["low", "NaN", "inf", "1,5", "1/2", ".", "0.1234567891", "1e-10"] {
+        expect run_command("small.csv {option} {number}")
+          == refusal(2, "{option} has to be a number with at most 9 decimal places (see --help)")
+      }
+    }
+  })
+}
+
+test "--min has to be below --max" with scenarios {
+  with_tool(() => {
+    input = "taster,recipe,sweet\nAnn,old,5\nAnn,new,5\n"
+    for (low, high) in [("5", "5.0"), ("10", "9"), ("-1", "-3"), ("-0", "0"), ("2e20", "1e20")] {
+      expect run_command("--min {low} --max {high}", input)
+        == refusal(2, "--min has to be below --max (see --help)")
+    }
+
+    expect run_command("--min 5 --max 5.000000001", input).exit_code == 0
+  })
+}
