@@ -11,7 +11,7 @@ import ./method { Count, Request, TooManyArrangements }
 import ./numbering
 import ./panel { BadPanel, Panel }
 import ./report
-import ./scale { End }
+import ./scale { End, Scale }
 import ./study { Study }
 import ./threads { ThreadCount }
 
@@ -33,6 +33,10 @@ Options is cli.Cli { file as "FILE", min as "--min N", max as "--max N" }
 
 fn Options.request(self) -> Request {
   if @samples is some(samples) { :samples(samples) } else if @exact { :exact } else { :automatic }
+}
+
+fn Options.scale(self) -> Scale {
+  Scale { lowest: @min?.billionths(), highest: @max?.billionths() }
 }
 
 fn read_panel(file: cli.FileOrDash?) -> Panel {
@@ -91,10 +95,18 @@ fn report_error(exit_code: u8, message: Str) -> u8 {
   io.report(exit_code, "tastetest: {system.unquoted_line(message)}")
 }
 
+spec fn is_on_given_scale(panel: Panel) -> Bool {
+  last cli.read<Options> returned options and panel.is_on(options.scale())
+}
+
 fn main() -> u8 {
   // A panel that's refused never gets an answer.
   claim before io.with_stdout { run returned _ and Panel.parse never failed }
   claim never uses Stdout except [print, cli.read, cli.report]
+
+  // A panel with a score off the scale that was given is never counted, and never gets a report.
+  claim before Study.new(counted) { is_on_given_scale(counted) }
+  claim before report.report(shown, _, _, _, _) { is_on_given_scale(shown) }
 
   // What's printed is the report, whole and unchanged, and a run that loses it doesn't succeed.
   claim if result == 0 { print returned _ or cli.report called }

@@ -1,4 +1,5 @@
 // These tests run the real main on a simulated machine.
+import random
 import server/scenarios { CommandResult, run_command, start_command }
 import ./model
 
@@ -295,5 +296,67 @@ test "--min has to be below --max" with scenarios {
     }
 
     expect run_command("--min 5 --max 5.000000001", input).exit_code == 0
+  })
+}
+
+// Numbers in rising order, each with some ways to write it. The next test compares them by their
+// positions here, so it shares no arithmetic with the program.
+const ladder: List<List<Text>> = [
+  ["-3.000000001"],
+  ["-3", "-3.0", "-30e-1"],
+  ["0", "-0", ".0"],
+  ["0.000000001", "1e-9"],
+  ["1", "+1", "01."],
+  ["9", "9.0", "9.0000000000"],
+  ["9.000000001"],
+  ["10", "1e1"],
+  ["999999999.999999999"],
+]
+
+fn spell(edit rng: random.Rng, rung: Int) -> Text { ladder[rung][rng.below(ladder[rung].size)] }
+
+test "a scale refuses the first score off it, or changes nothing" (seed: u32) with scenarios {
+  var rng = random.new(seed), columns = ["taster", "recipe", "sweet", "salty"]
+  rng.shuffle(edit columns)
+  method_option = ["", "--exact", "--samples 20"][rng.below(3)]
+
+  top = ladder.size - 1
+  var low = rng.below(top), high = low + 1 + rng.below(top - low), options = ""
+  if rng.below(4) == 0 { low = 0 } else { options.add("--min {spell(edit rng, low)} ") }
+  if rng.below(4) == 0 { high = top } else { options.add("--max {spell(edit rng, high)} ") }
+
+  var input = "{columns.join(",")}\n", complaints = List<Text>()
+  for row in 0..4 {
+    var cells = List<Text>()
+    for column in columns {
+      match column {
+        "taster" => cells.push("{100 + row / 2}")
+        "recipe" => cells.push("{-100 - row % 2}")
+        else => {
+          // Most scores are at the ends, so that most panels aren't too fine to count.
+          rung = if rng.below(4) == 0 { rng.below(ladder.size) } else { [low, high][rng.below(2)] }
+          score = spell(edit rng, rung)
+          cells.push(" {score} ")
+          if rung < low {
+            complaints.push("line {row + 2}: {column} is {score}, below the scale")
+          }
+
+          if rung > high {
+            complaints.push("line {row + 2}: {column} is {score}, above the scale")
+          }
+        }
+      }
+    }
+
+    input.add("{cells.join(",")}\n")
+  }
+
+  with_tool(() => {
+    answer = run_command("{options}{method_option}", input)
+    if complaints.first() is some(first) {
+      expect answer == refusal(1, first)
+    } else {
+      expect answer == run_command(method_option, input)
+    }
   })
 }

@@ -3,6 +3,7 @@ part proofs/panel
 
 import csv
 import unicode
+import ./scale { Scale }
 
 // Scores are exact decimals, so that 0.1 + 0.2 ties with 0.3.
 pub type Billionths = Decimal(9)

@@ -1,5 +1,14 @@
 // The scale that the tasters scored on. A file doesn't give it, so only the user can.
 import decimal { Unbounded }
+import ./panel { Billionths, Score }
+
+// An end that isn't given allows any score on that side.
+pub data Scale { lowest: Billionths? = none, highest: Billionths? = none }
+
+// The ends are on the scale.
+pub spec fn Scale.has(self, score: Score) -> Bool {
+  (@lowest else score) <= score <= (@highest else score)
+}
 
 // One end of the scale, as the user gave it: a number of any size, with at most nine places.
 pub type End { value: Unbounded }
@@ -19,3 +28,8 @@ pub End is FromText {
 }
 
 pub fn End.is_below(self, other: End) -> Bool { @value.compare(other.value) < 0 }
+
+// An end that's too large to fit is beyond every score, and so is the number that's put for it.
+pub fn End.billionths(self) -> Billionths {
+  @value.to<Billionths>() else if @value.is_negative { -1_000_000_000 } else { 1_000_000_000 }
+}

@@ -4,6 +4,10 @@ spec fn Panel.sheet(self, taster: Int, recipe: Int) -> List<Score>? {
   @sheets.get(taster * @recipes.size + recipe)
 }
 
+pub spec fn Panel.is_on(self, scale: Scale) -> Bool {
+  every sheet in @sheets { every score in sheet { scale.has(score) } }
+}
+
 // Does the row's own taster have its scores, for its own recipe?
 spec fn Panel.has_row(self, row: Row) -> Bool {
   any t, taster in @tasters {
