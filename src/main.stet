@@ -39,10 +39,10 @@ fn Options.scale(self) -> Scale {
   Scale { lowest: @min?.billionths(), highest: @max?.billionths() }
 }
 
-fn read_panel(file: cli.FileOrDash?) -> Panel {
+fn read_panel(file: cli.FileOrDash?, scale: Scale) -> Panel {
   bytes = io.reader_or_stdin(file?.path()).read_all()
   text = bytes.utf8() else fail BadPanel { message: "the file isn't UTF-8" }
-  Panel.parse(text)
+  Panel.parse(text, scale)
 }
 
 fn run(options: Options) -> Text {
@@ -77,7 +77,7 @@ fn run(options: Options) -> Text {
     }
   }
 
-  panel = read_panel(options.file)
+  panel = read_panel(options.file, options.scale())
   study = Study.new(panel)
   arrangements = arrangement.count(study.taster_count, study.recipe_count)
   chosen = method.choose(options.request(), arrangements, options.seed)

@@ -258,6 +258,16 @@ test "scores that are on the scale get their usual report" with scenarios {
   })
 }
 
+test "a scale that's beyond any score refuses even the largest" with scenarios {
+  largest = "999999999.999999999"
+  with_tool(() => {
+    expect run_command("--min 1e20", input: "taster,recipe,x\nt,A,{largest}")
+      == refusal(1, "line 2: x is {largest}, below the scale")
+    expect run_command("--max -1e20", input: "taster,recipe,x\nt,A,-{largest}")
+      == refusal(1, "line 2: x is -{largest}, above the scale")
+  })
+}
+
 test "without a scale, any number counts as a score" with scenarios {
   input = "taster,recipe,sweet\nAnn,old,999\nAnn,new,6\nBo,old,3\nBo,new,7\n"
   expected = """

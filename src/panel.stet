@@ -26,7 +26,7 @@ pub fn Panel.score(self, taster: Size, recipe: Size, attribute: Size) -> Score {
   @sheets[taster * @recipes.size + recipe][attribute]
 }
 
-pub fn Panel.parse(text: Str) -> Panel {
+pub fn Panel.parse(text: Str, scale: Scale = Scale {}) -> Panel {
   // A panel has each row that was read, and just one for each taster and recipe.
   claim if succeeds {
     every Header.parse_row returned each { result.has_row(each) }
@@ -37,6 +37,8 @@ pub fn Panel.parse(text: Str) -> Panel {
       and Header.parse_row.calls.size == result.tasters.size * result.recipes.size
   }
 
+  claim if succeeds { result.is_on(scale) }
+
   var reader = csv.reader(text, ',')
   if not next_row(edit reader) { fail BadPanel { message: "the file is empty" } }
   header = Header.parse(reader.row)
@@ -45,8 +47,9 @@ pub fn Panel.parse(text: Str) -> Panel {
   while next_row(edit reader) {
     invariant Header.parse_row.calls.size == sheets.size
     invariant every Header.parse_row returned each { is_filed(each, sheets, tasters, recipes) }
+    invariant every _, sheet in sheets { scale.has_all(sheet) }
 
-    row = header.parse_row(reader.row) catch e { fail at_line(reader.line, e.message) }
+    row = header.parse_row(reader.row, scale) catch e { fail at_line(reader.line, e.message) }
     key = (tasters.number(row.taster), recipes.number(row.recipe))
     if sheets.has(key) {
       fail at_line(reader.line, "taster {row.taster} has already scored recipe {row.recipe}")
@@ -84,11 +87,16 @@ fn in_order(take sheets: Sheets, tasters: [Text], recipes: [Text]) -> List<List<
       and every key, scores in sheets { result.get(key.0 * recipes.size + key.1) == scores }
   }
 
+  claim if succeeds {
+    every sheet in result { is_among(sheet, sheets) }
+  }
+
   spec all = sheets
   var left = sheets, ordered = List<List<Score>>()
   for t, taster in tasters {
     for r, recipe in recipes {
       invariant are_moved(all, left, ordered, t, r, recipes.size)
+      invariant every moved in ordered { is_among(moved, all) }
 
       sheet = left.swap_remove((t, r))
         else fail BadPanel { message: "taster {taster} has no scores for recipe {recipe}" }
@@ -158,7 +166,7 @@ fn Header.parse(cells: [Text]) -> Header {
   Header { taster: taster.position, recipe: recipe.position, attributes }
 }
 
-fn Header.parse_row(self, cells: [Text]) -> Row {
+fn Header.parse_row(self, cells: [Text], scale: Scale) -> Row {
   // Each name and score comes from its own column, and no cell is left over.
   claim if succeeds {
     cells.size == @attributes.size + 2
@@ -179,13 +187,19 @@ fn Header.parse_row(self, cells: [Text]) -> Row {
   recipe = unicode.trim(cells[@recipe])
   if taster.is_empty() { fail BadPanel { message: "the taster has no name" } }
   if recipe.is_empty() { fail BadPanel { message: "the recipe has no name" } }
-  scores = @attributes.map(column => parse_score(unicode.trim(cells[column.position]), column.name))
+  scores = @attributes.map(column => {
+    parse_score(unicode.trim(cells[column.position]), column.name, scale)
+  })
+
   Row { taster, recipe, scores }
 }
 
-fn parse_score(cell: Str, attribute: Str) -> Score {
-  // A score is the number that's written, and nothing else ever stands in for one.
-  claim if Billionths.read(cell) is some(written) and -1_000_000_000 < written < 1_000_000_000 {
+fn parse_score(cell: Str, attribute: Str, scale: Scale) -> Score {
+  // A score is the number that's written, and nothing else ever stands in for one. All that a scale
+  // does is to refuse those that are off it.
+  claim if Billionths.read(cell) is some(written)
+      and -1_000_000_000 < written < 1_000_000_000
+      and scale.has(written) {
     succeeds and result == written
   } else {
     fails
@@ -195,7 +209,11 @@ fn parse_score(cell: Str, attribute: Str) -> Score {
     fail BadPanel { message: "the score for {attribute} is missing" }
   }
 
-  if Billionths.read(cell) is some(number) and Score.of(number) is some(score) { return score }
+  if Billionths.read(cell) is some(number) and Score.of(number) is some(score) {
+    side = scale.side_of(score) else return score
+    fail BadPanel { message: "{attribute} is {cell}, {side.name} the scale" }
+  }
+
   fail BadPanel {
     message: "{attribute} is {cell}, not a number with at most 9 digits on each side of the point",
   }

@@ -46,6 +46,29 @@ test "a score is never rounded or guessed" {
     == "line 2: x is {cell}, not a number with at most 9 digits on each side of the point"
 }
 
+fn complaint_from_1_to_9(rows: Str) -> Text {
+  _ = Panel.parse("taster,recipe,y,x\n{rows}", Scale { lowest: 1, highest: 9 }) catch e {
+    return e.message
+  }
+
+  "accepted"
+}
+
+// A score that's off the scale takes its turn just as an unreadable one does.
+test complaint_from_1_to_9 {
+  "0,10,1,9.0\n0,11,9,1e0"      => "accepted"
+  "t,A,1e1,0"                   => "line 2: y is 1e1, above the scale"
+  "t,A,5,0.999999999\nt,B,10,5" => "line 2: x is 0.999999999, below the scale"
+  "t,A,0,NA"                    => "line 2: y is 0, below the scale"
+  "t,A,,0"                      => "line 2: the score for y is missing"
+  "t,A,5,\nt,B,0,5"             => "line 2: the score for x is missing"
+  "t,A,0"                       => "line 2: expected 4 cells, but found 3"
+  ",A,0,5"                      => "line 2: the taster has no name"
+  "t,A,5,5\nt,A,5,44"           => "line 3: x is 44, above the scale"
+  "t,A,5,5\nt,A,5,5\nt,B,0,5"   => "line 3: taster t has already scored recipe A"
+  "t,A,5,44\nt,\"B"             => "line 2: x is 44, above the scale"
+}
+
 test "a quote that isn't closed is refused" {
   expect complaint("taster,recipe,x\nt,\"A,1\n") == "line 2: a quote isn't closed"
 }

@@ -10,6 +10,21 @@ pub spec fn Scale.has(self, score: Score) -> Bool {
   (@lowest else score) <= score <= (@highest else score)
 }
 
+pub spec fn Scale.has_all(self, scores: [Score]) -> Bool {
+  every score in scores { @has(score) }
+}
+
+pub type Side = below | above
+
+// Returns none for a score that's on the scale.
+pub fn Scale.side_of(self, score: Score) -> Side? {
+  claim (result is none) == @has(score)
+
+  if @lowest is some(lowest) and score < lowest { return :below }
+  if @highest is some(highest) and score > highest { return :above }
+  none
+}
+
 // One end of the scale, as the user gave it: a number of any size, with at most nine places.
 pub type End { value: Unbounded }
 

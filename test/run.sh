@@ -22,6 +22,9 @@ printf 'taster,recipe,sweet\nAnn,old,1\nAnn,new,2\n' > in
 expect_exit 0 "$PROGRAM" in
 expect_text out '2 recipes'
 
+expect_exit 1 "$PROGRAM" in --min -3 --max 1.5
+expect_text err 'tastetest: line 3: sweet is 2, above the scale'
+
 printf 'taster,recipe,sweet\nAnn,old,\n' > bad
 expect_exit 1 "$PROGRAM" bad
 expect_text err 'line 2: the score for sweet is missing'

@@ -5,7 +5,7 @@ spec fn Panel.sheet(self, taster: Int, recipe: Int) -> List<Score>? {
 }
 
 pub spec fn Panel.is_on(self, scale: Scale) -> Bool {
-  every sheet in @sheets { every score in sheet { scale.has(score) } }
+  every sheet in @sheets { scale.has_all(sheet) }
 }
 
 // Does the row's own taster have its scores, for its own recipe?
@@ -38,6 +38,10 @@ spec fn are_moved(
     and every key, scores in all {
       left.has(key) or ordered.get(key.0 * width + key.1) == scores
     }
+}
+
+spec fn is_among(sheet: List<Score>, sheets: Sheets) -> Bool {
+  any _, scores in sheets { scores == sheet }
 }
 
 // Are the row's scores under the numbers of its two names?
