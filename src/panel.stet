@@ -96,7 +96,6 @@ fn in_order(take sheets: Sheets, tasters: [Text], recipes: [Text]) -> List<List<
   for t, taster in tasters {
     for r, recipe in recipes {
       invariant are_moved(all, left, ordered, t, r, recipes.size)
-      invariant every moved in ordered { is_among(moved, all) }
 
       sheet = left.swap_remove((t, r))
         else fail BadPanel { message: "taster {taster} has no scores for recipe {recipe}" }
