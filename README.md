@@ -5,7 +5,7 @@ many rearrangements of each taster's own scores give a difference at least as la
 and says which differences hold up once you allow for testing many attributes.
 
     stet build
-    tmp/main examples/ketchup.csv
+    tmp/main examples/ketchup.csv --min 1 --max 9
 
 ```text
 12 tasters, 3 recipes, 8 attributes
@@ -41,11 +41,26 @@ Ann,new,6.5,4
 
 | Option | What it does |
 |-|-|
+| `--min N` | The lowest allowed score, for every attribute |
+| `--max N` | The highest allowed score, for every attribute |
 | `--alpha N` | The accepted chance of reporting any difference that isn't there (0.05) |
 | `--exact` | Visits every arrangement, even if there are over ten billion |
 | `--samples N` | Estimates from N random arrangements |
 | `--seed N` | Chooses those arrangements (1) |
 | `--threads N` | Splits the work up to N ways (16 for each core). It never changes a count |
+
+A file doesn't give its scale, so **without `--min` and `--max`, any number counts as a score,**
+even a code for "missing" such as 999, or 44 typed for 4. One such cell can change a verdict. With
+them, a score that's off the scale makes a bad panel, and nothing is counted:
+
+```text
+tastetest: line 2: sweet is 999, above the scale
+```
+
+**A code that's within the scale is never noticed.** Either end may be given alone, and `--min` has
+to be below `--max`. Each is a decimal with up to nine places, and may be negative, as in
+`--min -3`. The ends are on the scale and values are compared exactly, so `--max 9` allows 9.0 and
+refuses 9.000000001.
 
 Left to itself, it's exact up to ten billion arrangements, and draws a million samples above that.
 An estimate says so, marks each p-value with `~`, and answers `unclear` where another seed might
@@ -82,8 +97,8 @@ times as long, and without AVX-512 two or three times.
 
 Some odd panels are far slower. If one sheet is 999999 throughout, floats can't tell the strengths
 apart, so the first panel above takes about a minute, and the time grows with the square of the
-number of attributes. One taster's arrangements are counted one at a time, so 12 recipes with 8
-attributes take 15 s.
+number of attributes. With `--max 9` it's refused at once. One taster's arrangements are counted one
+at a time, so 12 recipes with 8 attributes take 15 s.
 
 ## What's proved
 These hold for every run that gives an answer or a refusal. No claim rules out a panic.
@@ -99,6 +114,9 @@ These hold for every run that gives an answer or a refusal. No claim rules out a
 - **A panel has just the rows that were read,** one for each taster and recipe, and each score is
   the number written in its own column. So a row that's missing, repeated or unreadable never gets
   an answer. Splitting the file into rows, and skipping the blank ones, is only tested.
+- **A panel with a score off the scale is never counted, and gets no report.** A score that's on the
+  scale is read just as it would be without one. Getting the scale from `--min` and `--max` is only
+  tested, as is that the whole answer stays the same when every score is on it.
 - **A panel that's been read is refused only if it's too large:** its totals wouldn't fit, or
   `--exact` would need 2^63 arrangements or more. Unless you ask for samples, it's exact up to ten
   billion.
@@ -119,6 +137,7 @@ These hold for every run that gives an answer or a refusal. No claim rules out a
 ### Ties in the vector code
 That rounding never decides a tie is proved only in pieces. They suppose that each float is within
 its *allowance* of the true value, **which is only tested**, as is the code that joins the pieces.
+So the vector code's rounding rests on tests, by choice, and isn't proved from end to end.
 
 | Piece | What's proved |
 |-|-|
@@ -148,6 +167,7 @@ A failure of one of these ends the program, with no answer.
 - That samples are uniform, repeat with their seed, and are close to exact answers.
 - Reading the options, splitting CSV into rows, that a good file is accepted, and that none of its
   columns is left out.
+- Which of a file's problems is reported, and the words of its error.
 - That an estimate is `unclear` only when it's close to alpha.
 - The report's means and the recipes' names above them, its first and last lines, a p-value's
   digits as text, and the table's spacing.
