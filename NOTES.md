@@ -13,6 +13,11 @@ None.
 7. A file with a missing, repeated or unreadable score gets an error, and never an answer.
 8. A panel with a score off the scale that I gave never gets an answer.
 9. If every score is on the scale, I get just what I'd get without giving it.
+10. A pair's counts are those of its two recipes alone. No other recipe's scores ever change them.
+11. A difference holds up only after allowing for every attribute and every pair that was compared,
+    so `overall p` is never below `adj. p`.
+12. A recipe that's called higher really has the higher mean, and one that's called lower has the
+    lower.
 
 ## Other rules that a user would notice
 - Names of columns, tasters and recipes ignore case and surrounding spaces. Blank rows are skipped.
@@ -29,7 +34,8 @@ None.
 - Names of tasters and recipes are never checked against the scale, even if they're numbers.
 - An end of the scale is written as a score is, but may be of any size.
 - Each attribute is tested as a whole, by the F ratio of a randomized-block analysis of variance.
-  With two recipes that's the two-sided paired test. It doesn't say which pair of recipes differs.
+  With two recipes that's the two-sided paired test. Only `--control` and `--pairs` say which
+  recipes differ.
 - Exact mode visits each arrangement, with no shortcut by symmetry. Bounds may settle a group of
   them at once.
 - A taster's equal scores still count as different arrangements, so there are always
@@ -39,6 +45,14 @@ None.
 - P-values are rounded up to three digits for printing. Verdicts use the counts.
 - An estimated p-value is (count + 1) / (samples + 1). Samples are drawn with replacement.
 - An estimate is `unclear` if its adjusted count is within three standard deviations, plus one, of
-  alpha times the samples.
+  alpha times the samples. For pairs, alpha is first divided by their number, and isn't cut to nine
+  places.
 - A seed repeats its samples for the same file. Reordering the rows may give other samples.
+- Every pair draws its samples from the same seed.
+- Every pair is checked before any is counted. Problems come in this order: the file's, an unknown
+  `--control`, the first pair whose totals wouldn't fit, and too many arrangements for `--exact`.
+  A refused pair gets the error that a panel of its two recipes would.
+- The error for an unknown `--control` gives the name as typed, without surrounding spaces.
+- A mean has two more places than the attribute's finest score, and a half rounds away from zero.
+  In a pair's table, only the scores of its two recipes set the places.
 - `--threads` is at most 256, which is the runtime's limit.
