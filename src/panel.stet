@@ -26,6 +26,28 @@ pub fn Panel.score(self, taster: Size, recipe: Size, attribute: Size) -> Score {
   @sheets[taster * @recipes.size + recipe][attribute]
 }
 
+// The panel of just two of the recipes, in the order that's given.
+pub fn Panel.only(self, first: Size, second: Size) -> Panel {
+  require first < @recipes.size, second < @recipes.size
+
+  // Each taster keeps their place and their own sheets for those two, and there are no others.
+  claim result.tasters == @tasters and result.attributes == @attributes
+  claim result.recipes == [@recipes[first], @recipes[second]]
+  claim result.sheets.size == 2 * @tasters.size
+  claim every t in 0..@tasters.size {
+    result.sheet(t, 0) == @sheet(t, first) and result.sheet(t, 1) == @sheet(t, second)
+  }
+
+  Panel {
+    tasters: @tasters,
+    recipes: [@recipes[first], @recipes[second]],
+    attributes: @attributes,
+    sheets: List.filled_by(2 * @tasters.size, at => {
+      @sheets[at / 2 * @recipes.size + if at % 2 == 0 { first } else { second }]
+    }),
+  }
+}
+
 pub fn Panel.parse(text: Str, scale: Scale = Scale {}) -> Panel {
   // A panel has each row that was read, and just one for each taster and recipe.
   claim if succeeds {

@@ -15,6 +15,11 @@ test "rows and columns may come in any order" {
   expect panel.score(1, 0, 1) == 6
 }
 
+test "a panel of two of the recipes keeps the tasters in the whole file's order" {
+  whole = Panel.parse("taster,recipe,x\nBo,A,1\nAnn,B,2\nAnn,C,3\nAnn,A,4\nBo,C,5\nBo,B,6")
+  expect whole.only(2, 1) == Panel.parse("taster,recipe,x\nBo,C,5\nBo,B,6\nAnn,C,3\nAnn,B,2")
+}
+
 test "a spreadsheet's export is read" {
   panel = Panel.parse("\u{feff}taster,recipe,\"hot, dry\"\r\nAnn, A , 1.50\r\nAnn,B,2\r\n,,\r\n")
   expect panel.attributes == ["hot, dry"]
