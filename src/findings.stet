@@ -1,5 +1,5 @@
 // Turns counts into p-values and verdicts.
-import ./method { Method }
+import ./method { Count, Method }
 import ./study { Study }
 import ./tally { Hits, Tally }
 
@@ -10,8 +10,14 @@ pub type Alpha = Fraction where 0 < it < 1, "must be above 0 and below 1"
 // What the test found for the attribute in one of the panel's columns.
 pub data Finding { column: Size, count: Int, adjusted: Int, verdict: Verdict }
 
-// The strongest attribute comes first.
-pub fn list(study: Study, method: Method, tally: Tally, alpha: Alpha) -> List<Finding> {
+// The strongest attribute comes first. If the study is one of several pairs, they share alpha.
+pub fn list(
+  study: Study,
+  method: Method,
+  tally: Tally,
+  alpha: Alpha,
+  pair_count: Count = 1,
+) -> List<Finding> {
   require tally.hits.size == study.attributes.size
 
   // Each attribute has its own counts, and the verdict on its adjusted one.
@@ -21,7 +27,7 @@ pub fn list(study: Study, method: Method, tally: Tally, alpha: Alpha) -> List<Fi
     finding.column == attribute.column
       and finding.count == tally.hits[a].alone
       and finding.adjusted == adjusted_counts(tally.hits)[a]
-      and finding.verdict == verdict(method, finding.adjusted, alpha)
+      and finding.verdict == verdict(method, finding.adjusted, alpha, pair_count)
   }
 
   // No difference looks more convincing than it does alone, or than a stronger one does.
@@ -36,7 +42,7 @@ pub fn list(study: Study, method: Method, tally: Tally, alpha: Alpha) -> List<Fi
       column: study.attributes[a].column,
       count: tally.hits[a].alone,
       adjusted: adjusted[a],
-      verdict: verdict(method, adjusted[a], alpha),
+      verdict: verdict(method, adjusted[a], alpha, pair_count),
     }
   })
 }
@@ -81,32 +87,57 @@ pub fn p_value(method: Method, hits: Int) -> PValue {
   }
 }
 
+// Allows for all the pairs that were compared, by Bonferroni's method.
+pub fn PValue.overall(self, pair_count: Count) -> PValue {
+  claim result.extreme == min(@extreme * pair_count, @out_of) and result.out_of == @out_of
+
+  // That never makes a difference look more convincing.
+  claim result.extreme >= @extreme
+
+  PValue { ..self, extreme: min(@extreme * pair_count, @out_of) }
+}
+
 // Does a difference hold up? It's unclear if another seed might well say otherwise.
 pub type Verdict = yes | no | unclear
 
-pub fn verdict(method: Method, adjusted_hits: Int, alpha: Alpha) -> Verdict {
-  // An exact verdict is yes just when the count is at most alpha's share of the arrangements.
+pub fn verdict(method: Method, adjusted_hits: Int, alpha: Alpha, pair_count: Count = 1) -> Verdict {
+  // An exact verdict is yes just when the count, times the number of pairs, is at most alpha's
+  // share of the arrangements.
   claim if method is :exact(all) {
-    result == if adjusted_hits * 1_000_000_000 <= alpha.units * all { :yes } else { :no }
+    result
+      == if adjusted_hits * pair_count * 1_000_000_000 <= alpha.units * all { :yes } else { :no }
   }
 
-  // An estimate never says yes if its p-value is above alpha, or no if it isn't.
+  // An estimate never says yes if its overall p-value is above alpha, or no if it isn't.
   claim if method is :sampled(samples, _) and result != :unclear {
-    (result == :yes) == ((adjusted_hits + 1) * 1_000_000_000 <= alpha.units * (samples + 1))
+    (result == :yes)
+      == ((adjusted_hits + 1) * pair_count * 1_000_000_000 <= alpha.units * (samples + 1))
   }
 
-  if method is :sampled(samples, _) and is_too_close(adjusted_hits, samples, alpha) {
+  if method is :sampled(samples, _)
+      and is_too_close(adjusted_hits, samples, F64(alpha) / F64(pair_count)) {
     return :unclear
   }
 
-  if p_value(method, adjusted_hits).is_within(alpha) { :yes } else { :no }
+  if p_value(method, adjusted_hits).overall(pair_count).is_within(alpha) { :yes } else { :no }
+}
+
+// With fewer tasters than this, no scores could get an exact yes. A pair always has two hits: the
+// real arrangement, and the one in which every taster's two sheets are swapped.
+pub fn fewest_tasters(alpha: Alpha, pair_count: Count) -> Int {
+  var tasters = 1, arrangements: i128 = 2
+  while 2 * i128(pair_count) * Fraction(1).units > alpha.units * arrangements {
+    (tasters, arrangements) = (tasters + 1, arrangements * 2)
+  }
+
+  tasters
 }
 
 // Is the count within three standard deviations of what a true p-value of alpha would give? One
 // more hit is allowed, since with few samples a single one could otherwise decide.
-fn is_too_close(hits: Int, samples: Int, alpha: Alpha) -> Bool {
-  expected = F64(samples) * F64(alpha)
-  (F64(hits) - expected).abs() <= 3.0 * (expected * (1.0 - F64(alpha))).sqrt() + 1.0
+fn is_too_close(hits: Int, samples: Int, alpha: F64) -> Bool {
+  expected = F64(samples) * alpha
+  (F64(hits) - expected).abs() <= 3.0 * (expected * (1.0 - alpha)).sqrt() + 1.0
 }
 
 fn PValue.is_within(self, alpha: Alpha) -> Bool {

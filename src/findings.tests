@@ -51,3 +51,34 @@ test verdict {
   :sampled(10, 1), 0, 0.05       => :unclear
   :sampled(1, 1), 1, 0.05        => :unclear
 }
+
+expect p_value(:exact(256), 2).overall(3) == PValue { extreme: 6, out_of: 256 }
+expect p_value(:exact(256), 86).overall(3) == PValue { extreme: 256, out_of: 256 }
+
+test "an exact verdict on a pair uses the unrounded overall p-value" {
+  expect verdict(:exact(256), 2, 0.0234375, pair_count: 3) == :yes
+  expect verdict(:exact(256), 2, 0.023437499, pair_count: 3) == :no
+
+  // A third of this alpha isn't a whole number of billionths.
+  expect verdict(:exact(1 << 33), 2, 0.000000001, pair_count: 3) == :yes
+  expect verdict(:exact(1 << 32), 2, 0.000000001, pair_count: 3) == :no
+}
+
+// At a third of 0.05, 166.7 hits are expected, and three standard deviations and one more are 39.4.
+fn estimate_for_three_pairs(hits: Int) -> Verdict { verdict(:sampled(10_000, 1), hits, 0.05, 3) }
+
+test estimate_for_three_pairs {
+  127 => :yes
+  128 => :unclear
+  206 => :unclear
+  207 => :no
+}
+
+test fewest_tasters {
+  0.05, 1                                => 6
+  0.05, 2                                => 7
+  0.0625, 2                              => 6
+  0.062499999, 2                         => 7
+  0.999999999, 1                         => 2
+  0.000000001, 9_223_372_036_854_775_807 => 94
+}
