@@ -1,6 +1,11 @@
 // Compares a panel's recipes two at a time.
 import unicode
+import ./findings { Alpha, Finding }
+import ./method { Method }
+import ./numbering
 import ./panel { Panel }
+import ./study { Study }
+import ./threads { ThreadCount }
 
 // The positions of two of a panel's recipes. The second is compared against the first.
 pub data Pair { first: Size, second: Size }
@@ -39,4 +44,33 @@ fn every_two(recipe_count: Size) -> List<Pair> {
   }
 
   pairs
+}
+
+// Fails if a pair's totals wouldn't fit, so that nobody waits for counts that won't be printed.
+pub fn check_sizes(panel: Panel, pairs: [Pair]) {
+  for pair in pairs { _ = Study.new(panel.only(pair.first, pair.second)) }
+}
+
+// What the test found for one pair, with its strongest attribute first.
+pub data Comparison { pair: Pair, found: List<Finding> }
+
+// Only one pair's study is held at a time, since together they may be far larger than the panel.
+pub fn compare(
+  panel: Panel,
+  pairs: [Pair],
+  method: Method,
+  alpha: Alpha,
+  thread_count: ThreadCount,
+) -> List<Comparison> {
+  proved require if method is :exact(all) { all == numbering.total(panel.tasters.size, 2) }
+
+  var compared = List<Comparison>()
+  for pair in pairs {
+    study = Study.new(panel.only(pair.first, pair.second))
+    tally = method.count(study, thread_count)
+    found = findings.list(study, method, tally, alpha, pairs.size)
+    compared.push(Comparison { pair, found })
+  }
+
+  compared
 }
