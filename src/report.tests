@@ -17,3 +17,35 @@ test "an attribute's means all have the places of its finest score" {
   expect means(scores, 0) == ["1.500", "2.250"]
   expect means(scores, 1) == ["1.50", "2.00"]
 }
+
+// Only the first taster gives anything but 0.
+fn one_opinion(first: Str, second: Str, tasters: Size) -> Panel {
+  others = List.filled_by(tasters - 1, i => "u{i},A,0\nu{i},B,0\n")
+  Panel.parse("taster,recipe,x\nt,A,{first}\nt,B,{second}\n{others.join("")}")
+}
+
+fn difference_of(first: Str, second: Str, tasters: Size) -> Text {
+  difference(one_opinion(first, second, tasters), 0)
+}
+
+// The first case's means print as 0.33 and 0.67.
+test difference_of {
+  "1", "2", 3                                      => "+0.33"
+  "0", "1", 8                                      => "+0.13"
+  "1", "0", 8                                      => "-0.13"
+  "1.5", "1.5", 2                                  => "0.000"
+  "0", "1", 200                                    => "+0.01"
+  "0", "1", 201                                    => "0.00"
+  "1", "0", 201                                    => "0.00"
+  "999999999.999999999", "-999999999.999999999", 1 => "-1999999999.99999999800"
+}
+
+test "a pair's table has its difference and its overall p-value" {
+  finding = Finding { column: 0, count: 3, adjusted: 6, verdict: :yes }
+  expect table_of(one_opinion("1", "2", 3), :sampled(1500, 1), [finding], 3)
+      .map(row => row.join("|"))
+    == [
+      "attribute|A|B|difference|count|p|adj. count|adj. p|overall p|holds up",
+      "x|0.33|0.67|+0.33|3|~0.00267|6|~0.00467|~0.0140|yes",
+    ]
+}
