@@ -3,6 +3,7 @@ import unicode
 import ./findings { Alpha, Finding }
 import ./method { Count, Method }
 import ./numbering
+import ./pairs { Comparison, Pair }
 import ./panel { Billionths, Panel }
 import ./study { Study }
 import ./tally { Tally }
@@ -14,39 +15,71 @@ pub fn report(panel: Panel, study: Study, method: Method, tally: Tally, alpha: A
     all == numbering.total(panel.tasters.size, panel.recipes.size)
   }
 
-  // It has these four parts, and nothing else.
+  // It has these five parts, and nothing else.
   spec found = findings.list(study, method, tally, alpha)
   claim result
-    == heading(study)
+    == heading(panel)
       + describe(method, method.size())
       + aligned(table_of(panel, method, found))
-      + conclusion(method, found, alpha)
+      + conclusion(panel, method, found, alpha)
+      + too_close(found)
 
   all = findings.list(study, method, tally, alpha)
-  heading(study)
+  heading(panel)
     + describe(method, tally.visited)
     + aligned(table_of(panel, method, all))
-    + conclusion(method, all, alpha)
+    + conclusion(panel, method, all, alpha)
+    + too_close(all)
 }
 
-fn heading(study: Study) -> Text {
-  tasters = study.taster_count.with_noun("taster", "tasters")
-  attributes = study.attributes.size.with_noun("attribute", "attributes")
-  "{tasters}, {study.recipe_count} recipes, {attributes}\n"
+pub fn pairs_report(panel: Panel, method: Method, compared: [Comparison], alpha: Alpha) -> Text {
+  pair_count: Count = compared.size
+  var tables = "", summaries = ""
+  for Comparison { pair, found } in compared {
+    two = panel.only(pair.first, pair.second)
+    tables.add(line(title(panel, pair)) + aligned(table_of(two, method, found, pair_count)))
+    summaries.add(summary(panel, pair, found))
+  }
+
+  all = compared.flat_map(comparison => copy comparison.found)
+  heading(panel, pair_count)
+    + describe(method, method.size(), pair_count)
+    + tables
+    + conclusion(panel, method, all, alpha, pair_count)
+    + summaries
+    + too_close(all)
+    + too_few_tasters(panel, method, alpha, pair_count)
 }
 
-fn describe(method: Method, visited: Int) -> Text {
+fn heading(panel: Panel, pair_count: Count? = none) -> Text {
+  tasters = panel.tasters.size.with_noun("taster", "tasters")
+  attributes = panel.attributes.size.with_noun("attribute", "attributes")
+  and_pairs = if pair_count is some(count) { ", {count.with_noun("pair", "pairs")}" } else { "" }
+  "{tasters}, {panel.recipes.size} recipes, {attributes}{and_pairs}\n"
+}
+
+// How it was counted, with a blank line below.
+fn describe(method: Method, visited: Int, pair_count: Count? = none) -> Text {
   claim match method {
     :exact(_) => result.starts_with("Exact: all {visited.with_commas()} ")
     :sampled(_, _) => result.starts_with("Estimate: a sample of {visited.with_commas()} ")
   }
 
   count = visited.with_commas()
+  scope = if pair_count is none { "" } else { " for each pair" }
   match method {
-    :exact(_) => "Exact: all {count} arrangements were counted.\n"
-    :sampled(_, seed) => "Estimate: a sample of {count} was counted (seed {seed}).\n"
+    :exact(_) => "Exact: all {count} arrangements were counted{scope}.\n\n"
+    :sampled(_, seed) => "Estimate: a sample of {count} was counted{scope} (seed {seed}).\n\n"
   }
 }
+
+fn title(panel: Panel, pair: Pair) -> Text {
+  "{panel.recipes[pair.second]} against {panel.recipes[pair.first]}"
+}
+
+// Ends a line that has names in it. As a table of one cell, its control characters are replaced
+// just as they are in the real tables.
+fn line(text: Str) -> Text { unicode.format_table([[text]], []) }
 
 // With a `pair_count`, the panel is one of that many pairs, and its table has two more columns.
 fn table_of(
@@ -131,15 +164,15 @@ fn row_of(panel: Panel, method: Method, finding: Finding, pair_count: Count?) ->
   [panel.attributes[finding.column]] + means(panel, finding.column) + figures
 }
 
-// The table, with a blank line above and below it.
+// The table, with a blank line below it.
 fn aligned(rows: [List<Text>]) -> Text {
   // No row is lost or changed on its way to the library, or back.
   claim any unicode.format_table(given, _) returned lines {
-    given == rows and result == "\n{lines}\n"
+    given == rows and result == "{lines}\n"
   }
 
   alignments: List<unicode.Align> = [:left] + List.filled(rows[0].size - 2, unicode.Align.right)
-  "\n{unicode.format_table(rows, alignments)}\n"
+  "{unicode.format_table(rows, alignments)}\n"
 }
 
 fn p_text(method: Method, hits: Int, pair_count: Count = 1) -> Text {
@@ -152,18 +185,56 @@ fn p_text(method: Method, hits: Int, pair_count: Count = 1) -> Text {
   if method is :exact(_) { text } else { "~{text}" }
 }
 
-fn conclusion(method: Method, found: [Finding], alpha: Alpha) -> Text {
+fn conclusion(
+  panel: Panel,
+  method: Method,
+  found: [Finding],
+  alpha: Alpha,
+  pair_count: Count? = none,
+) -> Text {
   holding = found.count(finding => finding.verdict == :yes)
-  unclear = found.count(finding => finding.verdict == :unclear)
   level = alpha.text().without_trailing_zeros()
-  attributes = found.size.with_noun("attribute", "attributes")
+  var allowance = panel.attributes.size.with_noun("attribute", "attributes")
+  if pair_count is some(count) { allowance.add(" and {count.with_noun("pair", "pairs")}") }
   label = if method is :exact(_) { "" } else { " (estimate)" }
-  var text = "Differences that hold up at {level}, allowing for {attributes}: {holding}{label}\n"
-  if unclear > 0 {
-    text.add("Too close to call: {unclear}. More --samples may settle that.\n")
+  "Differences that hold up at {level}, allowing for {allowance}: {holding}{label}\n"
+}
+
+// The differences that hold up for one pair, if it has any.
+fn summary(panel: Panel, pair: Pair, found: [Finding]) -> Text {
+  holding = found.filter(finding => finding.verdict == :yes)
+  if holding.is_empty() { return "" }
+  changes = holding.map(finding => change(panel, pair, finding.column))
+  line("{title(panel, pair)}: {changes.join(", ")}")
+}
+
+// How the second recipe differs from the first, as in "sour higher".
+fn change(panel: Panel, pair: Pair, attribute: Size) -> Text {
+  gain = total(panel, pair.second, attribute) - total(panel, pair.first, attribute)
+  if gain == 0 {
+    panic("equal means have a p-value of 1, so they never hold up")
   }
 
-  text
+  direction = if gain > 0 { "higher" } else { "lower" }
+  "{panel.attributes[attribute]} {direction}"
+}
+
+fn too_close(found: [Finding]) -> Text {
+  unclear = found.count(finding => finding.verdict == :unclear)
+  if unclear > 0 {
+    "Too close to call: {unclear}. More --samples may settle that.\n"
+  } else {
+    ""
+  }
+}
+
+fn too_few_tasters(panel: Panel, method: Method, alpha: Alpha, pair_count: Count) -> Text {
+  fewest = findings.fewest_tasters(alpha, pair_count)
+  if method is :exact(_) and panel.tasters.size < fewest {
+    "No difference could hold up with fewer than {fewest} tasters.\n"
+  } else {
+    ""
+  }
 }
 
 // Each recipe's mean score, to two more places than the attribute's scores have.
