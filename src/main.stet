@@ -9,6 +9,7 @@ import ./arrangement
 import ./findings { Alpha }
 import ./method { Count, Request, TooManyArrangements }
 import ./numbering
+import ./pairs { Choice, UnknownRecipe }
 import ./panel { BadPanel, Panel }
 import ./report
 import ./scale { End, Scale }
@@ -20,6 +21,8 @@ data Options {
   file: cli.FileOrDash?,  // CSV with the columns taster, recipe and one for each attribute
   min: End?,              // the lowest allowed score, for every attribute
   max: End?,              // the highest allowed score, for every attribute
+  control: Text?,         // compare each other recipe against this one
+  pairs: Bool,            // compare every two recipes
   alpha: Alpha = 0.05,    // the accepted chance of reporting any difference that isn't there
   exact: Bool,            // visit every arrangement, even if there are over ten billion
   samples: Count?,        // estimate from this many random arrangements
@@ -27,9 +30,12 @@ data Options {
   threads: ThreadCount?,  // how many ways to split the work, if not 16 for each core
 }
   where not exact or samples is none, "--exact and --samples can't be used together",
+    not pairs or control is none, "--control and --pairs can't be used together",
     if min is some(low) and max is some(high) { low.is_below(high) }, "--min has to be below --max"
 
-Options is cli.Cli { file as "FILE", min as "--min N", max as "--max N" }
+Options is cli.Cli {
+  file as "FILE", min as "--min N", max as "--max N", control as "--control NAME"
+}
 
 fn Options.request(self) -> Request {
   if @samples is some(samples) { :samples(samples) } else if @exact { :exact } else { :automatic }
@@ -38,6 +44,13 @@ fn Options.request(self) -> Request {
 fn Options.scale(self) -> Scale {
   Scale { lowest: @min?.billionths(), highest: @max?.billionths() }
 }
+
+// Returns none if the panel is to be tested as a whole.
+fn Options.choice(self) -> Choice? {
+  if @control is some(name) { :against(name) } else if @pairs { :every_two } else { none }
+}
+
+fn Options.thread_count(self) -> ThreadCount { @threads else threads.default_count(cores.count()) }
 
 fn read_panel(file: cli.FileOrDash?, scale: Scale) -> Panel {
   bytes = io.reader_or_stdin(file?.path()).read_all()
@@ -67,7 +80,7 @@ fn run(options: Options) -> Text {
 
   // It never refuses a panel for a reason of its own, or samples a small one unasked.
   claim if fails {
-    read_panel failed _ or Study.new failed _ or method.choose failed _
+    read_panel failed _ or Study.new failed _ or method.choose failed _ or pairs.list failed _
   }
 
   claim before report.report(shown, _, used, _, _) {
@@ -78,11 +91,21 @@ fn run(options: Options) -> Text {
   }
 
   panel = read_panel(options.file, options.scale())
+  if options.choice() is some(choice) { return run_pairs(panel, choice, options) }
+
   study = Study.new(panel)
   arrangements = arrangement.count(study.taster_count, study.recipe_count)
   chosen = method.choose(options.request(), arrangements, options.seed)
-  tally = chosen.count(study, options.threads else threads.default_count(cores.count()))
+  tally = chosen.count(study, options.thread_count())
   report.report(panel, study, chosen, tally, options.alpha)
+}
+
+fn run_pairs(panel: Panel, choice: Choice, options: Options) -> Text {
+  asked = pairs.list(panel, choice)
+  pairs.check_sizes(panel, asked)
+  chosen = method.choose(options.request(), arrangement.count(panel.tasters.size, 2), options.seed)
+  compared = pairs.compare(panel, asked, chosen, options.alpha, options.thread_count())
+  report.pairs_report(panel, chosen, compared, options.alpha)
 }
 
 fn print(text: Str) {
@@ -117,6 +140,7 @@ fn main() -> u8 {
     return match e {
       BadPanel(problem) => report_error(1, problem.message)
       TooManyArrangements(_) => report_error(2, "there are too many arrangements for --exact")
+      UnknownRecipe(problem) => report_error(2, "no recipe is named {problem.name}")
       io.Error(problem) => report_error(2, "{problem}")
     }
   }

@@ -370,3 +370,307 @@ test "a scale refuses the first score off it, or changes nothing" (seed: u32) wi
     }
   })
 }
+
+const three_recipes = """
+  taster,recipe,sweet,salty,sour
+  Ann,old,6,6,3
+  Ann,less sugar,4,6,5
+  Ann,less salt,6,3,3
+  Bo,old,7,5,4
+  Bo,less sugar,4,6,6
+  Bo,less salt,6,4,5
+  Cy,old,5,7,2
+  Cy,less sugar,3,6,5
+  Cy,less salt,6,4,2
+  Di,old,6,6,4
+  Di,less sugar,5,5,5
+  Di,less salt,6,4,3
+  Ed,old,8,5,3
+  Ed,less sugar,5,5,4
+  Ed,less salt,7,2,4
+  Flo,old,6,7,3
+  Flo,less sugar,4,7,6
+  Flo,less salt,7,5,3
+  Gus,old,7,6,5
+  Gus,less sugar,4,7,7
+  Gus,less salt,7,3,4
+  Hal,old,5,5,4
+  Hal,less sugar,2,5,6
+  Hal,less salt,5,4,6
+  """
+
+test "--control compares each other recipe against one" with scenarios {
+  expected = """
+    8 tasters, 3 recipes, 3 attributes, 2 pairs
+    Exact: all 256 arrangements were counted for each pair.
+
+    less sugar against old
+    attribute   old  less sugar  difference  count        p  adj. count   adj. p  overall p  holds up
+    sweet      6.25        3.88       -2.38      2  0.00782           2  0.00782     0.0157  yes
+    sour       3.50        5.50       +2.00      2  0.00782           2  0.00782     0.0157  yes
+    salty      5.88        5.88        0.00    256     1.00         256     1.00       1.00  no
+
+    less salt against old
+    attribute   old  less salt  difference  count        p  adj. count   adj. p  overall p  holds up
+    salty      5.88       3.63       -2.25      2  0.00782           2  0.00782     0.0157  yes
+    sour       3.50       3.75       +0.25    192    0.750         232    0.907       1.00  no
+    sweet      6.25       6.25        0.00    256     1.00         256     1.00       1.00  no
+
+    Differences that hold up at 0.05, allowing for 3 attributes and 2 pairs: 3
+    less sugar against old: sweet lower, sour higher
+    less salt against old: salty lower
+
+    """
+  with_tool(() => {
+    expect run_command("--control old", input: three_recipes) == CommandResult { stdout: expected }
+  })
+}
+
+test "a difference in the whole panel needn't hold up for any pair" with scenarios {
+  expected = """
+    12 tasters, 3 recipes, 8 attributes, 2 pairs
+    Exact: all 4,096 arrangements were counted for each pair.
+
+    less sugar against current
+    attribute   current  less sugar  difference  count       p  adj. count  adj. p  overall p  holds up
+    sour           4.50        5.50       +1.00     72  0.0176         298  0.0728      0.146  no
+    thick          6.08        5.00       -1.08     64  0.0157         490   0.120      0.240  no
+    sweet          5.75        4.50       -1.25    160  0.0391         506   0.124      0.248  no
+    spice          4.25        3.67       -0.58    800   0.196       2,044   0.500      0.999  no
+    salty          5.42        5.83       +0.42  1,280   0.313       2,588   0.632       1.00  no
+    tomato         6.00        6.42       +0.42  1,744   0.426       2,924   0.714       1.00  no
+    aftertaste     3.75        3.58       -0.17  3,264   0.797       3,680   0.899       1.00  no
+    bitter         2.33        2.42       +0.08  4,096    1.00       4,096    1.00       1.00  no
+
+    less salt against current
+    attribute   current  less salt  difference  count        p  adj. count  adj. p  overall p  holds up
+    sour           4.50       5.42       +0.92     32  0.00782         104  0.0254     0.0508  no
+    aftertaste     3.75       3.17       -0.58    384   0.0938       1,120   0.274      0.547  no
+    sweet          5.75       6.25       +0.50  1,088    0.266       2,958   0.723       1.00  no
+    salty          5.42       5.08       -0.33  1,184    0.290       2,958   0.723       1.00  no
+    thick          6.08       5.75       -0.33  2,504    0.612       3,708   0.906       1.00  no
+    bitter         2.33       2.50       +0.17  3,264    0.797       3,976   0.971       1.00  no
+    tomato         6.00       6.08       +0.08  4,096     1.00       4,096    1.00       1.00  no
+    spice          4.25       4.25        0.00  4,096     1.00       4,096    1.00       1.00  no
+
+    Differences that hold up at 0.05, allowing for 8 attributes and 2 pairs: 0
+
+    """
+  with_tool(() => {
+    expect run_command("--control current --min 1 --max 9", input: ketchup)
+      == CommandResult { stdout: expected }
+  })
+}
+
+test "--pairs compares every two recipes" with scenarios {
+  input = """
+    taster,recipe,a1,a2
+    t1,A,5,7
+    t1,B,4,5
+    t1,C,4,4
+    t1,D,5,5
+    t2,A,5,3
+    t2,B,3,5
+    t2,C,4,6
+    t2,D,5,3
+    t3,A,4,5
+    t3,B,3,5
+    t3,C,3,5
+    t3,D,4,4
+    t4,A,6,5
+    t4,B,4,5
+    t4,C,4,5
+    t4,D,5,4
+    t5,A,4,4
+    t5,B,5,6
+    t5,C,4,4
+    t5,D,6,3
+    t6,A,5,7
+    t6,B,4,8
+    t6,C,3,5
+    t6,D,3,5
+    t7,A,6,5
+    t7,B,5,6
+    t7,C,2,4
+    t7,D,6,4
+    t8,A,2,6
+    t8,B,5,6
+    t8,C,3,6
+    t8,D,4,6
+    t9,A,4,6
+    t9,B,4,7
+    t9,C,1,4
+    t9,D,4,5
+    t10,A,5,5
+    t10,B,4,5
+    t10,C,4,4
+    t10,D,4,3
+    t11,A,6,5
+    t11,B,4,4
+    t11,C,2,2
+    t11,D,6,6
+    t12,A,3,3
+    t12,B,2,3
+    t12,C,2,1
+    t12,D,5,1
+    """
+  expected = """
+    12 tasters, 4 recipes, 2 attributes, 6 pairs
+    Exact: all 4,096 arrangements were counted for each pair.
+
+    B against A
+    attribute     A     B  difference  count      p  adj. count  adj. p  overall p  holds up
+    a1         4.58  3.92       -0.67    788  0.193       1,068   0.261       1.00  no
+    a2         5.08  5.42       +0.33  1,920  0.469       1,920   0.469       1.00  no
+
+    C against A
+    attribute     A     C  difference  count        p  adj. count  adj. p  overall p  holds up
+    a1         4.58  3.00       -1.58     28  0.00684          56  0.0137     0.0821  no
+    a2         5.08  4.17       -0.92    512    0.125         512   0.125      0.750  no
+
+    D against A
+    attribute     A     D  difference  count       p  adj. count  adj. p  overall p  holds up
+    a2         5.08  4.08       -1.00     56  0.0137          56  0.0137     0.0821  no
+    a1         4.58  4.75       +0.17  3,328   0.813       3,328   0.813       1.00  no
+
+    C against B
+    attribute     B     C  difference  count       p  adj. count  adj. p  overall p  holds up
+    a2         5.42  4.17       -1.25     64  0.0157          64  0.0157     0.0938  no
+    a1         3.92  3.00       -0.92    256  0.0625         256  0.0625      0.375  no
+
+    D against B
+    attribute     B     D  difference  count       p  adj. count  adj. p  overall p  holds up
+    a2         5.42  4.08       -1.33     80  0.0196         142  0.0347      0.209  no
+    a1         3.92  4.75       +0.83    248  0.0606         248  0.0606      0.364  no
+
+    D against C
+    attribute     C     D  difference  count        p  adj. count   adj. p  overall p  holds up
+    a1         3.00  4.75       +1.75      8  0.00196           8  0.00196     0.0118  yes
+    a2         4.17  4.08       -0.08  4,096     1.00       4,096     1.00       1.00  no
+
+    Differences that hold up at 0.05, allowing for 2 attributes and 6 pairs: 1
+    D against C: a1 higher
+
+    """
+  with_tool(() => {
+    expect run_command("--pairs", input) == CommandResult { stdout: expected }
+  })
+}
+
+test "the control keeps the file's spelling, and each pair has its own places" with scenarios {
+  input = """
+    taster,recipe,sweet,thick
+    Ann,new,6.5,4
+    Ann,Old,3,4
+    Ann,cheap,3,2
+    Bo,new,7,5
+    Bo,Old,4,5
+    Bo,cheap,4.25,4
+    Cy,new,5,3
+    Cy,Old,4.5,3
+    Cy,cheap,4,1
+    Di,new,8,6
+    Di,Old,5,6
+    Di,cheap,5,3
+    Ed,new,6,4
+    Ed,Old,2,4
+    Ed,cheap,3,3
+    Flo,new,7,5
+    Flo,Old,6,5
+    Flo,cheap,5,3
+    """
+  expected = """
+    6 tasters, 3 recipes, 2 attributes, 2 pairs
+    Exact: all 64 arrangements were counted for each pair.
+
+    new against Old
+    attribute    Old    new  difference  count       p  adj. count  adj. p  overall p  holds up
+    sweet      4.083  6.583      +2.500      2  0.0313           2  0.0313     0.0625  yes
+    thick       4.50   4.50        0.00     64    1.00          64    1.00       1.00  no
+
+    cheap against Old
+    attribute     Old   cheap  difference  count       p  adj. count  adj. p  overall p  holds up
+    thick        4.50    2.67       -1.83      2  0.0313           2  0.0313     0.0625  yes
+    sweet      4.0833  4.0417     -0.0417     64    1.00          64    1.00       1.00  no
+
+    Differences that hold up at 0.0625, allowing for 2 attributes and 2 pairs: 2
+    new against Old: sweet higher
+    cheap against Old: thick lower
+
+    """
+  with_tool(() => {
+    expect run_command("--control ' OLD ' --alpha 0.0625 --threads 3", input)
+      == CommandResult { stdout: expected }
+  })
+}
+
+test "an estimate for pairs is labeled, and may be unclear" with scenarios {
+  expected = """
+    8 tasters, 3 recipes, 3 attributes, 3 pairs
+    Estimate: a sample of 1,500 was counted for each pair (seed 7).
+
+    less sugar against old
+    attribute   old  less sugar  difference  count         p  adj. count    adj. p  overall p  holds up
+    sweet      6.25        3.88       -2.38      6  ~0.00467           6  ~0.00467    ~0.0140  yes
+    sour       3.50        5.50       +2.00      6  ~0.00467           6  ~0.00467    ~0.0140  yes
+    salty      5.88        5.88        0.00  1,500     ~1.00       1,500     ~1.00      ~1.00  no
+
+    less salt against old
+    attribute   old  less salt  difference  count         p  adj. count    adj. p  overall p  holds up
+    salty      5.88       3.63       -2.25      6  ~0.00467           6  ~0.00467    ~0.0140  yes
+    sour       3.50       3.75       +0.25  1,131    ~0.755       1,360    ~0.907      ~1.00  no
+    sweet      6.25       6.25        0.00  1,500     ~1.00       1,500     ~1.00      ~1.00  no
+
+    less salt against less sugar
+    attribute  less sugar  less salt  difference  count         p  adj. count    adj. p  overall p  holds up
+    sweet            3.88       6.25       +2.38      6  ~0.00467           6  ~0.00467    ~0.0140  yes
+    salty            5.88       3.63       -2.25      6  ~0.00467           6  ~0.00467    ~0.0140  yes
+    sour             5.50       3.75       -1.75     38   ~0.0260          38   ~0.0260    ~0.0780  unclear
+
+    Differences that hold up at 0.05, allowing for 3 attributes and 3 pairs: 5 (estimate)
+    less sugar against old: sweet lower, sour higher
+    less salt against old: salty lower
+    less salt against less sugar: sweet higher, salty lower
+    Too close to call: 1. More --samples may settle that.
+
+    """
+  with_tool(() => {
+    expect run_command("--pairs --samples 1500 --seed 7", input: three_recipes)
+      == CommandResult { stdout: expected }
+  })
+}
+
+const three_tasters =
+  "taster,recipe,sweet\nAnn,old,1\nAnn,new,2\nBo,old,0\nBo,new,0\nCy,old,0\nCy,new,0\n"
+
+test "a report on pairs says when there are too few tasters for a yes" with scenarios {
+  expected = """
+    3 tasters, 2 recipes, 1 attribute, 1 pair
+    Exact: all 8 arrangements were counted for each pair.
+
+    new against old
+    attribute   old   new  difference  count     p  adj. count  adj. p  overall p  holds up
+    sweet      0.33  0.67       +0.33      8  1.00           8    1.00       1.00  no
+
+    Differences that hold up at 0.05, allowing for 1 attribute and 1 pair: 0
+    No difference could hold up with fewer than 6 tasters.
+
+    """
+  with_tool(() => {
+    expect run_command("--pairs", input: three_tasters) == CommandResult { stdout: expected }
+  })
+}
+
+test "--control needs one of a good panel's recipes, and can't go with --pairs" with scenarios {
+  with_tool(() => {
+    expect run_command("--control current", input: three_tasters)
+      == refusal(2, "no recipe is named current")
+    expect run_command("--control current", input: "{three_tasters}Di,old,1")
+      == refusal(1, "taster Di has no scores for recipe new")
+    expect run_command("--control old --pairs", input: three_tasters)
+      == refusal(2, "--control and --pairs can't be used together (see --help)")
+
+    help = run_command("--help").stdout
+    expect help.contains("--control NAME ") and help.contains("--pairs ")
+  })
+}
