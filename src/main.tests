@@ -674,3 +674,63 @@ test "--control needs one of a good panel's recipes, and can't go with --pairs" 
     expect help.contains("--control NAME ") and help.contains("--pairs ")
   })
 }
+
+fn random_panel(tasters: Size, recipes: Size) -> Text {
+  model.to_csv(model.random_scores(1, tasters, recipes, 1, levels: 9))
+}
+
+test "the limits apply to each pair, and one that's refused stops the report" with scenarios {
+  // Only the pair of r1 and r2 has both a tiny step and a huge range.
+  wide =
+    model.to_csv([[[0], [999_999_999], [999_999_998]]] + List.filled(3, [[0], [999_999_999], [0]]))
+  too_wide = refusal(1, "the scores for a0 have too many digits to count; round them")
+  with_tool(() => {
+    for options in ["--pairs", "--pairs --exact"] {
+      expect run_command(options, input: random_panel(12, 6)).stdout.lines()[..2] == [
+        "12 tasters, 6 recipes, 1 attribute, 15 pairs",
+        "Exact: all 4,096 arrangements were counted for each pair.",
+      ]
+    }
+
+    expect run_command("--pairs --exact", input: random_panel(63, 3))
+      == refusal(2, "there are too many arrangements for --exact")
+    expect run_command("", input: wide) == too_wide
+    expect run_command("--pairs", input: wide) == too_wide
+    expect run_command("--control r0", input: wide).exit_code == 0
+  })
+}
+
+test "tasters who all agree get a yes, or are told that they're too few" with scenarios {
+  with_tool(() => {
+    for tasters in 1..=8 {
+      input = model.to_csv(List.filled(tasters, [[2], [1], [3]]))
+      expect run_command("--control r0", input).stdout.ends_with(
+        if tasters < 7 {
+          " 2 pairs: 0\nNo difference could hold up with fewer than 7 tasters.\n"
+        } else {
+          " 2 pairs: 2\nr1 against r0: a0 lower\nr2 against r0: a0 higher\n"
+        }
+      )
+    }
+  })
+}
+
+test "a pair's rows are those of a file with only its two recipes" (seed: u32) with scenarios {
+  var rng = random.new(seed)
+  (tasters, levels) = (1 + rng.below(7), [2, 9, 1000][rng.below(3)])
+  scores = model.random_scores(seed, tasters, 3, 3, levels)
+  options = ["", "--exact", "--samples 100 --seed {seed}"][rng.below(3)]
+  with_tool(() => {
+    lines = run_command("--control r1 {options}", input: model.to_csv(scores)).stdout.lines()
+    for other in [0, 2] {
+      two = model.to_csv(scores.map(own => [own[1], own[other]]))
+      alone = run_command(options, input: two).stdout.lines()
+      title = lines.find("r{other} against r1") else panic("each pair has a title")
+      for row in 0..3 {
+        // This leaves out the difference, the overall p-value and the verdict.
+        cells = lines[title + 2 + row].words().list()
+        expect cells[..3] + cells[4..8] == alone[4 + row].words().list()[..7]
+      }
+    }
+  })
+}
