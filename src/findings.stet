@@ -125,6 +125,9 @@ pub fn verdict(method: Method, adjusted_hits: Int, alpha: Alpha, pair_count: Cou
 // With fewer tasters than this, no scores could get an exact yes. A pair always has two hits: the
 // real arrangement, and the one in which every taster's two sheets are swapped.
 pub fn fewest_tasters(alpha: Alpha, pair_count: Count) -> Int {
+  spec needed = 2 * pair_count * 1_000_000_000
+  claim result >= 1 and alpha.units * 2.power(result - 1) < needed <= alpha.units * 2.power(result)
+
   var tasters = 1, arrangements: i128 = 2
   while 2 * i128(pair_count) * Fraction(1).units > alpha.units * arrangements {
     (tasters, arrangements) = (tasters + 1, arrangements * 2)

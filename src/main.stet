@@ -90,6 +90,27 @@ fn run(options: Options) -> Text {
     }
   }
 
+  // The same goes for a report on pairs, which has just the ones that were asked for.
+  claim before report.pairs_report(shown, used, compared, alpha) {
+    last read_panel returned read_one
+      and identical(read_one, shown)
+      and last pairs.list(listed, choice) returned wanted
+      and identical(listed, shown)
+      and options.choice() == choice
+      and last pairs.compare(source, asked, how, level, _) returned made
+      and identical(source, shown)
+      and (asked == wanted and how == used and level == alpha and made == compared)
+      and alpha == options.alpha
+  }
+
+  claim before report.pairs_report(shown, used, _, _) {
+    if options.samples is some(samples) {
+      used == :sampled(samples, options.seed)
+    } else if options.exact or numbering.total(shown.tasters.size, 2) <= 10_000_000_000 {
+      used is :exact(_)
+    }
+  }
+
   panel = read_panel(options.file, options.scale())
   if options.choice() is some(choice) { return run_pairs(panel, choice, options) }
 
@@ -130,6 +151,7 @@ fn main() -> u8 {
   // A panel with a score off the scale that was given is never counted, and never gets a report.
   claim before Study.new(counted) { is_on_given_scale(counted) }
   claim before report.report(shown, _, _, _, _) { is_on_given_scale(shown) }
+  claim before report.pairs_report(shown, _, _, _) { is_on_given_scale(shown) }
 
   // What's printed is the report, whole and unchanged, and a run that loses it doesn't succeed.
   claim if result == 0 { print returned _ or cli.report called }

@@ -1,7 +1,7 @@
 // Compares a panel's recipes two at a time.
 import unicode
 import ./findings { Alpha, Finding }
-import ./method { Method }
+import ./method { Count, Method }
 import ./numbering
 import ./panel { Panel }
 import ./study { Study }
@@ -23,14 +23,27 @@ pub fn list(panel: Panel, choice: Choice) -> List<Pair> {
 }
 
 fn recipe_named(panel: Panel, name: Str) -> Size {
+  spec wanted = unicode.name_key(name)
+  claim fails == every recipe in panel.recipes { unicode.name_key(recipe) != wanted }
+  claim if succeeds { unicode.name_key(panel.recipes[result]) == wanted }
+
   key = unicode.name_key(name)
   panel.recipes.find_where(recipe => unicode.name_key(recipe) == key)
     else fail UnknownRecipe { name: unicode.trim(name) }
 }
 
 fn against(first: Size, recipe_count: Size) -> List<Pair> {
+  require first < recipe_count
+
+  // Each of the other recipes is there once, in order.
+  claim result.size == recipe_count - 1
+  claim every i, pair in result { pair.first == first and pair.second == i + Int(i >= first) }
+
   var pairs = List<Pair>()
   for second in 0..recipe_count {
+    invariant pairs.size == second - Int(second > first)
+    invariant every i, pair in pairs { pair.first == first and pair.second == i + Int(i >= first) }
+
     if second != first { pairs.push(Pair { first, second }) }
   }
 
@@ -38,9 +51,25 @@ fn against(first: Size, recipe_count: Size) -> List<Pair> {
 }
 
 fn every_two(recipe_count: Size) -> List<Pair> {
+  // Every two recipes are there once, with the earlier one first.
+  claim every pair: Pair {
+    result.count_of(pair) == Int(pair.first < pair.second < recipe_count)
+  }
+
   var pairs = List<Pair>()
   for first in 0..recipe_count {
-    for second in first + 1..recipe_count { pairs.push(Pair { first, second }) }
+    invariant every pair: Pair {
+      pairs.count_of(pair) == Int(pair.first < pair.second < recipe_count and pair.first < first)
+    }
+
+    for second in first + 1..recipe_count {
+      invariant every pair: Pair {
+        is_done = pair.first < first or (pair.first == first and pair.second < second)
+        pairs.count_of(pair) == Int(pair.first < pair.second < recipe_count and is_done)
+      }
+
+      pairs.push(Pair { first, second })
+    }
   }
 
   pairs
@@ -64,13 +93,65 @@ pub fn compare(
 ) -> List<Comparison> {
   proved require if method is :exact(all) { all == numbering.total(panel.tasters.size, 2) }
 
-  var compared = List<Comparison>()
-  for pair in pairs {
-    study = Study.new(panel.only(pair.first, pair.second))
-    tally = method.count(study, thread_count)
-    found = findings.list(study, method, tally, alpha, pairs.size)
-    compared.push(Comparison { pair, found })
+  // Each pair's findings come from a panel of just its two recipes, and allow for all the pairs.
+  claim if succeeds {
+    result.size == pairs.size and every i, pair in pairs {
+      result[i].pair == pair
+        and result[i].found == findings_of(
+          panel.only(pair.first, pair.second),
+          method,
+          alpha,
+          pairs.size,
+          thread_count,
+        )
+    }
   }
 
-  compared
+  claim if succeeds {
+    every each in result { allows_for(each.found, method, alpha, result.size) }
+  }
+
+  pairs.map(pair => {
+    two = panel.only(pair.first, pair.second)
+    Comparison { pair, found: findings_of(two, method, alpha, pairs.size, thread_count) }
+  })
+}
+
+fn findings_of(
+  two: Panel,
+  method: Method,
+  alpha: Alpha,
+  pair_count: Count,
+  thread_count: ThreadCount,
+) -> List<Finding> {
+  proved require if method is :exact(all) {
+    all == numbering.total(two.tasters.size, two.recipes.size)
+  }
+
+  // It's counted as any panel is, and each arrangement or sample is visited once.
+  claim before findings.list(shown, used, figures, _, _) {
+    last Study.new(source) returned made
+      and identical(source, two)
+      and identical(made, shown)
+      and last Method.count(_, counted, _) returned found
+      and identical(counted, shown)
+      and identical(found, figures)
+      and used == method
+      and figures.covers(0, method.size())
+  }
+
+  claim if succeeds { allows_for(result, method, alpha, pair_count) }
+
+  study = Study.new(two)
+  findings.list(study, method, method.count(study, thread_count), alpha, pair_count)
+}
+
+// Does each yes have an adjusted p-value that, times the number of pairs, is at most alpha?
+pub spec fn allows_for(found: [Finding], method: Method, alpha: Alpha, pair_count: Int) -> Bool {
+  real = Int(method is :sampled(_, _))  // An estimate counts the real arrangement too.
+  every finding in found {
+    if finding.verdict == :yes {
+      (finding.adjusted + real) * pair_count * 1_000_000_000 <= alpha.units * (method.size() + real)
+    }
+  }
 }

@@ -38,14 +38,19 @@ pub fn Panel.only(self, first: Size, second: Size) -> Panel {
     result.sheet(t, 0) == @sheet(t, first) and result.sheet(t, 1) == @sheet(t, second)
   }
 
-  Panel {
-    tasters: @tasters,
-    recipes: [@recipes[first], @recipes[second]],
-    attributes: @attributes,
-    sheets: List.filled_by(2 * @tasters.size, at => {
-      @sheets[at / 2 * @recipes.size + if at % 2 == 0 { first } else { second }]
-    }),
+  var sheets = List<List<Score>>()
+  for taster in 0..@tasters.size {
+    invariant sheets.size == 2 * taster
+    invariant every t in 0..taster {
+      sheets.get(2 * t) == @sheet(t, first) and sheets.get(2 * t + 1) == @sheet(t, second)
+    }
+
+    sheets.push(@sheets[taster * @recipes.size + first])
+    sheets.push(@sheets[taster * @recipes.size + second])
   }
+
+  recipes: List<Text> = [@recipes[first], @recipes[second]]
+  Panel { tasters: @tasters, recipes, attributes: @attributes, sheets }
 }
 
 pub fn Panel.parse(text: Str, scale: Scale = Scale {}) -> Panel {

@@ -33,20 +33,23 @@ pub fn report(panel: Panel, study: Study, method: Method, tally: Tally, alpha: A
 }
 
 pub fn pairs_report(panel: Panel, method: Method, compared: [Comparison], alpha: Alpha) -> Text {
-  pair_count: Count = compared.size
-  var tables = "", summaries = ""
-  for Comparison { pair, found } in compared {
-    two = panel.only(pair.first, pair.second)
-    tables.add(line(title(panel, pair)) + aligned(table_of(two, method, found, pair_count)))
-    summaries.add(summary(panel, pair, found))
+  // Nothing holds up until it has allowed for as many pairs as the report has.
+  proved require every each in compared {
+    pairs.allows_for(each.found, method, alpha, compared.size)
   }
 
-  all = compared.flat_map(comparison => copy comparison.found)
+  // Its second line says whether it's an estimate.
+  claim result.starts_with(
+    heading(panel, compared.size) + describe(method, method.size(), compared.size)
+  )
+
+  pair_count: Count = compared.size
+  all = compared.flat_map(each => copy each.found)
   heading(panel, pair_count)
     + describe(method, method.size(), pair_count)
-    + tables
+    + compared.map(each => titled_table(panel, method, each, pair_count)).join("")
     + conclusion(panel, method, all, alpha, pair_count)
-    + summaries
+    + compared.map(each => summary(panel, each.pair, each.found)).join("")
     + too_close(all)
     + too_few_tasters(panel, method, alpha, pair_count)
 }
@@ -71,6 +74,12 @@ fn describe(method: Method, visited: Int, pair_count: Count? = none) -> Text {
     :exact(_) => "Exact: all {count} arrangements were counted{scope}.\n\n"
     :sampled(_, seed) => "Estimate: a sample of {count} was counted{scope} (seed {seed}).\n\n"
   }
+}
+
+fn titled_table(panel: Panel, method: Method, comparison: Comparison, pair_count: Count) -> Text {
+  Comparison { pair, found } = comparison
+  two = panel.only(pair.first, pair.second)
+  line(title(panel, pair)) + aligned(table_of(two, method, found, pair_count))
 }
 
 fn title(panel: Panel, pair: Pair) -> Text {
@@ -202,6 +211,12 @@ fn conclusion(
 
 // The differences that hold up for one pair, if it has any.
 fn summary(panel: Panel, pair: Pair, found: [Finding]) -> Text {
+  // The recipe that's called higher or lower is the one that starts the line.
+  claim before change(scored, own, _) { identical(scored, panel) and own == pair }
+  claim before line(text) {
+    text.starts_with("{panel.recipes[pair.second]} against {panel.recipes[pair.first]}: ")
+  }
+
   holding = found.filter(finding => finding.verdict == :yes)
   if holding.is_empty() { return "" }
   changes = holding.map(finding => change(panel, pair, finding.column))
@@ -210,6 +225,13 @@ fn summary(panel: Panel, pair: Pair, found: [Finding]) -> Text {
 
 // How the second recipe differs from the first, as in "sour higher".
 fn change(panel: Panel, pair: Pair, attribute: Size) -> Text {
+  // Every taster scored both recipes, so the one with the higher total has the higher mean.
+  spec name = panel.attributes[attribute]
+  spec first = exact_total(panel, pair.first, attribute)
+  spec second = exact_total(panel, pair.second, attribute)
+  claim (result == "{name} higher" and second > first)
+    or (result == "{name} lower" and second < first)
+
   gain = total(panel, pair.second, attribute) - total(panel, pair.first, attribute)
   if gain == 0 {
     panic("equal means have a p-value of 1, so they never hold up")
@@ -265,9 +287,20 @@ fn last_place(panel: Panel, attribute: Size) -> Int {
 
 // The sum of a recipe's scores, in billionths.
 fn total(panel: Panel, recipe: Size, attribute: Size) -> i128 {
+  claim result == exact_total(panel, recipe, attribute)
+
   var sum: i128 = 0
-  for taster in 0..panel.tasters.size { sum += panel.score(taster, recipe, attribute).units }
+  for taster in 0..panel.tasters.size {
+    invariant sum == range_list(0, taster).sum(t => panel.units(t, recipe, attribute))
+
+    sum += panel.score(taster, recipe, attribute).units
+  }
+
   sum
+}
+
+spec fn exact_total(panel: Panel, recipe: Int, attribute: Int) -> Int {
+  range_list(0, panel.tasters.size).sum(taster => panel.units(taster, recipe, attribute))
 }
 
 fn mean(sum: i128, taster_count: Size, step: Int, plus: Str = "") -> Text {

@@ -4,6 +4,11 @@ spec fn Panel.sheet(self, taster: Int, recipe: Int) -> List<Score>? {
   @sheets.get(taster * @recipes.size + recipe)
 }
 
+// A score, in billionths.
+pub spec fn Panel.units(self, taster: Int, recipe: Int, attribute: Int) -> Int {
+  if @sheet(taster, recipe)?.get(attribute) is some(score) { score.units } else { 0 }
+}
+
 pub spec fn Panel.is_on(self, scale: Scale) -> Bool {
   every sheet in @sheets { scale.has_all(sheet) }
 }
