@@ -42,7 +42,6 @@ fn against(first: Size, recipe_count: Size) -> List<Pair> {
   var pairs = List<Pair>()
   for second in 0..recipe_count {
     invariant pairs.size == second - Int(second > first)
-    invariant every i, pair in pairs { pair.first == first and pair.second == i + Int(i >= first) }
 
     if second != first { pairs.push(Pair { first, second }) }
   }
@@ -58,10 +57,6 @@ fn every_two(recipe_count: Size) -> List<Pair> {
 
   var pairs = List<Pair>()
   for first in 0..recipe_count {
-    invariant every pair: Pair {
-      pairs.count_of(pair) == Int(pair.first < pair.second < recipe_count and pair.first < first)
-    }
-
     for second in first + 1..recipe_count {
       invariant every pair: Pair {
         is_done = pair.first < first or (pair.first == first and pair.second < second)

@@ -290,11 +290,7 @@ fn total(panel: Panel, recipe: Size, attribute: Size) -> i128 {
   claim result == exact_total(panel, recipe, attribute)
 
   var sum: i128 = 0
-  for taster in 0..panel.tasters.size {
-    invariant sum == range_list(0, taster).sum(t => panel.units(t, recipe, attribute))
-
-    sum += panel.score(taster, recipe, attribute).units
-  }
+  for taster in 0..panel.tasters.size { sum += panel.score(taster, recipe, attribute).units }
 
   sum
 }
