@@ -150,6 +150,7 @@ fn main() -> u8 {
 
   // A panel with a score off the scale that was given is never counted, and never gets a report.
   claim before Study.new(counted) { is_on_given_scale(counted) }
+  claim before pairs.compare(whole, _, _, _, _) { is_on_given_scale(whole) }
   claim before report.report(shown, _, _, _, _) { is_on_given_scale(shown) }
   claim before report.pairs_report(shown, _, _, _) { is_on_given_scale(shown) }
 
