@@ -29,6 +29,52 @@ attribute alone, by the F ratio. The adjusted ones allow for all the attributes,
 Young's step-down method. A difference holds up if `adj. p` is at most alpha. The example's scores
 are made up.
 
+## Which recipes differ
+`--control NAME` compares each other recipe against one, and `--pairs` compares every two.
+
+    tmp/main examples/ketchup.csv --control current --min 1 --max 9
+
+```text
+12 tasters, 3 recipes, 8 attributes, 2 pairs
+Exact: all 4,096 arrangements were counted for each pair.
+
+less sugar against current
+attribute   current  less sugar  difference  count       p  adj. count  adj. p  overall p  holds up
+sour           4.50        5.50       +1.00     72  0.0176         298  0.0728      0.146  no
+thick          6.08        5.00       -1.08     64  0.0157         490   0.120      0.240  no
+sweet          5.75        4.50       -1.25    160  0.0391         506   0.124      0.248  no
+spice          4.25        3.67       -0.58    800   0.196       2,044   0.500      0.999  no
+salty          5.42        5.83       +0.42  1,280   0.313       2,588   0.632       1.00  no
+tomato         6.00        6.42       +0.42  1,744   0.426       2,924   0.714       1.00  no
+aftertaste     3.75        3.58       -0.17  3,264   0.797       3,680   0.899       1.00  no
+bitter         2.33        2.42       +0.08  4,096    1.00       4,096    1.00       1.00  no
+
+less salt against current
+attribute   current  less salt  difference  count        p  adj. count  adj. p  overall p  holds up
+sour           4.50       5.42       +0.92     32  0.00782         104  0.0254     0.0508  no
+aftertaste     3.75       3.17       -0.58    384   0.0938       1,120   0.274      0.547  no
+sweet          5.75       6.25       +0.50  1,088    0.266       2,958   0.723       1.00  no
+salty          5.42       5.08       -0.33  1,184    0.290       2,958   0.723       1.00  no
+thick          6.08       5.75       -0.33  2,504    0.612       3,708   0.906       1.00  no
+bitter         2.33       2.50       +0.17  3,264    0.797       3,976   0.971       1.00  no
+tomato         6.00       6.08       +0.08  4,096     1.00       4,096    1.00       1.00  no
+spice          4.25       4.25        0.00  4,096     1.00       4,096    1.00       1.00  no
+
+Differences that hold up at 0.05, allowing for 8 attributes and 2 pairs: 0
+```
+
+Each pair is tested as a panel of only its two recipes would be. `difference` is the second mean
+minus the first. `overall p` is `adj. p` times the number of pairs, and at most 1. A difference
+holds up if that's at most alpha, and is then listed below the tables, as in
+`less salt against current: sour higher, salty lower`.
+
+**A "no" doesn't show that two recipes are alike.** The difference may just be too small for these
+tasters to show. If an exact answer has too few tasters for any scores to get a yes, its last line
+says so.
+
+**The whole panel and its pairs can get different verdicts,** since they're different tests. Here
+`sweet` and `sour` hold up for the whole panel, but for neither pair. The reverse can happen too.
+
 ## Input and options
 The input is CSV, from a file or standard input. It has a `taster` column, a `recipe` column and a
 column for each attribute. Every taster needs one row for every recipe.
@@ -43,6 +89,8 @@ Ann,new,6.5,4
 |-|-|
 | `--min N` | The lowest allowed score, for every attribute |
 | `--max N` | The highest allowed score, for every attribute |
+| `--control NAME` | Compares each other recipe against NAME, which ignores case and surrounding spaces |
+| `--pairs` | Compares every two recipes. It can't be used with `--control` |
 | `--alpha N` | The accepted chance of reporting any difference that isn't there (0.05) |
 | `--exact` | Visits every arrangement, even if there are over ten billion |
 | `--samples N` | Estimates from N random arrangements |
@@ -64,12 +112,14 @@ refuses 9.000000001.
 
 Left to itself, it's exact up to ten billion arrangements, and draws a million samples above that.
 An estimate says so, marks each p-value with `~`, and answers `unclear` where another seed might
-well change the verdict.
+well change the verdict. With `--control` or `--pairs`, all of that and the limits on size apply to
+each pair, so 12 tasters with 6 recipes get an exact answer.
 
     tmp/main examples/ketchup.csv --samples 100000 --seed 7
 
-It exits with 0 for any answer, 1 for a bad panel, 2 for a bad option or a file that can't be read,
-and 3 if the report couldn't be written. A closed pipe ends it quietly, with 141.
+It exits with 0 for any answer, 1 for a bad panel, 2 for a bad option, an unknown control or a
+file that can't be read, and 3 if the report couldn't be written. A closed pipe ends it quietly,
+with 141. If any pair is refused, no report is printed.
 
 ## How it works
 Arrangements are numbered in a Gray code (src/arrangement.stet), so a thread can jump to its own
@@ -117,9 +167,9 @@ These hold for every run that gives an answer or a refusal. No claim rules out a
 - **A panel with a score off the scale is never counted, and gets no report.** A score that's on the
   scale is read just as it would be without one. Getting the scale from `--min` and `--max` is only
   tested, as is that the whole answer stays the same when every score is on it.
-- **A panel that's been read is refused only if it's too large:** its totals wouldn't fit, or
-  `--exact` would need 2^63 arrangements or more. Unless you ask for samples, it's exact up to ten
-  billion.
+- **A panel that's been read is refused only if it lacks the control, or is too large:** its totals
+  (or a pair's) wouldn't fit, or `--exact` would need 2^63 arrangements or more. Unless you ask for
+  samples, a panel or a pair is exact up to ten billion.
 - **What's counted is the panel's scores.** Each attribute keeps its own, unrounded, and the
   attributes are in order of their real strength. No taster's sheet is lost, repeated or handed to
   another, in the walk, the grid or the integer code's samples. For the batches, which draw nearly
@@ -130,7 +180,14 @@ These hold for every run that gives an answer or a refusal. No claim rules out a
 - **The report's table has each attribute's own figures** beside its name and below their titles.
   Given the counts, each adjusted one is the step-down maximum, and an exact verdict is yes just
   when its p-value is at most alpha. An estimate's is that or `unclear`. P-values are rounded up.
-  The whole table goes to the library that lines it up, and the report is printed unchanged.
+  The whole table goes to the library that lines it up, and the report is printed unchanged. For
+  pairs, putting each table in the report below its own title is only tested.
+- **A pair's counts come from a panel of just its two recipes,** in which each taster has their own
+  sheets and their place in the file's order. No other recipe's scores are in it.
+- **A pair gets a yes only if its `adj. p` times the report's number of pairs is at most alpha,**
+  and its unrounded `overall p` is never below its `adj. p`.
+- **A recipe that's called higher has the higher mean,** and one that's called lower has the lower.
+  That those lines list just the yes rows is only tested.
 - **An estimate says so** above the table and on each p-value, which is never 0. `--exact` never
   gets one, and a panel that's refused gets no report.
 
@@ -152,6 +209,7 @@ So the vector code's rounding rests on tests, by choice, and isn't proved from e
 ## What's checked on every run
 A failure of one of these ends the program, with no answer.
 - An adjusted count is never below the attribute's own, and no p-value is 0 or above 1.
+- Two recipes with equal means never get a yes as a pair.
 - In an exact answer from the grid, both passes agree on the weakest attribute, and every count is a
   multiple of (recipes!), as true ones are.
 
@@ -169,7 +227,8 @@ A failure of one of these ends the program, with no answer.
   columns is left out.
 - Which of a file's problems is reported, and the words of its error.
 - That an estimate is `unclear` only when it's close to alpha.
-- The report's means and the recipes' names above them, its first and last lines, a p-value's
+- That `--control` and `--pairs` each get their own list of pairs, in the right order.
+- The report's means and differences and the names above them, its first and last lines, a p-value's
   digits as text, and the table's spacing.
 
 src/numbering.stet and src/extremes.stet define what the claims mean by an arrangement and a hit,
