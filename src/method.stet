@@ -53,7 +53,7 @@ pub fn choose(request: Request, arrangements: Count?, seed: Int) -> Method {
 }
 
 // How many arrangements or samples a p-value is out of.
-pub fn Method.size(self) -> Int {
+pub spec fn Method.size(self) -> Int {
   match self {
     :exact(count) | :sampled(count, _) => count
   }

@@ -43,10 +43,14 @@ pub fn pairs_report(panel: Panel, method: Method, compared: [Comparison], alpha:
     heading(panel, compared.size) + describe(method, method.size(), compared.size)
   )
 
+  visited = match method {
+    :exact(count) | :sampled(count, _) => count
+  }
+
   pair_count: Count = compared.size
   all = compared.flat_map(each => copy each.found)
   heading(panel, pair_count)
-    + describe(method, method.size(), pair_count)
+    + describe(method, visited, pair_count)
     + compared.map(each => titled_table(panel, method, each, pair_count)).join("")
     + conclusion(panel, method, all, alpha, pair_count)
     + compared.map(each => summary(panel, each.pair, each.found)).join("")
