@@ -1,7 +1,11 @@
 # Notes
 
 ## Open questions about the spec
-None.
+- How should `--csv` label an estimate? Its ticket drops the sentences and the `~`, which are the
+  only labels, so an estimate would look exact. Rule 5 forbids that, so an estimate's CSV has one
+  more column than the ticket gives: `method`, which comes last and says `estimate` in every row.
+- Should `--csv` guard a name that starts with `=`, `+`, `-` or `@`? A spreadsheet may run it as a
+  formula. It's left as it is, since the ticket has names spelled as in the report.
 
 ## Rules that must always hold
 1. A taster's scores are never handed to another taster, lost or repeated.
@@ -18,12 +22,16 @@ None.
     so `overall p` is never below `adj. p`.
 12. A recipe that's called higher really has the higher mean, and one that's called lower has the
     lower.
+13. Each figure and verdict in the CSV has the value that the report gives for the same file and
+    options, beside its own attribute and recipes.
+14. Every row of the CSV has as many cells as the row of titles, whatever is in the names.
 
 ## Other rules that a user would notice
 - Names of columns, tasters and recipes ignore case and surrounding spaces. Blank rows are skipped.
 - Every column but `taster` and `recipe` is an attribute. Cells are separated by commas, in UTF-8,
   and lines end in LF or CR LF.
-- A control character in a name, even a line break, is printed as U+FFFD.
+- A control character in a name, even a line break, is printed as U+FFFD, and an invisible
+  direction mark is left out. That goes for `--csv` too.
 - A score may have a sign or an exponent, as in `+.5` or `2e1`.
 - A score is an exact decimal with at most nine digits on each side of the point, and is never
   rounded. An attribute is refused if its totals wouldn't fit: the tasters' ranges, counted in the
