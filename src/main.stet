@@ -11,7 +11,7 @@ import ./method { Count, Request, TooManyArrangements }
 import ./numbering
 import ./pairs { Choice, UnknownRecipe }
 import ./panel { BadPanel, Panel }
-import ./report
+import ./report { Format }
 import ./scale { End, Scale }
 import ./study { Study }
 import ./threads { ThreadCount }
@@ -23,6 +23,7 @@ data Options {
   max: End?,              // the highest allowed score, for every attribute
   control: Text?,         // compare each other recipe against this one
   pairs: Bool,            // compare every two recipes
+  csv: Bool,              // print just the table, as CSV for a spreadsheet
   alpha: Alpha = 0.05,    // the accepted chance of reporting any difference that isn't there
   exact: Bool,            // visit every arrangement, even if there are over ten billion
   samples: Count?,        // estimate from this many random arrangements
@@ -50,6 +51,10 @@ fn Options.choice(self) -> Choice? {
   if @control is some(name) { :against(name) } else if @pairs { :every_two } else { none }
 }
 
+fn Options.format(self) -> Format {
+  if @csv { :csv } else { :text }
+}
+
 fn Options.thread_count(self) -> ThreadCount { @threads else threads.default_count(cores.count()) }
 
 fn read_panel(file: cli.FileOrDash?, scale: Scale) -> Panel {
@@ -60,7 +65,7 @@ fn read_panel(file: cli.FileOrDash?, scale: Scale) -> Panel {
 
 fn run(options: Options) -> Text {
   // The report is on the panel that was read, by the method and at the alpha that were asked for.
-  claim before report.report(shown, counted, used, _, alpha) {
+  claim before report.report(shown, counted, used, _, alpha, _) {
     last read_panel returned read_one
       and identical(read_one, shown)
       and last Study.new(source) returned made
@@ -72,7 +77,7 @@ fn run(options: Options) -> Text {
   }
 
   // Its counts are that study's, just as they were counted.
-  claim before report.report(_, shown, _, figures, _) {
+  claim before report.report(_, shown, _, figures, _, _) {
     last method.Method.count(_, counted, _) returned found
       and identical(counted, shown)
       and identical(found, figures)
@@ -83,7 +88,7 @@ fn run(options: Options) -> Text {
     read_panel failed _ or Study.new failed _ or method.choose failed _ or pairs.list failed _
   }
 
-  claim before report.report(shown, _, used, _, _) {
+  claim before report.report(shown, _, used, _, _, _) {
     if options.samples is none
         and numbering.total(shown.tasters.size, shown.recipes.size) <= 10_000_000_000 {
       used is :exact(_)
@@ -91,7 +96,7 @@ fn run(options: Options) -> Text {
   }
 
   // The same goes for a report on pairs, which has just the ones that were asked for.
-  claim before report.pairs_report(shown, used, compared, alpha) {
+  claim before report.pairs_report(shown, used, compared, alpha, _) {
     last read_panel returned read_one
       and identical(read_one, shown)
       and last pairs.list(listed, choice) returned wanted
@@ -103,7 +108,7 @@ fn run(options: Options) -> Text {
       and alpha == options.alpha
   }
 
-  claim before report.pairs_report(shown, used, _, _) {
+  claim before report.pairs_report(shown, used, _, _, _) {
     if options.samples is some(samples) {
       used == :sampled(samples, options.seed)
     } else if options.exact or numbering.total(shown.tasters.size, 2) <= 10_000_000_000 {
@@ -118,7 +123,7 @@ fn run(options: Options) -> Text {
   arrangements = arrangement.count(study.taster_count, study.recipe_count)
   chosen = method.choose(options.request(), arrangements, options.seed)
   tally = chosen.count(study, options.thread_count())
-  report.report(panel, study, chosen, tally, options.alpha)
+  report.report(panel, study, chosen, tally, options.alpha, options.format())
 }
 
 fn run_pairs(panel: Panel, choice: Choice, options: Options) -> Text {
@@ -126,7 +131,7 @@ fn run_pairs(panel: Panel, choice: Choice, options: Options) -> Text {
   pairs.check_sizes(panel, asked)
   chosen = method.choose(options.request(), arrangement.count(panel.tasters.size, 2), options.seed)
   compared = pairs.compare(panel, asked, chosen, options.alpha, options.thread_count())
-  report.pairs_report(panel, chosen, compared, options.alpha)
+  report.pairs_report(panel, chosen, compared, options.alpha, options.format())
 }
 
 fn print(text: Str) {
@@ -151,8 +156,8 @@ fn main() -> u8 {
   // A panel with a score off the scale that was given is never counted, and never gets a report.
   claim before Study.new(counted) { is_on_given_scale(counted) }
   claim before pairs.compare(whole, _, _, _, _) { is_on_given_scale(whole) }
-  claim before report.report(shown, _, _, _, _) { is_on_given_scale(shown) }
-  claim before report.pairs_report(shown, _, _, _) { is_on_given_scale(shown) }
+  claim before report.report(shown, _, _, _, _, _) { is_on_given_scale(shown) }
+  claim before report.pairs_report(shown, _, _, _, _) { is_on_given_scale(shown) }
 
   // What's printed is the report, whole and unchanged, and a run that loses it doesn't succeed.
   claim if result == 0 { print returned _ or cli.report called }

@@ -5,26 +5,41 @@ import ./method { Count, Method }
 import ./numbering
 import ./pairs { Comparison, Pair }
 import ./panel { Billionths, Panel }
+import ./spreadsheet
 import ./study { Study }
 import ./tally { Tally }
 
-pub fn report(panel: Panel, study: Study, method: Method, tally: Tally, alpha: Alpha) -> Text {
+// The whole report, or just its table for a spreadsheet.
+pub type Format = text | csv
+
+pub fn report(
+  panel: Panel,
+  study: Study,
+  method: Method,
+  tally: Tally,
+  alpha: Alpha,
+  format: Format,
+) -> Text {
   // What was visited is just what the p-values are out of, which for an exact answer is everything.
   proved require tally.covers(0, method.size())
   proved require if method is :exact(all) {
     all == numbering.total(panel.tasters.size, panel.recipes.size)
   }
 
-  // It has these five parts, and nothing else.
+  // As text, it has these five parts, and nothing else.
   spec found = findings.list(study, method, tally, alpha)
-  claim result
-    == heading(panel)
-      + describe(method, method.size())
-      + aligned(table_of(panel, method, found))
-      + conclusion(panel, method, found, alpha)
-      + too_close(found)
+  claim if format == :text {
+    result
+      == heading(panel)
+        + describe(method, method.size())
+        + aligned(table_of(panel, method, found))
+        + conclusion(panel, method, found, alpha)
+        + too_close(found)
+  }
 
   all = findings.list(study, method, tally, alpha)
+  if format == :csv { return csv_lines(panel, method, all).join("") }
+
   heading(panel)
     + describe(method, tally.visited)
     + aligned(table_of(panel, method, all))
@@ -32,16 +47,26 @@ pub fn report(panel: Panel, study: Study, method: Method, tally: Tally, alpha: A
     + too_close(all)
 }
 
-pub fn pairs_report(panel: Panel, method: Method, compared: [Comparison], alpha: Alpha) -> Text {
+pub fn pairs_report(
+  panel: Panel,
+  method: Method,
+  compared: [Comparison],
+  alpha: Alpha,
+  format: Format,
+) -> Text {
   // Nothing holds up until it has allowed for as many pairs as the report has.
   proved require every each in compared {
     pairs.allows_for(each.found, method, alpha, compared.size)
   }
 
-  // Its second line says whether it's an estimate.
-  claim result.starts_with(
-    heading(panel, compared.size) + describe(method, method.size(), compared.size)
-  )
+  // As text, its second line says whether it's an estimate.
+  claim if format == :text {
+    result.starts_with(
+      heading(panel, compared.size) + describe(method, method.size(), compared.size)
+    )
+  }
+
+  if format == :csv { return pairs_csv_lines(panel, method, compared).join("") }
 
   visited = match method {
     :exact(count) | :sampled(count, _) => count
@@ -56,6 +81,35 @@ pub fn pairs_report(panel: Panel, method: Method, compared: [Comparison], alpha:
     + compared.map(each => summary(panel, each.pair, each.found)).join("")
     + too_close(all)
     + too_few_tasters(panel, method, alpha, pair_count)
+}
+
+fn csv_lines(panel: Panel, method: Method, found: [Finding]) -> List<Text> {
+  rows = table_of(panel, method, found)
+  [spreadsheet.title_line(rows[0], method)]
+    + rows[1..].map(row => spreadsheet.row_line([], row, method))
+}
+
+const pairs_csv_titles: List<Text> = [
+  "first recipe", "second recipe", "attribute", "first mean", "second mean", "difference", "count",
+  "p", "adj. count", "adj. p", "overall p", "holds up",
+]
+
+// All the pairs share one table.
+fn pairs_csv_lines(panel: Panel, method: Method, compared: [Comparison]) -> List<Text> {
+  [spreadsheet.title_line(pairs_csv_titles, method)]
+    + compared.flat_map(each => comparison_lines(panel, method, each, compared.size))
+}
+
+fn comparison_lines(
+  panel: Panel,
+  method: Method,
+  comparison: Comparison,
+  pair_count: Count,
+) -> List<Text> {
+  Comparison { pair, found } = comparison
+  two = panel.only(pair.first, pair.second)
+  rows = table_of(two, method, found, pair_count)
+  rows[1..].map(row => spreadsheet.row_line(two.recipes, row, method))
 }
 
 fn heading(panel: Panel, pair_count: Count? = none) -> Text {

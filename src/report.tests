@@ -53,7 +53,7 @@ test "a pair's table has its difference and its overall p-value" {
 fn report_with_a_yes(two: Panel) -> Text {
   finding = Finding { column: 0, count: 0, adjusted: 0, verdict: :yes }
   comparison = Comparison { pair: Pair { first: 0, second: 1 }, found: [finding] }
-  pairs_report(two, :sampled(1000, 1), [comparison], 0.05)
+  pairs_report(two, :sampled(1000, 1), [comparison], 0.05, :text)
 }
 
 test "a difference that prints as zero still has its direction" {
