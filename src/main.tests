@@ -1,4 +1,5 @@
 // These tests run the real main on a simulated machine.
+import csv
 import random
 import server/scenarios { CommandResult, run_command, start_command }
 import ./model
@@ -872,5 +873,84 @@ test "with --csv, every row of an estimate says that it is one" with scenarios {
   with_tool(() => {
     expect run_command("small.csv --csv --samples 1000 --seed 42")
       == CommandResult { stdout: expected }
+  })
+}
+
+// What --csv should hold, going by the report's text. No name may have two spaces in a row.
+fn cells_from(report_text: Str) -> List<List<Text>> {
+  paragraphs = report_text.split_text("\n\n")
+  (has_pairs, is_estimate) = (paragraphs[0].contains(" pair"), paragraphs[0].contains("Estimate"))
+  var titles = List<Text>(), rows = List<List<Text>>()
+  for paragraph in paragraphs[1..paragraphs.size - 1] {
+    lines = paragraph.split('\n').list()  // lines() would drop a name's byte-order mark.
+    shown = lines[Int(has_pairs)..].map(line => aligned_cells(line))
+    titles = shown[0]
+    var recipes = List<Text>()
+    if has_pairs {
+      recipes = lines[0].split_text(" against ").reversed().map(name => "{name}")
+      titles = ["first recipe", "second recipe", "attribute", "first mean", "second mean"]
+      titles.extend(shown[0][3..])
+    }
+
+    for row in shown[1..] {
+      figures = row[1..].map(cell => cell.trim_prefix("+").trim_prefix("~").replace(",", ""))
+      rows.push(recipes + [row[0]] + figures)
+    }
+  }
+
+  if is_estimate {
+    titles.push("method")
+    for edit row in rows { row.push("estimate") }
+  }
+
+  [titles] + rows
+}
+
+fn aligned_cells(line: Str) -> List<Text> {
+  line.split_text("  ").filter(cell => not cell.is_blank()).map(cell => "{cell.trim()}")
+}
+
+// Each is a cell of the input.
+const odd_names: List<Text> = [
+  "less salt",
+  "+5%",
+  "~1",
+  "-2",
+  "=1+1",
+  "p",
+  "estimate",
+  "crème",
+  `"1,000"`,
+  `","`,
+  `""""`,
+  `"a"",""b"`,
+  "\"a\r\nb\"",
+  "c\t\u{1b}d",
+  "\u{feff}e",
+  "f\u{200f}g",
+  "h\u{202e}i",
+  "j\u{2028}k",
+]
+
+test "--csv has the report's cells, whatever the names and options" (seed: u32) with scenarios {
+  var rng = random.new(seed), names = copy odd_names
+  rng.shuffle(edit names)
+  var input = "taster,recipe,{names[0]},{names[1]}\n"
+  names[3] = "base"
+  recipes = names[2..4 + rng.below(2)]
+  for taster in 0..1 + rng.below(5) {
+    for recipe in recipes {
+      input.add("t{taster},{recipe},{rng.below(3)},{rng.below(9) - 4}.5\n")
+    }
+  }
+
+  scope = ["", "--pairs", "--control base"][rng.below(3)]
+  how = ["", "--exact --alpha 0.5", "--samples 1200 --seed {seed}"][rng.below(3)]
+  with_tool(() => {
+    answer = run_command("--csv {scope} {how}", input)
+    expect answer.exit_code == 0 and answer.stderr == ""
+    rows = csv.rows(answer.stdout, ',')
+    expect rows == cells_from(run_command("{scope} {how}", input).stdout)
+    expect rows.all(row => row.size == rows[0].size) and answer.stdout.count("\n") == rows.size
   })
 }

@@ -1,10 +1,12 @@
 #!/usr/bin/env python3
 """Runs the built program on the pairs of large panels whose rows are shuffled.
 
-Each pair's rows have to be those that a file of only its two recipes gets.
+Each pair's rows have to be those that a file of only its two recipes gets, and --csv has to give
+the same rows.
 """
 import os
 import random
+import re
 import subprocess
 from itertools import combinations
 
@@ -41,6 +43,15 @@ def check(taster_count, recipe_count, attribute_count, method):
         # This leaves out the difference, the overall p-value and the verdict.
         found = [cells[:3] + cells[4:8] for cells in map(str.split, table[2:])]
         assert found == [line.split()[:7] for line in alone[1:]], (table, alone)
+
+    [[titles, *lines]] = run(header, rows, "--pairs", "--csv")
+    label = ["estimate"] if method.startswith("Estimate") else []
+    assert lines == [
+        ",".join([*pair, *re.sub("[,+~]", "", line).split(), *label])
+        for pair, table in zip(pairs, tables)
+        for line in table[2:]
+    ]
+    assert all(line.count(",") == titles.count(",") for line in lines)
 
 
 check(12, 6, 40, "Exact: all 4,096 arrangements were counted for each pair.")
