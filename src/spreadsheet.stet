@@ -1,4 +1,6 @@
 // Writes the rows of the report's tables as lines of CSV.
+part proofs/spreadsheet
+
 import unicode
 import ./method { Method }
 
@@ -27,6 +29,8 @@ pub fn row_line(recipes: [Text], row: [Text], method: Method) -> Text {
 fn spelled(name: Str) -> Text { unicode.format_table([[name]], []).trim_suffix("\n") }
 
 fn bare(figure: Str) -> Text {
+  claim result.bytes == figure.bytes.filter(byte => byte.is_digit() or byte == '.' or byte == '-')
+
   var number = ""
   for byte in figure.bytes {
     if byte is '0'..='9' | '.' | '-' { number.push(byte) }
@@ -36,9 +40,26 @@ fn bare(figure: Str) -> Text {
 }
 
 fn line(cells: [Text]) -> Text {
+  require cells.size >= 1
+
+  // Whatever is in the cells, none is split, joined to the next or changed.
+  claim cells_of(result).size == cells.size
+  claim every i, cell in cells { cells_of(result)[i] == cell.bytes }
+
   var text = ""
   for i, cell in cells {
+    invariant if i == 0 {
+      text == ""
+    } else {
+      reading = read_csv(text)
+      reading.state != :quoted
+        and reading.done.size == i - 1
+        and reading.cell == cells[i - 1].bytes
+        and every j in 0..i - 1 { reading.done[j] == cells[j].bytes }
+    }
+
     if i > 0 { text.push(',') }
+    proof reads_back(text, cell)
     text.add(escaped(cell))
   }
 
