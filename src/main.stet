@@ -116,6 +116,10 @@ fn run(options: Options) -> Text {
     }
   }
 
+  // Either one is CSV just when that was asked for.
+  claim before report.report(_, _, _, _, _, format) { (format == :csv) == options.csv }
+  claim before report.pairs_report(_, _, _, _, format) { (format == :csv) == options.csv }
+
   panel = read_panel(options.file, options.scale())
   if options.choice() is some(choice) { return run_pairs(panel, choice, options) }
 

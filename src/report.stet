@@ -37,6 +37,8 @@ pub fn report(
         + too_close(found)
   }
 
+  claim if format == :csv { result == csv_lines(panel, method, found).join("") }
+
   all = findings.list(study, method, tally, alpha)
   if format == :csv { return csv_lines(panel, method, all).join("") }
 
@@ -66,6 +68,8 @@ pub fn pairs_report(
     )
   }
 
+  claim if format == :csv { result == pairs_csv_lines(panel, method, compared).join("") }
+
   if format == :csv { return pairs_csv_lines(panel, method, compared).join("") }
 
   visited = match method {
@@ -84,9 +88,22 @@ pub fn pairs_report(
 }
 
 fn csv_lines(panel: Panel, method: Method, found: [Finding]) -> List<Text> {
+  // Each line is that row of the report's table.
+  spec shown = table_of(panel, method, found)
+  claim result.size == shown.size and spreadsheet.has_titles(result[0], shown[0], method)
+  claim every i in 1..shown.size { spreadsheet.has_row(result[i], [], shown[i], method) }
+  claim is_rectangular(result)
+
   rows = table_of(panel, method, found)
   [spreadsheet.title_line(rows[0], method)]
     + rows[1..].map(row => spreadsheet.row_line([], row, method))
+}
+
+// Does every line have as many cells as the line of titles?
+spec fn is_rectangular(lines: [Text]) -> Bool {
+  every each in lines {
+    spreadsheet.cells_of(each).size == spreadsheet.cells_of(lines[0]).size
+  }
 }
 
 const pairs_csv_titles: List<Text> = [
@@ -96,6 +113,11 @@ const pairs_csv_titles: List<Text> = [
 
 // All the pairs share one table.
 fn pairs_csv_lines(panel: Panel, method: Method, compared: [Comparison]) -> List<Text> {
+  claim result.size >= 1 and spreadsheet.has_titles(result[0], pairs_csv_titles, method)
+  claim result[1..]
+    == compared.flat_map(each => comparison_lines(panel, method, each, compared.size))
+  claim is_rectangular(result)
+
   [spreadsheet.title_line(pairs_csv_titles, method)]
     + compared.flat_map(each => comparison_lines(panel, method, each, compared.size))
 }
@@ -106,6 +128,19 @@ fn comparison_lines(
   comparison: Comparison,
   pair_count: Count,
 ) -> List<Text> {
+  // Each line is that row of the pair's table, after the pair's own recipes.
+  spec first = comparison.pair.first
+  spec second = comparison.pair.second
+  spec shown = table_of(panel.only(first, second), method, comparison.found, pair_count)
+  claim result.size == comparison.found.size
+  claim every i, each in result {
+    spreadsheet.has_row(each, [panel.recipes[first], panel.recipes[second]], shown[i + 1], method)
+  }
+
+  claim every each in result {
+    spreadsheet.cells_of(each).size == pairs_csv_titles.size + Int(method is :sampled(_, _))
+  }
+
   Comparison { pair, found } = comparison
   two = panel.only(pair.first, pair.second)
   rows = table_of(two, method, found, pair_count)

@@ -5,6 +5,9 @@ import unicode
 import ./method { Method }
 
 pub fn title_line(titles: [Text], method: Method) -> Text {
+  require titles.size >= 1
+  claim has_titles(result, titles, method)
+
   var cells = titles.map(title => spelled(title))
   if method is :sampled(_, _) { cells.push("method") }
   line(cells)
@@ -13,6 +16,7 @@ pub fn title_line(titles: [Text], method: Method) -> Text {
 // `row` is an attribute, its figures and its verdict. A pair's `recipes` go before it.
 pub fn row_line(recipes: [Text], row: [Text], method: Method) -> Text {
   require row.size >= 2
+  claim has_row(result, recipes, row, method)
 
   last = row.size - 1
   var cells = recipes.map(recipe => spelled(recipe))
@@ -29,7 +33,7 @@ pub fn row_line(recipes: [Text], row: [Text], method: Method) -> Text {
 fn spelled(name: Str) -> Text { unicode.format_table([[name]], []).trim_suffix("\n") }
 
 fn bare(figure: Str) -> Text {
-  claim result.bytes == figure.bytes.filter(byte => byte.is_digit() or byte == '.' or byte == '-')
+  claim result.bytes == digits_of(figure)
 
   var number = ""
   for byte in figure.bytes {
