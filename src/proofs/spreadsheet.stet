@@ -63,10 +63,7 @@ proof fn reads_unchanged(text: [u8], more: [u8]) {
   require not more.has('"'), read_csv(text).state == :quoted or not more.has(',')
   claim adds(text, more, more) and read_csv(text + more).state == read_csv(text).state
 
-  if more.size > 0 {
-    reads_unchanged(text, more[..more.size - 1])
-    prove (text + more)[..text.size + more.size - 1] == text + more[..more.size - 1]
-  }
+  if more.size > 0 { reads_unchanged(text, more[..more.size - 1]) }
 }
 
 proof fn reads_doubled(text: [u8], cell: [u8]) {
@@ -77,10 +74,7 @@ proof fn reads_doubled(text: [u8], cell: [u8]) {
 
   if cell.find_bytes("\"") is some(at) {
     reads_unchanged(text, cell[..at])
-    prove read_csv(text + cell[..at] + ['"']).state == :after_quote
     reads_doubled(text + cell[..at] + ['"'] + ['"'], cell[at + 1..])
-  } else {
-    reads_unchanged(text, cell)
   }
 }
 
