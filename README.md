@@ -75,6 +75,32 @@ says so.
 **The whole panel and its pairs can get different verdicts,** since they're different tests. Here
 `sweet` and `sour` hold up for the whole panel, but for neither pair. The reverse can happen too.
 
+## For a spreadsheet
+`--csv` prints just the table, with each figure as a bare number.
+
+    tmp/main examples/ketchup.csv --csv --min 1 --max 9
+
+```text
+attribute,current,less sugar,less salt,count,p,adj. count,adj. p,holds up
+sweet,5.75,4.50,6.25,2592000,0.00120,18695196,0.00859,yes
+sour,4.50,5.50,5.42,8939520,0.00411,61744770,0.0284,yes
+thick,6.08,5.00,5.75,119098368,0.0548,551245860,0.254,no
+salty,5.42,5.83,5.08,149105664,0.0685,551245860,0.254,no
+aftertaste,3.75,3.58,3.17,415494144,0.191,1084953924,0.499,no
+spice,4.25,3.67,4.25,428313600,0.197,1084953924,0.499,no
+tomato,6.00,6.42,6.08,1169344512,0.538,1513900800,0.696,no
+bitter,2.33,2.42,2.50,2078410752,0.955,2078410752,0.955,no
+```
+
+With `--control` or `--pairs`, all the pairs share one table. It starts with `first recipe`, which
+is the one after "against", and `second recipe`. Their means are `first mean` and `second mean`.
+
+**An estimate has one more column,** `method`, which comes last and says `estimate` in every row,
+since its p-values have no `~`. A table without that column is exact.
+
+Names are spelled as in the report, so a spreadsheet may run one that starts with `=`, `+`, `-` or
+`@` as a formula. If you have such names, import them as text.
+
 ## Input and options
 The input is CSV, from a file or standard input. It has a `taster` column, a `recipe` column and a
 column for each attribute. Every taster needs one row for every recipe.
@@ -91,6 +117,7 @@ Ann,new,6.5,4
 | `--max N` | The highest allowed score, for every attribute |
 | `--control NAME` | Compares each other recipe against NAME, which ignores case and surrounding spaces |
 | `--pairs` | Compares every two recipes. It can't be used with `--control` |
+| `--csv` | Prints just the table, as CSV |
 | `--alpha N` | The accepted chance of reporting any difference that isn't there (0.05) |
 | `--exact` | Visits every arrangement, even if there are over ten billion |
 | `--samples N` | Estimates from N random arrangements |
@@ -188,8 +215,13 @@ These hold for every run that gives an answer or a refusal. No claim rules out a
   and its unrounded `overall p` is never below its `adj. p`.
 - **A recipe that's called higher has the higher mean,** and one that's called lower has the lower.
   That those lines list just the yes rows is only tested.
-- **An estimate says so** above the table and on each p-value, which is never 0. `--exact` never
-  gets one, and a panel that's refused gets no report.
+- **The CSV has the rows of the report's tables,** in order. Each figure keeps just its digits,
+  point and minus sign, and is beside its own verdict, attribute and recipes. For pairs, that each
+  is below the right title is only tested.
+- **Every row of the CSV has as many cells as its titles,** whatever commas and quotes are in the
+  names. That a line break in a name is replaced, and so can't split a row, is only tested.
+- **An estimate says so** above the table and on each p-value, or with `--csv` in each row. Its
+  p-values are never 0. `--exact` never gets one, and a panel that's refused gets no report.
 
 ### Ties in the vector code
 That rounding never decides a tie is proved only in pieces. They suppose that each float is within
@@ -230,6 +262,7 @@ A failure of one of these ends the program, with no answer.
 - That `--control` and `--pairs` each get their own list of pairs, in the right order.
 - The report's means and differences and the names above them, its first and last lines, a p-value's
   digits as text, and the table's spacing.
+- That the CSV spells names as the report does, and quotes no cell that doesn't need it.
 
 src/numbering.stet and src/extremes.stet define what the claims mean by an arrangement and a hit,
 and src/proofs/ has most of the lemmas.
