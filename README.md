@@ -178,91 +178,89 @@ number of attributes. With `--max 9` it's refused at once. One taster's arrangem
 at a time, so 12 recipes with 8 attributes take 15 s.
 
 ## What's proved
-These hold for every run that gives an answer or a refusal. No claim rules out a panic.
+A *sheet* is one taster's scores for one recipe. Nothing here rules out a crash.
 
-- **Every arrangement is visited once.** Each way to reorder every taster's own sheets has exactly
-  one number, and a jump to it gives the same sheets and totals as steps do. In any layout and at
-  any thread count, the walk or the grid's tiles have each number once, with that arrangement's
-  totals, and each tile is counted once. So the number that's printed, the number that p-values
-  divide by and (recipes!)^tasters are all the same. This leaves out the second pass, which finds
-  each attribute's own count.
-- **Every sample's number is counted once,** in its lane or by the integer code, at any thread
-  count.
-- **A panel has just the rows that were read,** one for each taster and recipe, and each score is
-  the number written in its own column. So a row that's missing, repeated or unreadable never gets
-  an answer. Splitting the file into rows, and skipping the blank ones, is only tested.
+**Most counts are only tested.** They're proved just for an exact answer with one taster or under
+1,000 arrangements. Larger panels and estimates use faster code, which is tested against plain
+integer code. So for those it's only tested that the counts are right, that they match at any thread
+count, that each sheet stays with its taster, and that rounding never decides a tie.
+
+### Reading a panel
+- **A row that's missing, repeated or unreadable never gets an answer.** A panel has just the rows
+  that were read, and each score is the number written in its own column. Splitting the file into
+  rows, and skipping the blank ones, is only tested.
 - **A panel with a score off the scale is never counted, and gets no report.** A score that's on the
   scale is read just as it would be without one. Getting the scale from `--min` and `--max` is only
   tested, as is that the whole answer stays the same when every score is on it.
 - **A panel that's been read is refused only if it lacks the control, or is too large:** its totals
-  (or a pair's) wouldn't fit, or `--exact` would need 2^63 arrangements or more. Unless you ask for
-  samples, a panel or a pair is exact up to ten billion.
-- **What's counted is the panel's scores.** Each attribute keeps its own, unrounded, and the
-  attributes are in order of their real strength. No taster's sheet is lost, repeated or handed to
-  another, in the walk, the grid or the integer code's samples. For the batches, which draw nearly
-  all samples, and for the second pass, that's only tested.
-- **The integer walk's counts are right.** They're just how many arrangements tie or beat each real
-  strength, alone and allowing for the weaker attributes. That proves the counts of an exact answer
-  with one taster or under 1,000 arrangements. Larger ones are tested against the walk.
-- **The report's table has each attribute's own figures** beside its name and below their titles.
-  Given the counts, each adjusted one is the step-down maximum, and an exact verdict is yes just
-  when its p-value is at most alpha. An estimate's is that or `unclear`. P-values are rounded up.
-  The whole table goes to the library that lines it up, and the report is printed unchanged. For
-  pairs, putting each table in the report below its own title is only tested.
-- **A pair's counts come from a panel of just its two recipes,** in which each taster has their own
-  sheets and their place in the file's order. No other recipe's scores are in it.
-- **A pair gets a yes only if its `adj. p` times the report's number of pairs is at most alpha,**
-  and its unrounded `overall p` is never below its `adj. p`.
+  (or a pair's) wouldn't fit, or `--exact` would need 2^63 arrangements or more. Each of those
+  checks is proved by itself. That the command refuses nothing more is only tested.
+
+### Counting
+- **Up to ten billion arrangements get an exact answer,** unless you ask for samples. `--exact`
+  never gets an estimate.
+- **Every arrangement or sample is visited once,** at any thread count. An exact answer's p-values
+  are out of all (recipes!)^tasters arrangements, which is the number above the table. The faster
+  code finds an exact answer's `count` column in a separate pass, which this leaves out.
+- **Counting starts from the panel's own scores,** unrounded, with the attributes in order of
+  strength.
+- **A pair is counted as a panel of just its two recipes,** in which each taster has their own
+  sheets. No other recipe's scores are in it.
+- **A small panel's exact counts are right.** They're just how many arrangements tie or beat the
+  real difference, and no sheet is lost, repeated or handed to another taster.
+
+### The report
+These are proved where each verdict, table or line is made. **That they reach the output unchanged
+is only tested.** For pairs, that includes that no row is lost, that every yes that's earned is
+given, and that each table is below its own title, with the right `overall p`.
+
+- **Each attribute's counts, p-values and verdict are beside its name,** and below their titles.
+  Means and differences are only tested.
+- **Allowing for more comparisons never makes a difference look more convincing.** `overall p` is
+  never below `adj. p`, which is never below a stronger attribute's. That `adj. p` is never below
+  `p` is checked on every run.
+- **P-values are rounded up.** Writing their digits is only tested.
+- **An exact verdict is yes just when the unrounded `adj. p` is at most alpha,** or for a pair,
+  `overall p`. An estimate's verdict follows the same rule, or is `unclear`.
 - **A recipe that's called higher has the higher mean,** and one that's called lower has the lower.
   That those lines list just the yes rows is only tested.
-- **The CSV has the rows of the report's tables,** in order. Each figure keeps just its digits,
-  point and minus sign, and is beside its own verdict, attribute and recipes. For pairs, that each
-  is below the right title is only tested.
-- **Every row of the CSV has as many cells as its titles,** whatever commas and quotes are in the
-  names. That a line break in a name is replaced, and so can't split a row, is only tested.
 - **An estimate says so** above the table and on each p-value, or with `--csv` in each row. Its
-  p-values are never 0. `--exact` never gets one, and a panel that's refused gets no report.
+  p-values are never 0.
+- **The CSV has each table's figures and verdicts,** row by row. A figure keeps just its digits,
+  point and minus sign. That names are spelled as in the report is only tested, as is that a pair's
+  figures are below the right titles.
+- **Every row of the CSV has as many cells as its titles,** whatever commas and quotes are in the
+  names. That a line break in a name can't split a row is only tested.
 
-### Ties in the vector code
-That rounding never decides a tie is proved only in pieces. They suppose that each float is within
-its *allowance* of the true value, **which is only tested**, as is the code that joins the pieces.
-So the vector code's rounding rests on tests, by choice, and isn't proved from end to end.
-
-| Piece | What's proved |
-|-|-|
-| Gaps | No arrangement that misses a real strength has a spread above the one that its gap is worked out from |
-| Levels and cutoffs | A key or a float that's within its allowance never drops a tie, and never makes a miss sure |
-| Lines | A comparison is skipped only where the line's bounds settle it, and keys only where the bounds say that they can't matter |
-| Keys and doubts | If no bound, key or float is on the wrong side of a level, and totals and counts fit, a tile's count is the one that exact integers give |
-| Tables | A strength's height counts ties. If the lines' bounds hold, a tile's count is the one that its heights give |
-| Boxes | A box that's found to touch the margin is left to be compared cell by cell. The halved integers that compare those cells keep ties |
-| Batches | An attribute marks a sample as doubted unless its floats are sure of both answers |
+### Ties in the faster code
+The faster code compares rounded numbers, and uses exact integers where those are too close to call.
+Several of its steps are proved never to drop a tie or to count a near miss, provided that rounding
+stays within set limits. **That it does is only tested,** by choice, as is the code that joins the
+steps. Their claims are in src/, in cutoffs, keys, lines, tile, doubts, coarse, boxes, alone and
+batches.
 
 ## What's checked on every run
 A failure of one of these ends the program, with no answer.
 - An adjusted count is never below the attribute's own, and no p-value is 0 or above 1.
-- Two recipes with equal means never get a yes as a pair.
-- In an exact answer from the grid, both passes agree on the weakest attribute, and every count is a
-  multiple of (recipes!), as true ones are.
+- Two recipes with equal means never get a yes as a pair. `--csv` skips this check.
+- In an exact answer from the faster code, both passes agree on the weakest attribute, and every
+  count is a multiple of (recipes!), as true ones are.
 
 ## What's only tested
-- The allowances: keys, floats, line bounds and box margins are compared with exact strengths.
-- The vector code as a whole, against the integer code. That's the only check on how tables are
-  filled, how a band's hits are added up, the second pass's clouds, and a batch's totals. So outside
-  the walk, it's only tested that the *hits* match at any thread count.
-- The built program's exact counts, against convolution, for every size of panel with up to ten
-  recipes and ten billion arrangements (test/shapes.py, test/full_size.py).
+Besides the gaps named above:
+- The faster code as a whole, against the integer code, and its limits on rounding, against exact
+  values.
+- The built program's exact counts, against an independent calculation, for every size of panel with
+  up to ten recipes and ten billion arrangements (test/shapes.py, test/full_size.py).
 - That strengths rank attributes as the F ratio does, against a slow textbook model, and that the
   order of the tasters doesn't change an exact count.
 - That samples are uniform, repeat with their seed, and are close to exact answers.
-- Reading the options, splitting CSV into rows, that a good file is accepted, and that none of its
-  columns is left out.
+- Reading the options, that a good file is accepted, and that none of its columns is left out.
 - Which of a file's problems is reported, and the words of its error.
 - That an estimate is `unclear` only when it's close to alpha.
 - That `--control` and `--pairs` each get their own list of pairs, in the right order.
-- The report's means and differences and the names above them, its first and last lines, a p-value's
-  digits as text, and the table's spacing.
-- That the CSV spells names as the report does, and quotes no cell that doesn't need it.
+- The names above the report's means, its first and last lines, and the table's spacing.
+- That the CSV quotes no cell that doesn't need it.
 
-src/numbering.stet and src/extremes.stet define what the claims mean by an arrangement and a hit,
-and src/proofs/ has most of the lemmas.
+src/numbering.stet and src/extremes.stet define what the claims mean by an arrangement and by "tie
+or beat", and src/proofs/ has most of the lemmas.
