@@ -65,3 +65,46 @@ program. I didn't run the tests on that copy.
 - `row_of` gives every attribute the first one's means.
 - `Grid.count_tile` gives the counter the first tile's position for every tile.
 - `spelled` cuts each name in the CSV to one byte.
+
+## 2027-01-08, a second review, at 3acccd5
+I looked where the first review didn't, and found no new bug. Its one bug is still there.
+
+### What I tried
+- A build without AVX-512, which is the code that most laptops run, beside the usual one. Both
+  matched my own brute force on about 550 exact panels, and each other on 91 full-size ones. The 550
+  had up to 2,000 attributes, including 253 to 257, with ranks, ticks of 0 or 1, mirrored columns,
+  and flavors that only one or two tasters noticed. `STET_CORES` ran from 1 to 16.
+- About 600 short estimates with 257 to 20,000 tasters, in both builds, against the integer sampler.
+- `--exact` on ten panels with 13 billion to 1.1 trillion arrangements and two attributes, against
+  counts that I worked out another way. All matched.
+- 8,000 panels whose recipes don't really differ. About 4% got a yes at alpha 0.05, whether run as
+  a whole, with `--pairs`, with `--control` or as an estimate.
+- Spreadsheets' exports (a byte-order mark, UTF-16, semicolons, wrapped titles), accents and dashes
+  in `--control`, the ends of the ranges of `--alpha` and `--seed`, huge ends of the scale, closed
+  input and output, and a file replaced during a count.
+
+### For the owner to decide
+The program follows its rules in each of these, but the first two give a yes that the tasters'
+scores don't support, with no warning.
+
+1. **Should README.md say to add up repeat tastings, and not to average them?** Repeated rows are
+   refused, so a user may well average them. Thirds must then be rounded, and one error even says
+   "round them". That breaks ties. Here are eight tasters' sums of three tastings:
+   - `old` is 14, 14, 16, 16, 16, 13, 12, 13, and `new` is 15, 14, 18, 20, 14, 15, 20, 17.
+   - As sums, the count is 20 of 256, p is 0.0782, and the answer is **no**.
+   - Divided by 3, to 1, 2, 4 or 7 places, the count is 12, p is 0.0469, and the answer is **yes**.
+
+   Of 2,000 such panels with 12 tasters, rounding to two places changed 77 verdicts, all from no to
+   yes.
+2. **Should a spreadsheet's summary rows be noticed?** Add three rows to the ketchup example, with
+   the taster `Average` and each recipe's means to two places. With
+   `--control current --min 1 --max 9` it now says `less salt against current: sour higher`, since
+   `overall p` goes from 0.0508 to 0.0176. The first line does say "13 tasters", but `--csv` drops
+   that line.
+3. **Should an option that's given twice be refused?** The last one wins without a word. So
+   `--control current --control "less salt"` never compares `less sugar` with `current`, and
+   `--max 9 --max 999` lets 999 through.
+4. **More for the first review's point 5, on long counts.** A panel that mixes the kinds of
+   attribute above with fine scales can be slow, even with no "missing" code. With 40 attributes,
+   one of 33 tasters and 2 recipes took 32 s, and one of 7 tasters and 4 recipes took 24 s. Random
+   scores in tenths take 3 s and 6 s. I didn't find a small panel that shows it.
