@@ -954,3 +954,19 @@ test "--csv has the report's cells, whatever the names and options" (seed: u32) 
     expect rows.all(row => row.size == rows[0].size) and answer.stdout.count("\n") == rows.size
   })
 }
+
+// Counted as a thirteenth taster, these rows would turn the no for `sour` into a yes.
+test "a spreadsheet's averages aren't counted as a taster" with scenarios {
+  averages = """
+    Average,current,5.75,5.42,4.50,6.00,4.25,6.08,2.33,3.75
+    Average,less sugar,4.50,5.83,5.50,6.42,3.67,5.00,2.42,3.58
+    Average,less salt,6.25,5.08,5.42,6.08,4.25,5.75,2.50,3.17
+    """
+  totals = "taster,recipe,sweet\nAnn,old,6\nBo,old,7\n TOTAL ,old,13\nAnn,new,4\nBo,new,NA\n"
+  with_tool(() => {
+    expect run_command("--control current --min 1 --max 9", input: "{ketchup}{averages}\n")
+      == refusal(1, "line 38: Average is a summary row, not a taster")
+    expect run_command("--csv --max 9", input: totals)
+      == refusal(1, "line 4: TOTAL is a summary row, not a taster")
+  })
+}
