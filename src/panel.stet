@@ -16,6 +16,8 @@ pub type Panel {
   pub readonly attributes: List<Text>,
   sheets: List<List<Score>>,  // by taster and then recipe, each with a score for every attribute
 } where tasters.size >= 1, recipes.size >= 2, attributes.size >= 1
+  // A spreadsheet's summary row is never counted as a taster.
+  claim every taster in @tasters { not is_summary(taster) }
 
 // Why a panel can't be tested, in words for the person who made the file.
 pub data BadPanel { message: Text }

@@ -26,6 +26,10 @@ spec fn Panel.has_row(self, row: Row) -> Bool {
 
 spec fn is_same_name(a: Text, b: Text) -> Bool { unicode.name_key(a) == unicode.name_key(b) }
 
+spec fn is_summary(name: Str) -> Bool {
+  unicode.name_key(name) is "average" | "avg" | "mean" | "median" | "sum" | "total"
+}
+
 // Have just the sheets before this taster's and recipe's been moved, each to its own place?
 spec fn are_moved(
   all: Sheets,
