@@ -25,6 +25,8 @@
 13. Each figure and verdict in the CSV has the value that the report gives for the same file and
     options, beside its own attribute and recipes.
 14. Every row of the CSV has as many cells as the row of titles, whatever is in the names.
+15. A file with a taster named `average`, `avg`, `mean`, `median`, `sum` or `total` never gets an
+    answer.
 
 ## Other rules that a user would notice
 - Names of columns, tasters and recipes ignore case and surrounding spaces. Blank rows are skipped.
@@ -39,6 +41,8 @@
 - A score off the scale takes its turn as an unreadable one does: the earliest line, and then the
   leftmost score. The error gives it as written, without surrounding spaces. One with too many
   digits is called unreadable, whatever the scale.
+- A summary row takes its turn by line too. Within a line, only the wrong number of cells comes
+  before it. The error gives its name as written, without surrounding spaces.
 - Names of tasters and recipes are never checked against the scale, even if they're numbers.
 - An end of the scale is written as a score is, but may be of any size.
 - Each attribute is tested as a whole, by the F ratio of a randomized-block analysis of variance.

@@ -111,6 +111,11 @@ Ann,old,3,5
 Ann,new,6.5,4
 ```
 
+**Leave out a spreadsheet's summary rows,** since one that's counted as a taster can turn a no into
+a yes. A row is refused if its taster's whole name is `average`, `avg`, `mean`, `median`, `sum` or
+`total`, ignoring case and surrounding spaces. **Any other label goes unnoticed,** such as
+`Grand total`. Recipes and attributes may have those names.
+
 | Option | What it does |
 |-|-|
 | `--min N` | The lowest allowed score, for every attribute |
@@ -189,6 +194,8 @@ count, that each sheet stays with its taster, and that rounding never decides a 
 - **A row that's missing, repeated or unreadable never gets an answer.** A panel has just the rows
   that were read, and each score is the number written in its own column. Splitting the file into
   rows, and skipping the blank ones, is only tested.
+- **A file with a taster by one of the six summary names never gets an answer.** That no other name
+  is refused is only tested.
 - **A panel with a score off the scale is never counted, and gets no report.** A score that's on the
   scale is read just as it would be without one. Getting the scale from `--min` and `--max` is only
   tested, as is that the whole answer stays the same when every score is on it.

@@ -19,6 +19,9 @@ pub type Panel {
   // A spreadsheet's summary row is never counted as a taster.
   claim every taster in @tasters { not is_summary(taster) }
 
+// What spreadsheets call their summary rows. Counted as a taster, one would back up the others.
+const summary_names: List<Text> = ["average", "avg", "mean", "median", "sum", "total"]
+
 // Why a panel can't be tested, in words for the person who made the file.
 pub data BadPanel { message: Text }
 
@@ -77,6 +80,7 @@ pub fn Panel.parse(text: Str, scale: Scale = Scale {}) -> Panel {
     invariant Header.parse_row.calls.size == sheets.size
     invariant every Header.parse_row returned each { is_filed(each, sheets, tasters, recipes) }
     invariant every _, sheet in sheets { scale.has_all(sheet) }
+    invariant every name in tasters.spellings { not is_summary(name) }
 
     row = header.parse_row(reader.row, scale) catch e { fail at_line(reader.line, e.message) }
     key = (tasters.number(row.taster), recipes.number(row.recipe))
@@ -214,6 +218,10 @@ fn Header.parse_row(self, cells: [Text], scale: Scale) -> Row {
   taster = unicode.trim(cells[@taster])
   recipe = unicode.trim(cells[@recipe])
   if taster.is_empty() { fail BadPanel { message: "the taster has no name" } }
+  if summary_names.has(unicode.name_key(taster)) {
+    fail BadPanel { message: "{taster} is a summary row, not a taster" }
+  }
+
   if recipe.is_empty() { fail BadPanel { message: "the recipe has no name" } }
   scores = @attributes.map(column => {
     parse_score(unicode.trim(cells[column.position]), column.name, scale)

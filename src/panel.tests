@@ -74,6 +74,26 @@ test complaint_from_1_to_9 {
   "t,A,5,44\nt,\"B"             => "line 2: x is 44, above the scale"
 }
 
+test "a summary row is refused, however its name is written" {
+  name = each("average", "avg", "mean", "median", "sum", "total")
+  written = each(name, name.upper_ascii(), name[..1].upper_ascii() + name[1..])
+  space = each("", " \t", "\u{a0}")
+  expect complaint("recipe,x,taster\nA,1,t\nB,2,t\nA,1,{space}{written}{space}\nB,2,{written}")
+    == "line 4: {written} is a summary row, not a taster"
+}
+
+test "a summary row is reported after an earlier line's problem, and before its own scores'" {
+  expect complaint_from_1_to_9("t,A,5,0\nSum,A,5,5") == "line 2: x is 0, below the scale"
+  rest = each("A,5,44", "A,NA,5", "A,,", "A,4.666666666666667,5", ",5,5", "A,5,5\nt,B,0,5")
+  expect complaint_from_1_to_9("t,A,5,5\nSum,{rest}")
+    == "line 3: Sum is a summary row, not a taster"
+}
+
+test "only a taster's whole name makes a summary row" {
+  name = each("Meanie", "Total 2", "subtotal", "averages", "avg.", "s um")
+  expect complaint("taster,recipe,total,mean\n{name},average,1,2\n{name},Sum,3,4") == "accepted"
+}
+
 test "a quote that isn't closed is refused" {
   expect complaint("taster,recipe,x\nt,\"A,1\n") == "line 2: a quote isn't closed"
 }
