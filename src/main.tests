@@ -970,3 +970,49 @@ test "a spreadsheet's averages aren't counted as a taster" with scenarios {
       == refusal(1, "line 4: TOTAL is a summary row, not a taster")
   })
 }
+
+// Rounded to two places, these averages would get 12 of 256, a yes.
+test "averages of repeat tastings are refused with the advice to use totals" with scenarios {
+  averages = """
+    taster,recipe,sweet
+    t0,old,4.666666667
+    t0,new,5.000000000
+    t1,old,4.666666667
+    t1,new,4.666666667
+    t2,old,5.333333333
+    t2,new,6.000000000
+    t3,old,5.333333333
+    t3,new,6.666666667
+    t4,old,5.333333333
+    t4,new,4.666666667
+    t5,old,4.333333333
+    t5,new,5.000000000
+    t6,old,4.000000000
+    t6,new,6.666666667
+    t7,old,4.333333333
+    t7,new,5.666666667
+    """
+  totals = [(14, 15), (14, 14), (16, 18), (16, 20), (16, 14), (13, 15), (12, 20), (13, 17)]
+  advice = "if the scores are averages, use totals instead"
+  with_tool(() => {
+    expect run_command("", input: averages)
+      == refusal(1, "the scores for sweet have too many digits to count; {advice}")
+    expect run_command("", input: "taster,recipe,sweet\nAnn,old,4.666666666666667") == refusal(
+      1,
+      "line 2: sweet is 4.666666666666667, not a number with at most 9 digits on each side of "
+        + "the point; {advice}",
+    )
+    expect run_command("--csv", input: model.to_csv(totals.map(own => [[own.0], [own.1]]))).stdout
+      .ends_with(",20,0.0782,20,0.0782,no\n")
+  })
+}
+
+test "a repeated row is refused with the advice to add it up" with scenarios {
+  input = "taster,recipe,sweet\nAnn,old,4\nAnn,new,5\nAnn,old,5\nAnn,new,5\n"
+  with_tool(() => {
+    expect run_command("", input) == refusal(
+      1,
+      "line 4: taster Ann has already scored recipe old; add up repeat tastings in one row",
+    )
+  })
+}
