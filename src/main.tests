@@ -1016,3 +1016,35 @@ test "a repeated row is refused with the advice to add it up" with scenarios {
     )
   })
 }
+
+test "repeat tastings in any form are sent to totals, which keep every tie" (seed: u32)
+    with scenarios {
+  var rng = random.new(seed)
+  repeats = [3, 6, 7, 9][rng.below(4)]
+
+  // Each tasting is from 1 to 9. The first two tasters make the averages too fine to count.
+  totals: model.Scores = [[[repeats + 1], [9 * repeats]], [[repeats], [2 * repeats]]]
+    + List.filled_by(rng.below(5), _ => List.filled_by(2, _ => [repeats + rng.below(8 * repeats)]))
+  places = 9 + rng.below(8)
+  var tastings = "taster,recipe,x\n", averages = "taster,recipe,x\n"
+  for t, sheets in totals {
+    for r, sheet in sheets {
+      for i in 0..repeats { tastings.add("t{t},r{r},{(sheet[0] + i) / repeats}\n") }
+      averages.add("t{t},r{r},{(F64(sheet[0]) / F64(repeats)).to_fixed(places)}\n")
+    }
+  }
+
+  scope = ["", "--pairs", "--control r1"][rng.below(3)]
+  with_tool(() => {
+    expect run_command(scope, input: tastings).stderr
+      .ends_with("; add up repeat tastings in one row\n")
+    expect run_command(scope, input: averages).stderr.ends_with("averages, use totals instead\n")
+
+    // Dividing by `repeats` changes no F ratio, so this is also the count for unrounded averages.
+    options = "--csv --min {repeats} --max {9 * repeats} {scope}"
+    [titles, row] = csv.rows(run_command(options, input: model.to_csv(totals)).stdout, ',')
+      else panic("there's one attribute")
+    expect row[titles.find("count") else panic("it's a title")]
+      == "{model.expected_counts(totals)[0].alone}"
+  })
+}
