@@ -38,6 +38,8 @@
 - A score is an exact decimal with at most nine digits on each side of the point, and is never
   rounded. An attribute is refused if its totals wouldn't fit: the tasters' ranges, counted in the
   largest step that measures them all, may add up to 2^31 divided by the number of recipes.
+- The error for an unreadable score suggests totals only if it's a number with over nine decimal
+  places. That goes by its value, so `1e-10` has ten, and zeros at the end don't count.
 - A score off the scale takes its turn as an unreadable one does: the earliest line, and then the
   leftmost score. The error gives it as written, without surrounding spaces. One with too many
   digits is called unreadable, whatever the scale.

@@ -116,6 +116,11 @@ a yes. A row is refused if its taster's whole name is `average`, `avg`, `mean`, 
 `total`, ignoring case and surrounding spaces. **Any other label goes unnoticed,** such as
 `Grand total`. Recipes and attributes may have those names.
 
+**Add up repeat tastings, and don't average them.** Put their totals in one row, with equally many
+tastings in every row, and widen `--min` and `--max` to match. For three tastings from 1 to 9,
+that's `--min 3 --max 27`. **Rounded averages can change a verdict, and can't be noticed:** rounding
+breaks ties, and 4.67 looks like any other score.
+
 | Option | What it does |
 |-|-|
 | `--min N` | The lowest allowed score, for every attribute |

@@ -684,7 +684,10 @@ test "the limits apply to each pair, and one that's refused stops the report" wi
   // Only the pair of r1 and r2 has both a tiny step and a huge range.
   wide =
     model.to_csv([[[0], [999_999_999], [999_999_998]]] + List.filled(3, [[0], [999_999_999], [0]]))
-  too_wide = refusal(1, "the scores for a0 have too many digits to count; round them")
+  too_wide = refusal(
+    1,
+    "the scores for a0 have too many digits to count; if the scores are averages, use totals instead",
+  )
   with_tool(() => {
     for options in ["--pairs", "--pairs --exact"] {
       expect run_command(options, input: random_panel(12, 6)).stdout.lines()[..2] == [

@@ -3,7 +3,7 @@ part proofs/panel
 
 import csv
 import unicode
-import ./scale { Scale }
+import ./scale { Scale, has_too_many_places }
 
 // Scores are exact decimals, so that 0.1 + 0.2 ties with 0.3.
 pub type Billionths = Decimal(9)
@@ -24,6 +24,9 @@ const summary_names: List<Text> = ["average", "avg", "mean", "median", "sum", "t
 
 // Why a panel can't be tested, in words for the person who made the file.
 pub data BadPanel { message: Text }
+
+// For scores with too many digits. Rounding them would break ties, which can change a verdict.
+pub const use_totals = "if the scores are averages, use totals instead"
 
 pub fn Panel.score(self, taster: Size, recipe: Size, attribute: Size) -> Score {
   claim @sheet(taster, recipe)?.get(attribute) == result
@@ -85,7 +88,8 @@ pub fn Panel.parse(text: Str, scale: Scale = Scale {}) -> Panel {
     row = header.parse_row(reader.row, scale) catch e { fail at_line(reader.line, e.message) }
     key = (tasters.number(row.taster), recipes.number(row.recipe))
     if sheets.has(key) {
-      fail at_line(reader.line, "taster {row.taster} has already scored recipe {row.recipe}")
+      problem = "taster {row.taster} has already scored recipe {row.recipe}"
+      fail at_line(reader.line, "{problem}; add up repeat tastings in one row")
     }
 
     sheets[key] = row.scores
@@ -250,8 +254,9 @@ fn parse_score(cell: Str, attribute: Str, scale: Scale) -> Score {
     fail BadPanel { message: "{attribute} is {cell}, {side.name} the scale" }
   }
 
+  problem = "{attribute} is {cell}, not a number with at most 9 digits on each side of the point"
   fail BadPanel {
-    message: "{attribute} is {cell}, not a number with at most 9 digits on each side of the point",
+    message: if has_too_many_places(cell) { "{problem}; {use_totals}" } else { problem },
   }
 }
 

@@ -27,6 +27,8 @@ test "a spreadsheet's export is read" {
   expect panel.sheets == [[1.5], [2]]
 }
 
+const add_up = "add up repeat tastings in one row"
+
 test complaint {
   ""                                => "the file is empty"
   "judge,recipe,x"                  => "no column is named taster"
@@ -41,14 +43,21 @@ test complaint {
   "taster,recipe,x\n,A,1"           => "line 2: the taster has no name"
   "taster,recipe,x\nt,,1"           => "line 2: the recipe has no name"
   "taster,recipe,x\nt,A, "          => "line 2: the score for x is missing"
-  "taster,recipe,x\nt,A,1\n\nT,a,1" => "line 4: taster T has already scored recipe a"
+  "taster,recipe,x\nt,A,1\n\nT,a,1" => "line 4: taster T has already scored recipe a; {add_up}"
   "taster,recipe,x\nt,A,1\nu,B,1"   => "taster t has no scores for recipe B"
 }
 
 test "a score is never rounded or guessed" {
-  cell = each("NA", "NaN", "inf", "1/2", "0.1234567891", "1000000000", "-1e9", "1e400")
+  cell = each("NA", "NaN", "inf", "1/2", "1000000000", "-1e9", "1e400", "1000000000.0000000000")
   expect complaint("taster,recipe,x\nt,A,{cell}")
     == "line 2: x is {cell}, not a number with at most 9 digits on each side of the point"
+}
+
+test "a score with over nine decimal places isn't rounded either, and may be an average" {
+  cell = each("0.1234567891", "-4.666666666666667", "1e-10", "1.5e-9", "1000000000.0000000001")
+  expect complaint("taster,recipe,x\nt,A,{cell}")
+    == "line 2: x is {cell}, not a number with at most 9 digits on each side of the point; "
+      + "if the scores are averages, use totals instead"
 }
 
 fn complaint_from_1_to_9(rows: Str) -> Text {
@@ -70,7 +79,7 @@ test complaint_from_1_to_9 {
   "t,A,0"                       => "line 2: expected 4 cells, but found 3"
   ",A,0,5"                      => "line 2: the taster has no name"
   "t,A,5,5\nt,A,5,44"           => "line 3: x is 44, above the scale"
-  "t,A,5,5\nt,A,5,5\nt,B,0,5"   => "line 3: taster t has already scored recipe A"
+  "t,A,5,5\nt,A,5,5\nt,B,0,5"   => "line 3: taster t has already scored recipe A; {add_up}"
   "t,A,5,44\nt,\"B"             => "line 2: x is 44, above the scale"
 }
 

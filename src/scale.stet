@@ -25,6 +25,12 @@ pub fn Scale.side_of(self, score: Score) -> Side? {
   none
 }
 
+// Is it a number with over nine decimal places? Zeros at the end don't count.
+pub fn has_too_many_places(text: Str) -> Bool {
+  (_, last_place) = (decimal.split(text) else return false).significant()
+  last_place < -9
+}
+
 // One end of the scale, as the user gave it: a number of any size, with at most nine places.
 pub type End { value: Unbounded }
 
@@ -36,8 +42,7 @@ pub End is FromText {
   misfit = "has to be a number with at most 9 decimal places"
 
   fn read(text: Str) -> End? {
-    (_, last_place) = (try decimal.split(text)).significant()
-    if last_place < -9 { return none }
+    if has_too_many_places(text) { return none }
     End { value: try Unbounded.read(text) }
   }
 }

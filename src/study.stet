@@ -1,7 +1,7 @@
 // A panel in the form that the counting loops want: small integers, side by side.
 part proofs/study
 
-import ./panel { BadPanel, Panel }
+import ./panel { BadPanel, Panel, use_totals }
 import ./strength { Spread, Strength, exact_spread, is_at_least, spread_of }
 
 // The most that an attribute's reach may be, times the number of recipes. Every total then fits in
@@ -302,7 +302,7 @@ fn Column.new(panel: Panel, column: Size) -> Column {
   for range in ranges { reach += range }
   if reach > max_span / recipe_count {
     name = panel.attributes[column]
-    fail BadPanel { message: "the scores for {name} have too many digits to count; round them" }
+    fail BadPanel { message: "the scores for {name} have too many digits to count; {use_totals}" }
   }
 
   observed = real_strength(points, recipe_count)

@@ -23,7 +23,7 @@ test "the widest scores that fit are accepted, and one more point is refused" {
   widest = study_of("taster,recipe,x\nt,A,0\nt,B,1\nu,A,-73741823\nu,B,999999999\nv,A,0\nv,B,1")
   expect widest.attributes[0].observed.spread == 1 << 60
   expect study_of("taster,recipe,x\nt,A,0\nt,B,1\nu,A,-73741825\nu,B,999999999") fails BadPanel {
-    message: "the scores for x have too many digits to count; round them",
+    message: "the scores for x have too many digits to count; if the scores are averages, use totals instead",
   }
 }
 
