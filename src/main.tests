@@ -1051,3 +1051,49 @@ test "repeat tastings in any form are sent to totals, which keep every tie" (see
       == "{model.expected_counts(totals)[0].alone}"
   })
 }
+
+test "a report on a whole panel says when there are too few tasters for a yes" with scenarios {
+  rows = List.filled_by(5, t => "t{t + 1},old,1\nt{t + 1},new,9\n")
+  five = "taster,recipe,sweet\n{rows.join("")}"
+  five_report = """
+    5 tasters, 2 recipes, 1 attribute
+    Exact: all 32 arrangements were counted.
+
+    attribute   old   new  count       p  adj. count  adj. p  holds up
+    sweet      1.00  9.00      2  0.0625           2  0.0625  no
+
+    Differences that hold up at 0.05, allowing for 1 attribute: 0
+    No difference could hold up with fewer than 6 tasters.
+
+    """
+
+  // None of these names makes a summary row.
+  two = """
+    taster,recipe,total
+    Meanie,average,1
+    Meanie,mild,4
+    Meanie,hot,9
+    Total 2,average,2
+    Total 2,mild,5
+    Total 2,hot,8
+    """
+  two_report = """
+    2 tasters, 3 recipes, 1 attribute
+    Exact: all 36 arrangements were counted.
+
+    attribute  average  mild   hot  count      p  adj. count  adj. p  holds up
+    total         1.50  4.50  8.50      6  0.167           6   0.167  no
+
+    Differences that hold up at 0.05, allowing for 1 attribute: 0
+    No difference could hold up with fewer than 3 tasters.
+
+    """
+  with_tool(() => {
+    expect run_command("", input: five) == CommandResult { stdout: five_report }
+    expect run_command("", input: two) == CommandResult { stdout: two_report }
+    for options in ["--csv", "--samples 1000"] {
+      answer = run_command(options, input: five)
+      expect answer.exit_code == 0 and not answer.stdout.contains("could hold up")
+    }
+  })
+}
