@@ -1097,3 +1097,36 @@ test "a report on a whole panel says when there are too few tasters for a yes" w
     }
   })
 }
+
+// No scores are more convincing than those of tasters who all agree that every recipe differs.
+fn unanimous(tasters: Size, recipes: Size) -> Text {
+  model.to_csv(List.filled(tasters, List.filled_by(recipes, recipe => [recipe])))
+}
+
+test "any exact report warns just when a yes is out of reach" (seed: u32) with scenarios {
+  var rng = random.new(seed)
+  recipes = 2 + rng.below(4)
+  scope = ["", "", "--pairs", "--control r1"][rng.below(4)]
+  alpha = ["0.5", "0.25", "0.05", "0.03125", "0.{(10 + rng.below(990)).zero_pad(3)}"][rng.below(5)]
+  options = "{scope} --alpha {alpha}"
+  with_tool(() => {
+    var fewest = 1
+    while not run_command(options, input: unanimous(fewest, recipes)).stdout.contains("  yes\n") {
+      fewest += 1
+    }
+
+    for tasters in 1..=fewest {
+      scores = model.random_scores(seed, tasters, recipes, 3, levels: [2, 9, 1000][rng.below(3)])
+      for input in [unanimous(tasters, recipes), model.to_csv(scores)] {
+        output = run_command(options, input).stdout
+        if tasters < fewest {
+          expect output.ends_with(
+            ": 0\nNo difference could hold up with fewer than {fewest} tasters.\n"
+          )
+        } else {
+          expect output.contains("that hold up") and not output.contains("could hold up")
+        }
+      }
+    }
+  })
+}
