@@ -27,6 +27,7 @@
 14. Every row of the CSV has as many cells as the row of titles, whatever is in the names.
 15. A file with a taster named `average`, `avg`, `mean`, `median`, `sum` or `total` never gets an
     answer.
+16. The warning about too few tasters is never given when some scores could get a yes.
 
 ## Other rules that a user would notice
 - Names of columns, tasters and recipes ignore case and surrounding spaces. Blank rows are skipped.
@@ -54,6 +55,7 @@
   them at once.
 - A taster's equal scores still count as different arrangements, so there are always
   (recipes!)^tasters. `--exact` is refused if that's 2^63 or more.
+- The fewest tasters who could get a yes goes by any scores at all, whatever `--min` and `--max` are.
 - An attribute on which no taster saw a difference has a p-value of 1.
 - Attributes of equal strength keep the file's order, and get the same adjusted p-value.
 - P-values are rounded up to three digits for printing. Verdicts use the counts.

@@ -29,6 +29,11 @@ attribute alone, by the F ratio. The adjusted ones allow for all the attributes,
 Young's step-down method. A difference holds up if `adj. p` is at most alpha. The example's scores
 are made up.
 
+**A "no" doesn't show that the recipes are alike.** The difference may just be too small for these
+tasters to show. If an exact report has too few tasters for any scores to get a yes, its last line
+says so. At 0.05, a whole panel needs 6 for two recipes, 3 for three, and 2 for more. Several pairs
+need more than one does. Estimates and `--csv` don't get that line.
+
 ## Which recipes differ
 `--control NAME` compares each other recipe against one, and `--pairs` compares every two.
 
@@ -67,10 +72,6 @@ Each pair is tested as a panel of only its two recipes would be. `difference` is
 minus the first. `overall p` is `adj. p` times the number of pairs, and at most 1. A difference
 holds up if that's at most alpha, and is then listed below the tables, as in
 `less salt against current: sour higher, salty lower`.
-
-**A "no" doesn't show that two recipes are alike.** The difference may just be too small for these
-tasters to show. If an exact answer has too few tasters for any scores to get a yes, its last line
-says so.
 
 **The whole panel and its pairs can get different verdicts,** since they're different tests. Here
 `sweet` and `sour` hold up for the whole panel, but for neither pair. The reverse can happen too.
@@ -234,6 +235,9 @@ given, and that each table is below its own title, with the right `overall p`.
 - **P-values are rounded up.** Writing their digits is only tested.
 - **An exact verdict is yes just when the unrounded `adj. p` is at most alpha,** or for a pair,
   `overall p`. An estimate's verdict follows the same rule, or is `unclear`.
+- **The warning about too few tasters is given just when an exact count of (recipes!) would get a
+  no.** That's the count when the tasters all agree. That no scores get a lower one is only tested,
+  as is that the line gives the right number, and that a pair counts as two recipes.
 - **A recipe that's called higher has the higher mean,** and one that's called lower has the lower.
   That those lines list just the yes rows is only tested.
 - **An estimate says so** above the table and on each p-value, or with `--csv` in each row. Its

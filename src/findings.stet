@@ -1,5 +1,7 @@
 // Turns counts into p-values and verdicts.
+import ./arrangement
 import ./method { Count, Method }
+import ./numbering
 import ./study { Study }
 import ./tally { Hits, Tally }
 
@@ -122,18 +124,39 @@ pub fn verdict(method: Method, adjusted_hits: Int, alpha: Alpha, pair_count: Cou
   if p_value(method, adjusted_hits).overall(pair_count).is_within(alpha) { :yes } else { :no }
 }
 
-// With fewer tasters than this, no scores could get an exact yes. A pair always has two hits: the
-// real arrangement, and the one in which every taster's two sheets are swapped.
-pub fn fewest_tasters(alpha: Alpha, pair_count: Count) -> Int {
-  spec needed = 2 * pair_count * 1_000_000_000
-  claim result >= 1 and alpha.units * 2.power(result - 1) < needed <= alpha.units * 2.power(result)
+// With fewer tasters than this, no scores could get an exact yes. Renaming the recipes for all the
+// tasters at once always ties, and if they all agree that every recipe differs, nothing else does.
+pub fn fewest_tasters(recipe_count: Size, alpha: Alpha, pair_count: Count) -> Int {
+  require recipe_count >= 2
+  claim result >= 1 and every tasters: Int {
+    if tasters >= 1 {
+      (tasters < result) == is_too_few(tasters, recipe_count, alpha, pair_count)
+    }
+  }
 
-  var tasters = 1, arrangements: i128 = 2
-  while 2 * i128(pair_count) * Fraction(1).units > alpha.units * arrangements {
-    (tasters, arrangements) = (tasters + 1, arrangements * 2)
+  // The lowest p-value that there could be is 1 in `odds`.
+  renamings = arrangement.count_of_few(1, recipe_count)
+  var tasters = 1, odds: i128 = 1
+  while i128(pair_count) * Fraction(1).units > alpha.units * odds {
+    invariant tasters >= 1 and odds * renamings == numbering.total(tasters, recipe_count)
+    invariant every fewer in 1..tasters { is_too_few(fewer, recipe_count, alpha, pair_count) }
+
+    (tasters, odds) = (tasters + 1, odds * renamings)
+  }
+
+  prove every more: Int {
+    if more >= tasters { not is_too_few(more, recipe_count, alpha, pair_count) }
+  } by {
+    power_grows_with_exponent(renamings, tasters, more)
   }
 
   tasters
+}
+
+// Would the overall p-value be above alpha, even if only the renamings were as extreme?
+pub spec fn is_too_few(tasters: Int, recipes: Int, alpha: Alpha, pair_count: Int) -> Bool {
+  numbering.factorial(recipes) * pair_count * 1_000_000_000
+    > alpha.units * numbering.total(tasters, recipes)
 }
 
 // Is the count within three standard deviations of what a true p-value of alpha would give? One

@@ -1,4 +1,3 @@
-import ./arrangement
 import ./model
 import ./panel { Panel }
 import ./study { Study }
@@ -75,10 +74,17 @@ test estimate_for_three_pairs {
 }
 
 test fewest_tasters {
-  0.05, 1                                => 6
-  0.05, 2                                => 7
-  0.0625, 2                              => 6
-  0.062499999, 2                         => 7
-  0.999999999, 1                         => 2
-  0.000000001, 9_223_372_036_854_775_807 => 94
+  2, 0.05, 1                                => 6
+  3, 0.05, 1                                => 3
+  4, 0.05, 1                                => 2
+  2, 0.05, 2                                => 7
+  2, 0.0625, 2                              => 6
+  2, 0.062499999, 2                         => 7
+  3, 0.166666667, 1                         => 2
+  3, 0.166666666, 1                         => 3
+  2, 0.999999999, 1                         => 2
+  20, 0.999999999, 1                        => 2
+  12, 0.000000001, 1                        => 3
+  13, 0.000000001, 1                        => 2
+  2, 0.000000001, 9_223_372_036_854_775_807 => 94
 }

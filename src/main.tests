@@ -74,6 +74,7 @@ test "a spreadsheet's export gets a whole report" with scenarios {
     hot, "dry"  -0.750  10.250      2  0.500           2   0.500  no
 
     Differences that hold up at 0.05, allowing for 1 attribute: 0
+    No difference could hold up with fewer than 6 tasters.
 
     """
   with_tool(() => {
@@ -84,7 +85,8 @@ test "a spreadsheet's export gets a whole report" with scenarios {
 test "a difference holds up if its adjusted p-value is at most alpha" with scenarios {
   with_tool(() => {
     expect run_command("small.csv --alpha 0.015625").stdout.ends_with("3 attributes: 1\n")
-    expect run_command("small.csv --alpha 0.015624").stdout.ends_with("3 attributes: 0\n")
+    expect run_command("small.csv --alpha 0.015624").stdout
+      .ends_with("3 attributes: 0\nNo difference could hold up with fewer than 8 tasters.\n")
     for alpha in ["0", "1", "5", "-0.1", "low"] {
       expect run_command("small.csv --alpha {alpha}").exit_code == 2
     }
@@ -238,6 +240,7 @@ test "scores that are on the scale get their usual report" with scenarios {
     salty       4.00   4.00      8   1.00           8    1.00  no
 
     Differences that hold up at 0.05, allowing for 2 attributes: 0
+    No difference could hold up with fewer than 6 tasters.
 
     """
   signed = "taster,recipe,sweet\nAnn,old,-3\nAnn,new,0\nBo,old,-0.5\nBo,new,+3\n"
@@ -249,6 +252,7 @@ test "scores that are on the scale get their usual report" with scenarios {
     sweet      -1.750  1.500      2  0.500           2   0.500  no
 
     Differences that hold up at 0.05, allowing for 1 attribute: 0
+    No difference could hold up with fewer than 6 tasters.
 
     """
   with_tool(() => {
@@ -279,6 +283,7 @@ test "without a scale, any number counts as a score" with scenarios {
     sweet      501.00  6.50      4  1.00           4    1.00  no
 
     Differences that hold up at 0.05, allowing for 1 attribute: 0
+    No difference could hold up with fewer than 6 tasters.
 
     """
   with_tool(() => {

@@ -26,7 +26,7 @@ pub fn report(
     all == numbering.total(panel.tasters.size, panel.recipes.size)
   }
 
-  // As text, it has these five parts, and nothing else.
+  // As text, it has these six parts, and nothing else.
   spec found = findings.list(study, method, tally, alpha)
   claim if format == :text {
     result
@@ -35,6 +35,7 @@ pub fn report(
         + aligned(table_of(panel, method, found))
         + conclusion(panel, method, found, alpha)
         + too_close(found)
+        + too_few_tasters(panel.tasters.size, panel.recipes.size, method, alpha)
   }
 
   claim if format == :csv { result == csv_lines(panel, method, found).join("") }
@@ -47,6 +48,7 @@ pub fn report(
     + aligned(table_of(panel, method, all))
     + conclusion(panel, method, all, alpha)
     + too_close(all)
+    + too_few_tasters(panel.tasters.size, panel.recipes.size, method, alpha)
 }
 
 pub fn pairs_report(
@@ -84,7 +86,7 @@ pub fn pairs_report(
     + conclusion(panel, method, all, alpha, pair_count)
     + compared.map(each => summary(panel, each.pair, each.found)).join("")
     + too_close(all)
-    + too_few_tasters(panel, method, alpha, pair_count)
+    + too_few_tasters(panel.tasters.size, 2, method, alpha, pair_count)
 }
 
 fn csv_lines(panel: Panel, method: Method, found: [Finding]) -> List<Text> {
@@ -343,9 +345,20 @@ fn too_close(found: [Finding]) -> Text {
   }
 }
 
-fn too_few_tasters(panel: Panel, method: Method, alpha: Alpha, pair_count: Count) -> Text {
-  fewest = findings.fewest_tasters(alpha, pair_count)
-  if method is :exact(_) and panel.tasters.size < fewest {
+// `recipe_count` is how many recipes are tested together.
+fn too_few_tasters(
+  taster_count: Count,
+  recipe_count: Size,
+  method: Method,
+  alpha: Alpha,
+  pair_count: Count = 1,
+) -> Text {
+  claim (result != "")
+    == (method is :exact(_) and findings.is_too_few(taster_count, recipe_count, alpha, pair_count))
+
+  if method is not :exact(_) { return "" }
+  fewest = findings.fewest_tasters(recipe_count, alpha, pair_count)
+  if taster_count < fewest {
     "No difference could hold up with fewer than {fewest} tasters.\n"
   } else {
     ""

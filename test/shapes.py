@@ -75,7 +75,11 @@ def check(attributes, *options):
 
     arrangements = factorial(recipes) ** tasters
     assert f"Exact: all {arrangements:,} arrangements were counted." in report, report
-    rows = [line.split() for line in report.splitlines()[4:-2]]
+    _, table, ending = (paragraph.splitlines() for paragraph in report.split("\n\n"))
+    fewest = {2: 6, 3: 3}.get(recipes, 2)
+    warning = [f"No difference could hold up with fewer than {fewest} tasters."]
+    assert ending[1:] == (warning if tasters < fewest else []), report
+    rows = [line.split() for line in table[1:]]
     expected = expected_rows(attributes, arrangements)
     assert [(row[0], row[-5], row[-3], row[-1]) for row in rows] == expected, (expected, report)
     for row in rows:
