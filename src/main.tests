@@ -1135,3 +1135,29 @@ test "any exact report warns just when a yes is out of reach" (seed: u32) with s
     }
   })
 }
+
+// For `sour`, the band is 60.8 ± 23.8.
+test "an estimate on the very edge of the band is unclear" with scenarios {
+  expected = """
+    12 tasters, 3 recipes, 8 attributes
+    Estimate: a sample of 1,216 was counted (seed 11).
+
+    attribute   current  less sugar  less salt  count         p  adj. count   adj. p  holds up
+    sweet          5.75        4.50       6.25      3  ~0.00329          12  ~0.0107  yes
+    sour           4.50        5.50       5.42      2  ~0.00247          37  ~0.0313  unclear
+    thick          6.08        5.00       5.75     60   ~0.0502         330   ~0.272  no
+    salty          5.42        5.83       5.08     79   ~0.0658         330   ~0.272  no
+    aftertaste     3.75        3.58       3.17    241    ~0.199         658   ~0.542  no
+    spice          4.25        3.67       4.25    229    ~0.189         658   ~0.542  no
+    tomato         6.00        6.42       6.08    667    ~0.549         870   ~0.716  no
+    bitter         2.33        2.42       2.50  1,172    ~0.964       1,172   ~0.964  no
+
+    Differences that hold up at 0.05, allowing for 8 attributes: 1 (estimate)
+    Too close to call: 1. More --samples may settle that.
+
+    """
+  with_tool(() => {
+    expect run_command("--samples 1216 --seed 11", input: ketchup)
+      == CommandResult { stdout: expected }
+  })
+}
