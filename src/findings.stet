@@ -116,6 +116,15 @@ pub fn verdict(method: Method, adjusted_hits: Int, alpha: Alpha, pair_count: Cou
       == ((adjusted_hits + 1) * pair_count * 1_000_000_000 <= alpha.units * (samples + 1))
   }
 
+  // It's unclear just when the count is within three standard deviations, plus one, of what a true
+  // p-value of alpha would give. That takes in both edges. `gap` is in units of 1 / `whole`.
+  claim if method is :sampled(samples, _) {
+    whole = pair_count * 1_000_000_000
+    gap = (adjusted_hits * whole - samples * alpha.units).abs() - whole
+    (result == :unclear)
+      == (gap <= 0 or gap * gap <= 9 * samples * alpha.units * (whole - alpha.units))
+  }
+
   if method is :sampled(samples, _)
       and is_too_close(adjusted_hits, samples, F64(alpha) / F64(pair_count)) {
     return :unclear

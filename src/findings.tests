@@ -1,3 +1,4 @@
+import random
 import ./model
 import ./panel { Panel }
 import ./study { Study }
@@ -71,6 +72,25 @@ test estimate_for_three_pairs {
   128 => :unclear
   206 => :unclear
   207 => :no
+}
+
+// If a pair's share of alpha is a / b, then among a(b - a)m² samples, a standard deviation is just
+// a(b - a)m / b. So the band's edges need no square root, and some of them are whole numbers.
+test "the band runs from one edge to the other, and no further" (seed: u32) {
+  var rng = random.new(seed)
+  (a, pair_count) = (1 + rng.below(19), 1 + rng.below(6))
+  (alpha, b) = (Fraction.units(a * 50_000_000), 20 * pair_count)
+  start = 6 + rng.below(1 << rng.below(26))
+  for m in start..start + b {
+    samples = a * (b - a) * m * m
+    (expected, deviation) = (i128(samples) * a, a * (b - a) * m)  // These are b times too large.
+    lowest = Int((expected - 3 * deviation + b - 1) / b) - 1
+    highest = Int((expected + 3 * deviation) / b) + 1
+    verdicts = [lowest - 1, lowest, highest, highest + 1].map(
+      hits => verdict(:sampled(samples, 1), hits, alpha, pair_count)
+    )
+    expect verdicts == [:yes, :unclear, :unclear, :no]
+  }
 }
 
 test fewest_tasters {
