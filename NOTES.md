@@ -61,8 +61,8 @@
 - P-values are rounded up to three digits for printing. Verdicts use the counts.
 - An estimated p-value is (count + 1) / (samples + 1). Samples are drawn with replacement.
 - An estimate is `unclear` if its adjusted count is within three standard deviations, plus one, of
-  alpha times the samples. For pairs, alpha is first divided by their number, and isn't cut to nine
-  places.
+  alpha times the samples, or exactly on either edge. For pairs, alpha is first divided by their
+  number, and isn't cut to nine places.
 - A seed repeats its samples for the same file. Reordering the rows may give other samples.
 - Every pair draws its samples from the same seed.
 - Every pair is checked before any is counted. Problems come in this order: the file's, an unknown

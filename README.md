@@ -234,7 +234,10 @@ given, and that each table is below its own title, with the right `overall p`.
   `p` is checked on every run.
 - **P-values are rounded up.** Writing their digits is only tested.
 - **An exact verdict is yes just when the unrounded `adj. p` is at most alpha,** or for a pair,
-  `overall p`. An estimate's verdict follows the same rule, or is `unclear`.
+  `overall p`. An estimate's verdict follows the same rule, unless it's `unclear`.
+- **An estimate is `unclear` just when its adjusted count is within three standard deviations, plus
+  one,** of what a true p-value of alpha would give, or for a pair, of its share of alpha. A count
+  on either edge is within that.
 - **The warning about too few tasters is given just when an exact count of (recipes!) would get a
   no.** That's the count when the tasters all agree. That no scores get a lower one is only tested,
   as is that the line gives the right number, and that a pair counts as two recipes.
@@ -273,7 +276,6 @@ Besides the gaps named above:
 - That samples are uniform, repeat with their seed, and are close to exact answers.
 - Reading the options, that a good file is accepted, and that none of its columns is left out.
 - Which of a file's problems is reported, and the words of its error.
-- That an estimate is `unclear` only when it's close to alpha.
 - That `--control` and `--pairs` each get their own list of pairs, in the right order.
 - The names above the report's means, its first and last lines, and the table's spacing.
 - That the CSV quotes no cell that doesn't need it.

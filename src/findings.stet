@@ -1,4 +1,5 @@
 // Turns counts into p-values and verdicts.
+import big { Integer }
 import ./arrangement
 import ./method { Count, Method }
 import ./numbering
@@ -116,17 +117,11 @@ pub fn verdict(method: Method, adjusted_hits: Int, alpha: Alpha, pair_count: Cou
       == ((adjusted_hits + 1) * pair_count * 1_000_000_000 <= alpha.units * (samples + 1))
   }
 
-  // It's unclear just when the count is within three standard deviations, plus one, of what a true
-  // p-value of alpha would give. That takes in both edges. `gap` is in units of 1 / `whole`.
-  claim if method is :sampled(samples, _) {
-    whole = pair_count * 1_000_000_000
-    gap = (adjusted_hits * whole - samples * alpha.units).abs() - whole
-    (result == :unclear)
-      == (gap <= 0 or gap * gap <= 9 * samples * alpha.units * (whole - alpha.units))
-  }
+  // It's unclear just when it's an estimate that's close to alpha.
+  claim (result == :unclear)
+    == (method is :sampled(samples, _) and is_in_band(adjusted_hits, samples, alpha, pair_count))
 
-  if method is :sampled(samples, _)
-      and is_too_close(adjusted_hits, samples, F64(alpha) / F64(pair_count)) {
+  if method is :sampled(samples, _) and is_too_close(adjusted_hits, samples, alpha, pair_count) {
     return :unclear
   }
 
@@ -170,9 +165,29 @@ pub spec fn is_too_few(tasters: Int, recipes: Int, alpha: Alpha, pair_count: Int
 
 // Is the count within three standard deviations of what a true p-value of alpha would give? One
 // more hit is allowed, since with few samples a single one could otherwise decide.
-fn is_too_close(hits: Int, samples: Int, alpha: F64) -> Bool {
-  expected = F64(samples) * alpha
-  (F64(hits) - expected).abs() <= 3.0 * (expected * (1.0 - alpha)).sqrt() + 1.0
+spec fn is_in_band(hits: Int, samples: Int, alpha: Alpha, pair_count: Int) -> Bool {
+  whole = pair_count * 1_000_000_000
+  gap = (hits * whole - samples * alpha.units).abs() - whole
+  gap <= 0 or gap * gap <= 9 * samples * alpha.units * (whole - alpha.units)
+}
+
+fn is_too_close(hits: Int, samples: Count, alpha: Alpha, pair_count: Count) -> Bool {
+  claim result == is_in_band(hits, samples, alpha, pair_count)
+
+  // A pair's share of alpha is `share / whole`. A count may be right on the edge, so nothing is
+  // rounded, and the squares can outgrow an i128.
+  share = Integer.from_int(alpha.units)
+  whole = Integer.from_int(Fraction(1).units).mul_int(pair_count)
+  expected = share.mul_int(samples)
+  variance = expected.mul(whole.sub(share))
+  gap = whole.mul_int(hits).sub(expected).abs().sub(whole)
+  prove whole.value() == pair_count * 1_000_000_000
+  prove variance.value() == samples * alpha.units * (pair_count * 1_000_000_000 - alpha.units)
+  prove gap.value()
+    == (hits * (pair_count * 1_000_000_000) - samples * alpha.units).abs()
+      - pair_count * 1_000_000_000
+  prove (gap.sign() <= 0) == (gap.value() <= 0)
+  gap.sign() <= 0 or gap.mul(gap).compare(variance.mul_int(9)) <= 0
 }
 
 fn PValue.is_within(self, alpha: Alpha) -> Bool {
