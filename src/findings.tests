@@ -12,7 +12,10 @@ test p_text {
   1, 3                         => "0.334"
   1, 20                        => "0.0500"
   50_001, 1_000_000            => "0.0501"
-  9999, 10_000                 => "1.000"
+  999, 10_000                  => "0.0999"
+  9991, 100_000                => "0.100"
+  999, 1000                    => "0.999"
+  9999, 10_000                 => "1.00"
   6, 2_176_782_336             => "0.00000000276"
   1, 9_223_372_036_854_775_807 => "0.000000000000000000109"
 }

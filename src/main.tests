@@ -1161,3 +1161,23 @@ test "an estimate on the very edge of the band is unclear" with scenarios {
       == CommandResult { stdout: expected }
   })
 }
+
+test "a p-value that rounds up to a power of ten still has three digits" with scenarios {
+  rows = List.filled_by(40, t => "t{t + 1},old,1\nt{t + 1},new,9\n")
+  input = "taster,recipe,sweet\n{rows.join("")}"
+  expected = """
+    40 tasters, 2 recipes, 1 attribute
+    Estimate: a sample of 1,000,000 was counted (seed 1).
+
+    attribute   old   new  count            p  adj. count       adj. p  holds up
+    sweet      1.00  9.00      0  ~0.00000100           0  ~0.00000100  yes
+
+    Differences that hold up at 0.05, allowing for 1 attribute: 1 (estimate)
+
+    """
+  with_tool(() => {
+    expect run_command("", input) == CommandResult { stdout: expected }
+    expect run_command("--pairs --csv --samples 1000", input).stdout
+      .ends_with(",0,0.00100,0,0.00100,0.00100,yes,estimate\n")
+  })
+}

@@ -69,8 +69,8 @@ test "a control character in a name can't break a title or a summary" {
     Estimate: a sample of 1,000 was counted for each pair (seed 1).
 
     B? against A?A
-    attribute   A?A    B?  difference  count          p  adj. count     adj. p  overall p  holds up
-    x?y        1.00  2.00       +1.00      0  ~0.001000           0  ~0.001000  ~0.001000  yes
+    attribute   A?A    B?  difference  count         p  adj. count    adj. p  overall p  holds up
+    x?y        1.00  2.00       +1.00      0  ~0.00100           0  ~0.00100   ~0.00100  yes
 
     Differences that hold up at 0.05, allowing for 1 attribute and 1 pair: 1 (estimate)
     B? against A?A: x?y higher
