@@ -204,8 +204,11 @@ data Rounded { digits: i128, places: Int, unit: i128 }
 
 fn PValue.rounded(self) -> Rounded {
   // It has three significant digits, and rounds up, so a difference never looks surer than it is.
-  claim result.digits >= 100 and result.unit == 10.power(result.places)
+  claim 100 <= result.digits <= 999 and result.unit == 10.power(result.places)
   claim (result.digits - 1) * @out_of < @extreme * result.unit <= result.digits * @out_of
+
+  // It's the lowest such number, so 0.0995 doesn't become 0.100.
+  claim 10 * @extreme * result.unit > 999 * @out_of
 
   var places = 0, unit: i128 = 1
   while @extreme * unit < 100 * @out_of { (places, unit) = (places + 1, unit * 10) }
