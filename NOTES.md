@@ -58,7 +58,8 @@
 - The fewest tasters who could get a yes goes by any scores at all, whatever `--min` and `--max` are.
 - An attribute on which no taster saw a difference has a p-value of 1.
 - Attributes of equal strength keep the file's order, and get the same adjusted p-value.
-- P-values are rounded up to three digits for printing. Verdicts use the counts.
+- P-values are rounded up to just three significant digits for printing, so 0.09991 is `0.100`.
+  Verdicts use the counts.
 - An estimated p-value is (count + 1) / (samples + 1). Samples are drawn with replacement.
 - An estimate is `unclear` if its adjusted count is within three standard deviations, plus one, of
   alpha times the samples, or exactly on either edge. For pairs, alpha is first divided by their

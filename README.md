@@ -232,7 +232,7 @@ given, and that each table is below its own title, with the right `overall p`.
 - **Allowing for more comparisons never makes a difference look more convincing.** `overall p` is
   never below `adj. p`, which is never below a stronger attribute's. That `adj. p` is never below
   `p` is checked on every run.
-- **P-values are rounded up.** Writing their digits is only tested.
+- **P-values are rounded up to three significant digits.** Writing their digits is only tested.
 - **An exact verdict is yes just when the unrounded `adj. p` is at most alpha,** or for a pair,
   `overall p`. An estimate's verdict follows the same rule, unless it's `unclear`.
 - **An estimate is `unclear` just when its adjusted count is within three standard deviations, plus

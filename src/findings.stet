@@ -211,7 +211,7 @@ fn PValue.rounded(self) -> Rounded {
   claim 10 * @extreme * result.unit > 999 * @out_of
 
   var places = 0, unit: i128 = 1
-  while @extreme * unit < 100 * @out_of { (places, unit) = (places + 1, unit * 10) }
+  while 10 * @extreme * unit <= 999 * @out_of { (places, unit) = (places + 1, unit * 10) }
 
   Rounded { digits: (@extreme * unit + @out_of - 1) / @out_of, places, unit }
 }
