@@ -1,11 +1,7 @@
 # Notes
 
 ## Open questions about the spec
-- How should `--csv` label an estimate? Its ticket drops the sentences and the `~`, which are the
-  only labels, so an estimate would look exact. Rule 5 forbids that, so an estimate's CSV has one
-  more column than the ticket gives: `method`, which comes last and says `estimate` in every row.
-- Should `--csv` guard a name that starts with `=`, `+`, `-` or `@`? A spreadsheet may run it as a
-  formula. It's left as it is, since the ticket has names spelled as in the report.
+None.
 
 ## Rules that must always hold
 1. A taster's scores are never handed to another taster, lost or repeated.
