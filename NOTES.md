@@ -51,7 +51,7 @@ None.
   them at once.
 - A taster's equal scores still count as different arrangements, so there are always
   (recipes!)^tasters. `--exact` is refused if that's 2^63 or more.
-- The fewest tasters who could get a yes goes by any scores at all, whatever `--min` and `--max` are.
+- The number in the warning about too few tasters doesn't depend on `--min` and `--max`.
 - An attribute on which no taster saw a difference has a p-value of 1.
 - Attributes of equal strength keep the file's order, and get the same adjusted p-value.
 - P-values are rounded up to just three significant digits for printing, so 0.09991 is `0.100`.

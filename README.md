@@ -31,8 +31,8 @@ are made up.
 
 **A "no" doesn't show that the recipes are alike.** The difference may just be too small for these
 tasters to show. If an exact report has too few tasters for any scores to get a yes, its last line
-says so. At 0.05, a whole panel needs 6 for two recipes, 3 for three, and 2 for more. Several pairs
-need more than one does. Estimates and `--csv` don't get that line.
+says so. At 0.05, a whole panel needs 6 for two recipes, 3 for three, and 2 for more. Comparing
+several pairs takes over 6. Estimates and `--csv` don't get that line.
 
 ## Which recipes differ
 `--control NAME` compares each other recipe against one, and `--pairs` compares every two.
