@@ -1,14 +1,12 @@
 import random
+import ./fixtures { study_of, walk_all }
 import ./model
-import ./panel { Panel }
 import ./strength { spread_of }
-import ./walk
 
 fn expect_walked_counts(scores: model.Scores, capacity: Capacity) {
-  study = Study.new(Panel.parse(model.to_csv(scores)))
-  walked = walk.count(study, 0, arrangement.count_of_few(study.taster_count, study.recipe_count))
+  study = study_of(scores)
   expect List.filled_by(study.attributes.size, attribute => count(study, attribute, capacity))
-    == walked.hits.map(hits => hits.alone)
+    == walk_all(study).hits.map(hits => hits.alone)
 }
 
 type Bits = Int where 0 <= it <= 26

@@ -1,10 +1,10 @@
 import random
+import ./fixtures { study_of }
 import ./model
-import ./panel { Panel }
 import ./strength { spread_of }
 
 fn expect_plain_counts(scores: model.Scores, seed: Int, start: Int, end: Int) {
-  study = Study.new(Panel.parse(model.to_csv(scores)))
+  study = study_of(scores)
   expect Plan.new(study, study.recipe_count).count(study, seed, start, end)
     == sampling.count(study, seed, start, end)
 }
@@ -54,8 +54,7 @@ test "the last samples that can be numbered are counted" {
 // Lane `k` moves up to 2^(k / 3) points at a time, so the totals run from nearly even, where most
 // digits cancel, to far apart.
 test "each float is within its allowance of the true strength" (seed: u32, recipes: RecipeCount) {
-  study =
-    Study.new(Panel.parse(model.to_csv(model.random_scores(seed, 3, recipes, 1, levels: 1 << 23))))
+  study = study_of(model.random_scores(seed, 3, recipes, 1, levels: 1 << 23))
   lookups = Plan.new(study, recipes).attributes[0]
   var rng = random.new(seed), totals = List.filled(recipes, [i32(0); lanes])
   for k in 0..lanes {

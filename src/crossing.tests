@@ -2,9 +2,9 @@
 import random
 import ./arrangement
 import ./edge { Edge, side }
+import ./fixtures { study_of }
 import ./keys { Keys }
 import ./model
-import ./panel { Panel }
 import ./strength { Strength, spread_of }
 import ./study { Study }
 import ./walk { Walker }
@@ -28,7 +28,7 @@ pub fn Crossing.new(shape: Shape) -> Crossing {
   few = arrangement.tasters_within(31, 5, shape.recipes) + 1
   var scores = model.random_scores(shape.seed, 3 * few, shape.recipes, 2, levels: 1 << shape.bits)
   if shape.is_agreed { scores = model.agreed(scores) }
-  study = Study.new(Panel.parse(model.to_csv(scores)))
+  study = study_of(scores)
   scale = Keys.new(study)
 
   // Edges that start at the same number keep that agreement.

@@ -1,5 +1,5 @@
+import ./fixtures { study_of }
 import ./model
-import ./panel { Panel }
 
 type Recipes = Int where 2 <= it <= 4
 
@@ -8,7 +8,7 @@ test "every strength is on the side of a gap that its exact ratio is" (
   seed: u32,
   recipes: Recipes,
 ) {
-  study = Study.new(Panel.parse(model.to_csv(model.random_scores(seed, 5, recipes, 8, levels: 5))))
+  study = study_of(model.random_scores(seed, 5, recipes, 8, levels: 5))
   (gaps, step) = (find_gaps(study), 2 * study.recipe_count)
   for j, weaker in study.attributes {
     scale = weaker.observed.scale
@@ -31,6 +31,6 @@ fn expect_side(gap: Gap, strength: F64, is_hit: Bool) {
 test "an attribute on a huge scale has a gap below a far stronger one" {
   scores: model.Scores =
     List.filled_by(40, t => [[0, 0], [if t == 0 { 999_999_999 } else { 1 }, 1]])
-  gap = find_gaps(Study.new(Panel.parse(model.to_csv(scores))))[1].family
+  gap = find_gaps(study_of(scores))[1].family
   expect gap.lowest_hit == 40.0 and (gap.highest_miss - 40.0).abs() < 1e-12
 }

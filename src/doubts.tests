@@ -1,13 +1,13 @@
 import ./crossing { Crossing, Shape }
+import ./fixtures { study_of }
 import ./keys { Keys }
 import ./model
-import ./panel { Panel }
 import ./walk
 
 // Each target is a column's own strength, or is above it by the least that can be written.
 test "an exact test counts a tie, and not a miss by a hair" (seed: u32, chosen: u8) {
   scores = model.random_scores(seed, 2, 3, 1, levels: each(3, 1000, 1_000_000))
-  study = Study.new(Panel.parse(model.to_csv(scores)))
+  study = study_of(scores)
   var columns = Edge<32>.new(study, 0)
   walk.each_totals(study, 0, 2, 0, 32, (_, totals) => columns.push(Keys.new(study), totals))
 

@@ -1,16 +1,15 @@
+import ./fixtures { arrangements_of, study_of, walk_all }
 import ./model
-import ./panel { Panel }
 
 fn expect_walked_counts(scores: model.Scores, thread_count: ThreadCount) {
-  study = Study.new(Panel.parse(model.to_csv(scores)))
-  total = arrangement.count_of_few(study.taster_count, study.recipe_count)
-  expect count(study, total, thread_count) == walk.count(study, 0, total)
+  study = study_of(scores)
+  expect count(study, arrangements_of(study), thread_count) == walk_all(study)
 }
 
 // The tasters for the columns and for the steps, and whether there are tables.
 fn shape(tasters: Size, recipes: Size, attributes: Size, levels: Int) -> (Size, Size, Bool) {
   scores = model.random_scores(1, tasters, recipes, attributes, levels)
-  chosen = layout(Study.new(Panel.parse(model.to_csv(scores))))
+  chosen = layout(study_of(scores))
   (chosen.column_tasters, chosen.step_tasters, chosen.has_tables)
 }
 

@@ -1,8 +1,6 @@
 import random
+import ./fixtures { study_of, walk_all }
 import ./model
-import ./panel { Panel }
-import ./study { Study }
-import ./walk
 
 fn p_text(extreme: Int, out_of: Int) -> Text { PValue { extreme, out_of }.text() }
 
@@ -32,10 +30,9 @@ expect adjusted_counts([Hits { family: 9 }, Hits { family: 2 }, Hits { family: 4
 test "the adjusted counts are the textbook's" (seed: u32) {
   (tasters, recipes) = each((1, 4), (6, 2), (3, 3))
   scores = model.random_scores(seed, tasters, recipes, 5, levels: each(2, 9, 1000))
-  study = Study.new(Panel.parse(model.to_csv(scores)))
-  tally = walk.count(study, 0, arrangement.count(tasters, recipes) else panic("it's small"))
+  study = study_of(scores)
   expected = model.expected_counts(scores)
-  expect adjusted_counts(tally.hits)
+  expect adjusted_counts(walk_all(study).hits)
     == study.attributes.map(attribute => expected[attribute.column].adjusted)
 }
 

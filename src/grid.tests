@@ -1,8 +1,6 @@
+import ./fixtures { study_of }
 import ./model
-import ./panel { Panel }
 import ./tally { Hits }
-
-fn study_of(scores: model.Scores) -> Study { Study.new(Panel.parse(model.to_csv(scores))) }
 
 fn expect_walked_counts<lanes>(cells: Grid<lanes>, start: Int, end: Int) {
   row_size = cells.column_count * cells.step_count

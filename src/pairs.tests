@@ -1,3 +1,4 @@
+import ./fixtures { panel_of }
 import ./model
 import ./panel { BadPanel }
 
@@ -19,7 +20,7 @@ expect listed(:against("")) fails UnknownRecipe { name: "" }
 
 test "each pair has the textbook's counts for its two recipes alone" (seed: u32) {
   scores = model.random_scores(seed, 6, 3, 3, levels: each(2, 9, 1000))
-  whole = Panel.parse(model.to_csv(scores))
+  whole = panel_of(scores)
   asked = list(whole, each(Choice.every_two, :against("r2")))
   compared = compare(whole, asked, :exact(64), 0.375, 3)
   expect compared.map(comparison => comparison.pair) == asked
@@ -36,11 +37,11 @@ test "each pair has the textbook's counts for its two recipes alone" (seed: u32)
 
 test "each pair's size is checked by itself" {
   // In the whole panel's step, which is 1, any of these ranges would be too wide.
-  whole = Panel.parse(model.to_csv([
+  whole = panel_of([
     [[-999_999_999], [999_999_999], [999_999_998]],
     [[-999_999_999], [999_999_999], [-999_999_999]],
     [[-999_999_999], [999_999_999], [-999_999_999]],
-  ]))
+  ])
   expect check_sizes(whole, list(whole, :against("r0"))) succeeds
   expect check_sizes(whole, list(whole, :every_two)) fails BadPanel { .. }
 }

@@ -1,10 +1,9 @@
+import ./fixtures { study_of, walk_all }
 import ./model
-import ./panel { Panel }
 import ./threads { ThreadCount }
-import ./walk
 
 fn random_study(seed: Int, tasters: Size, recipes: Size) -> Study {
-  Study.new(Panel.parse(model.to_csv(model.random_scores(seed, tasters, recipes, 4, levels: 9))))
+  study_of(model.random_scores(seed, tasters, recipes, 4, levels: 9))
 }
 
 // Is the count within four standard deviations of what that chance would give?
@@ -38,7 +37,7 @@ test "every order is equally likely" {
 test "estimates are close to the exact answers" {
   (tasters, recipes, total) = each((10, 2, 1024), (5, 3, 7776), (3, 4, 13_824))
   study = random_study(7, tasters, recipes)
-  exact = walk.count(study, 0, total)
+  exact = walk_all(study)
   sampled = count(study, 1, 0, 20_000)
   for i, hits in sampled.hits {
     expect is_plausible(hits.alone, 20_000, F64(exact.hits[i].alone) / F64(total))

@@ -2,7 +2,7 @@ test bare {
   "2,592,000" => "2592000"
   "+1.00"     => "1.00"
   "-0.0417"   => "-0.0417"
-  "~0.001000" => "0.001000"
+  "~0.00100"  => "0.00100"
 }
 
 test escaped {

@@ -1,7 +1,5 @@
-import ./arrangement
+import ./fixtures { arrangements_of, study_of, walk_all }
 import ./model
-import ./panel { Panel }
-import ./study { Study }
 import ./walk
 
 test boundaries {
@@ -13,10 +11,10 @@ test boundaries {
 test "the counts match at any thread count" (seed: u32, threads: ThreadCount) {
   (tasters, recipes) = each((1, 2), (7, 2), (3, 3), (2, 4))
   scores = model.random_scores(seed, tasters, recipes, 3, levels: 5)
-  study = Study.new(Panel.parse(model.to_csv(scores)))
-  total = arrangement.count(tasters, recipes) else panic("it's small")
+  study = study_of(scores)
+  total = arrangements_of(study)
   expect count_in_ranges(total, threads, (start, end) => walk.count(study, start, end))
-    == walk.count(study, 0, total)
+    == walk_all(study)
 }
 
 test default_count {
