@@ -1,46 +1,16 @@
-// These tests run the real main on a simulated machine.
+// These tests run the real main on a simulated machine. So do those in command/, which has a file
+// for each topic.
 import csv
 import random
 import server/scenarios { CommandResult, run_command, start_command }
+import ./command/panels { ketchup, small, small_report, three_recipes, three_tasters }
 import ./model
 
-const small = """
-  taster,recipe,sweet,salty,bitter
-  Ann,old,3,5,2
-  Ann,new,6,4,2
-  Bo,old,4,4,1
-  Bo,new,5,6,1
-  Cy,old,2,5,3
-  Cy,new,6,5,3
-  Di,old,5,3,1
-  Di,new,7,4,1
-  Ed,old,3,6,2
-  Ed,new,4,5,2
-  Flo,old,4,2,4
-  Flo,new,8,3,4
-  Gus,old,1,5,2
-  Gus,new,3,5,2
-  """
-
-// Every taster found the new recipe sweeter, so only flipping all of them or none is as extreme.
-const small_report = """
-  7 tasters, 2 recipes, 3 attributes
-  Exact: all 128 arrangements were counted.
-
-  attribute   old   new  count       p  adj. count  adj. p  holds up
-  sweet      3.14  5.57      2  0.0157           2  0.0157  yes
-  salty      4.29  4.57     96   0.750          96   0.750  no
-  bitter     2.14  2.14    128    1.00         128    1.00  no
-
-  Differences that hold up at 0.05, allowing for 3 attributes: 1
-
-  """
-
-fn with_tool(scene: fn()) {
+pub fn with_tool(scene: fn()) {
   scenarios.run(main, autostart: false, files: [("small.csv", small)], scene)
 }
 
-fn refusal(exit_code: u8, message: Str) -> CommandResult {
+pub fn refusal(exit_code: u8, message: Str) -> CommandResult {
   CommandResult { exit_code, stderr: "tastetest: {message}\n" }
 }
 
@@ -146,16 +116,6 @@ test "--exact never falls back on an estimate" with scenarios {
   })
 }
 
-test "a bad panel exits with 1, and a file that can't be read with 2" with scenarios {
-  with_tool(() => {
-    expect run_command("", input: "{small}\nHal,old,1,2,3")
-      == refusal(1, "taster Hal has no scores for recipe new")
-    scenarios.write_file("latin1.csv", [u8(0xe9)])
-    expect run_command("latin1.csv") == refusal(1, "the file isn't UTF-8")
-    expect run_command("x") == refusal(2, "\"x\": no such file or folder")
-  })
-}
-
 test "a reader that goes away ends the tool with 141" with scenarios {
   with_tool(() => {
     process = start_command("small.csv")
@@ -176,234 +136,6 @@ test "each default that --help words by hand is the real one" with scenarios {
     expect method.choose(:automatic, 10.pow(10) + 1, 1) is :sampled(_, _)
   })
 }
-
-// It's scored from 1 to 9.
-const ketchup: Str = embed "../examples/ketchup.csv"
-
-test "a code for a missing score is refused, and the error points to its cell" with scenarios {
-  with_tool(() => {
-    input = ketchup.replace("Ana,current,4,", "Ana,current,999,")
-    expect run_command("--min 1 --max 9", input)
-      == refusal(1, "line 2: sweet is 999, above the scale")
-  })
-}
-
-test "a doubled digit is refused in any row" with scenarios {
-  with_tool(() => {
-    for row in 1..=36 {
-      var rows = ketchup.lines().map(line => line.split(',').list())
-      doubled = rows[row][2].repeat(2)
-      rows[row][2] = doubled
-      expect run_command("--min 1 --max 9", input: rows.map(cells => cells.join(",")).join("\n"))
-        == refusal(1, "line {row + 1}: sweet is {doubled}, above the scale")
-    }
-  })
-}
-
-test "a whole sheet of codes is refused before the slow count" with scenarios {
-  var scores = model.random_scores(1, 12, 3, 40, levels: 9)
-  scores[1][0] = List.filled(40, 999_999)
-  with_tool(() => {
-    expect run_command("--max 9", input: model.to_csv(scores))
-      == refusal(1, "line 5: a0 is 999999, above the scale")
-  })
-}
-
-test "one end of the scale is enough, for an estimate or an exact count" with scenarios {
-  low = "salty,taster,recipe,sweet\n5,Ann,old,3\n\n -1.0 ,Ann,new,0\n4,Bo,old,NA\n4,Bo,new,6\n"
-  high = "taster,recipe,sweet\nAnn,old,9\nAnn,new,9.000000001\n"
-  with_tool(() => {
-    expect run_command("--min 1 --samples 1000", input: low)
-      == refusal(1, "line 4: salty is -1.0, below the scale")
-    expect run_command("--max 9 --exact", input: high)
-      == refusal(1, "line 3: sweet is 9.000000001, above the scale")
-  })
-}
-
-test "scores that are on the scale get their usual report" with scenarios {
-  // The names are numbers off the scale, and both of its ends are used.
-  coded = """
-    taster,recipe,sweet,salty
-    101,472,1,5
-    101,815,9.0,4
-    102,472,3,1e0
-    102,815,9,2
-    103,472,4,6
-    103,815,6.5,6
-    """
-  coded_report = """
-    3 tasters, 2 recipes, 2 attributes
-    Exact: all 8 arrangements were counted.
-
-    attribute    472    815  count      p  adj. count  adj. p  holds up
-    sweet      2.667  8.167      2  0.250           2   0.250  no
-    salty       4.00   4.00      8   1.00           8    1.00  no
-
-    Differences that hold up at 0.05, allowing for 2 attributes: 0
-    No difference could hold up with fewer than 6 tasters.
-
-    """
-  signed = "taster,recipe,sweet\nAnn,old,-3\nAnn,new,0\nBo,old,-0.5\nBo,new,+3\n"
-  signed_report = """
-    2 tasters, 2 recipes, 1 attribute
-    Exact: all 4 arrangements were counted.
-
-    attribute     old    new  count      p  adj. count  adj. p  holds up
-    sweet      -1.750  1.500      2  0.500           2   0.500  no
-
-    Differences that hold up at 0.05, allowing for 1 attribute: 0
-    No difference could hold up with fewer than 6 tasters.
-
-    """
-  with_tool(() => {
-    expect run_command("--min 1 --max 9", input: coded) == CommandResult { stdout: coded_report }
-    for options in ["--min -3 --max 3", "--max 9999999999", "--min -1e400"] {
-      expect run_command(options, input: signed) == CommandResult { stdout: signed_report }
-    }
-  })
-}
-
-test "a scale that's beyond any score refuses even the largest" with scenarios {
-  largest = "999999999.999999999"
-  with_tool(() => {
-    expect run_command("--min 1e20", input: "taster,recipe,x\nt,A,{largest}")
-      == refusal(1, "line 2: x is {largest}, below the scale")
-    expect run_command("--max -1e20", input: "taster,recipe,x\nt,A,-{largest}")
-      == refusal(1, "line 2: x is -{largest}, above the scale")
-  })
-}
-
-test "without a scale, any number counts as a score" with scenarios {
-  input = "taster,recipe,sweet\nAnn,old,999\nAnn,new,6\nBo,old,3\nBo,new,7\n"
-  expected = """
-    2 tasters, 2 recipes, 1 attribute
-    Exact: all 4 arrangements were counted.
-
-    attribute     old   new  count     p  adj. count  adj. p  holds up
-    sweet      501.00  6.50      4  1.00           4    1.00  no
-
-    Differences that hold up at 0.05, allowing for 1 attribute: 0
-    No difference could hold up with fewer than 6 tasters.
-
-    """
-  with_tool(() => {
-    expect run_command("", input) == CommandResult { stdout: expected }
-  })
-}
-
-test "an end of the scale has to be a number with at most nine places" with scenarios {
-  with_tool(() => {
-    for option in ["--min", "--max"] {
-      expect run_command("--help").stdout.contains("{option} N")
-      for number in ["low", "NaN", "inf", "1,5", "1/2", ".", "0.1234567891", "1e-10"] {
-        expect run_command("small.csv {option} {number}")
-          == refusal(2, "{option} has to be a number with at most 9 decimal places (see --help)")
-      }
-    }
-  })
-}
-
-test "--min has to be below --max" with scenarios {
-  with_tool(() => {
-    input = "taster,recipe,sweet\nAnn,old,5\nAnn,new,5\n"
-    for (low, high) in [("5", "5.0"), ("10", "9"), ("-1", "-3"), ("-0", "0"), ("2e20", "1e20")] {
-      expect run_command("--min {low} --max {high}", input)
-        == refusal(2, "--min has to be below --max (see --help)")
-    }
-
-    expect run_command("--min 5 --max 5.000000001", input).exit_code == 0
-  })
-}
-
-// Numbers in rising order, each with some ways to write it. The next test compares them by their
-// positions here, so it shares no arithmetic with the program.
-const ladder: List<List<Text>> = [
-  ["-3.000000001"],
-  ["-3", "-3.0", "-30e-1"],
-  ["0", "-0", ".0"],
-  ["0.000000001", "1e-9"],
-  ["1", "+1", "01."],
-  ["9", "9.0", "9.0000000000"],
-  ["9.000000001"],
-  ["10", "1e1"],
-  ["999999999.999999999"],
-]
-
-fn spell(edit rng: random.Rng, rung: Int) -> Text { ladder[rung][rng.below(ladder[rung].size)] }
-
-test "a scale refuses the first score off it, or changes nothing" (seed: u32) with scenarios {
-  var rng = random.new(seed), columns = ["taster", "recipe", "sweet", "salty"]
-  rng.shuffle(edit columns)
-  method_option = ["", "--exact", "--samples 20"][rng.below(3)]
-
-  top = ladder.size - 1
-  var low = rng.below(top), high = low + 1 + rng.below(top - low), options = ""
-  if rng.below(4) == 0 { low = 0 } else { options.add("--min {spell(edit rng, low)} ") }
-  if rng.below(4) == 0 { high = top } else { options.add("--max {spell(edit rng, high)} ") }
-
-  var input = "{columns.join(",")}\n", complaints = List<Text>()
-  for row in 0..4 {
-    var cells = List<Text>()
-    for column in columns {
-      match column {
-        "taster" => cells.push("{100 + row / 2}")
-        "recipe" => cells.push("{-100 - row % 2}")
-        else => {
-          // Most scores are at the ends, so that most panels aren't too fine to count.
-          rung = if rng.below(4) == 0 { rng.below(ladder.size) } else { [low, high][rng.below(2)] }
-          score = spell(edit rng, rung)
-          cells.push(" {score} ")
-          if rung < low {
-            complaints.push("line {row + 2}: {column} is {score}, below the scale")
-          }
-
-          if rung > high {
-            complaints.push("line {row + 2}: {column} is {score}, above the scale")
-          }
-        }
-      }
-    }
-
-    input.add("{cells.join(",")}\n")
-  }
-
-  with_tool(() => {
-    answer = run_command("{options}{method_option}", input)
-    if complaints.first() is some(first) {
-      expect answer == refusal(1, first)
-    } else {
-      expect answer == run_command(method_option, input)
-    }
-  })
-}
-
-const three_recipes = """
-  taster,recipe,sweet,salty,sour
-  Ann,old,6,6,3
-  Ann,less sugar,4,6,5
-  Ann,less salt,6,3,3
-  Bo,old,7,5,4
-  Bo,less sugar,4,6,6
-  Bo,less salt,6,4,5
-  Cy,old,5,7,2
-  Cy,less sugar,3,6,5
-  Cy,less salt,6,4,2
-  Di,old,6,6,4
-  Di,less sugar,5,5,5
-  Di,less salt,6,4,3
-  Ed,old,8,5,3
-  Ed,less sugar,5,5,4
-  Ed,less salt,7,2,4
-  Flo,old,6,7,3
-  Flo,less sugar,4,7,6
-  Flo,less salt,7,5,3
-  Gus,old,7,6,5
-  Gus,less sugar,4,7,7
-  Gus,less salt,7,3,4
-  Hal,old,5,5,4
-  Hal,less sugar,2,5,6
-  Hal,less salt,5,4,6
-  """
 
 test "--control compares each other recipe against one" with scenarios {
   expected = """
@@ -645,9 +377,6 @@ test "an estimate for pairs is labeled, and may be unclear" with scenarios {
       == CommandResult { stdout: expected }
   })
 }
-
-const three_tasters =
-  "taster,recipe,sweet\nAnn,old,1\nAnn,new,2\nBo,old,0\nBo,new,0\nCy,old,0\nCy,new,0\n"
 
 test "a report on pairs says when there are too few tasters for a yes" with scenarios {
   expected = """
@@ -960,100 +689,6 @@ test "--csv has the report's cells, whatever the names and options" (seed: u32) 
     rows = csv.rows(answer.stdout, ',')
     expect rows == cells_from(run_command("{scope} {how}", input).stdout)
     expect rows.all(row => row.size == rows[0].size) and answer.stdout.count("\n") == rows.size
-  })
-}
-
-// Counted as a thirteenth taster, these rows would turn the no for `sour` into a yes.
-test "a spreadsheet's averages aren't counted as a taster" with scenarios {
-  averages = """
-    Average,current,5.75,5.42,4.50,6.00,4.25,6.08,2.33,3.75
-    Average,less sugar,4.50,5.83,5.50,6.42,3.67,5.00,2.42,3.58
-    Average,less salt,6.25,5.08,5.42,6.08,4.25,5.75,2.50,3.17
-    """
-  totals = "taster,recipe,sweet\nAnn,old,6\nBo,old,7\n TOTAL ,old,13\nAnn,new,4\nBo,new,NA\n"
-  with_tool(() => {
-    expect run_command("--control current --min 1 --max 9", input: "{ketchup}{averages}\n")
-      == refusal(1, "line 38: Average is a summary row, not a taster")
-    expect run_command("--csv --max 9", input: totals)
-      == refusal(1, "line 4: TOTAL is a summary row, not a taster")
-  })
-}
-
-// Rounded to two places, these averages would get 12 of 256, a yes.
-test "averages of repeat tastings are refused with the advice to use totals" with scenarios {
-  averages = """
-    taster,recipe,sweet
-    t0,old,4.666666667
-    t0,new,5.000000000
-    t1,old,4.666666667
-    t1,new,4.666666667
-    t2,old,5.333333333
-    t2,new,6.000000000
-    t3,old,5.333333333
-    t3,new,6.666666667
-    t4,old,5.333333333
-    t4,new,4.666666667
-    t5,old,4.333333333
-    t5,new,5.000000000
-    t6,old,4.000000000
-    t6,new,6.666666667
-    t7,old,4.333333333
-    t7,new,5.666666667
-    """
-  totals = [(14, 15), (14, 14), (16, 18), (16, 20), (16, 14), (13, 15), (12, 20), (13, 17)]
-  advice = "if the scores are averages, use totals instead"
-  with_tool(() => {
-    expect run_command("", input: averages)
-      == refusal(1, "the scores for sweet have too many digits to count; {advice}")
-    expect run_command("", input: "taster,recipe,sweet\nAnn,old,4.666666666666667") == refusal(
-      1,
-      "line 2: sweet is 4.666666666666667, not a number with at most 9 digits on each side of "
-        + "the point; {advice}",
-    )
-    expect run_command("--csv", input: model.to_csv(totals.map(own => [[own.0], [own.1]]))).stdout
-      .ends_with(",20,0.0782,20,0.0782,no\n")
-  })
-}
-
-test "a repeated row is refused with the advice to add it up" with scenarios {
-  input = "taster,recipe,sweet\nAnn,old,4\nAnn,new,5\nAnn,old,5\nAnn,new,5\n"
-  with_tool(() => {
-    expect run_command("", input) == refusal(
-      1,
-      "line 4: taster Ann has already scored recipe old; add up repeat tastings in one row",
-    )
-  })
-}
-
-test "repeat tastings in any form are sent to totals, which keep every tie" (seed: u32)
-    with scenarios {
-  var rng = random.new(seed)
-  repeats = [3, 6, 7, 9][rng.below(4)]
-
-  // Each tasting is from 1 to 9. The first two tasters make the averages too fine to count.
-  totals: model.Scores = [[[repeats + 1], [9 * repeats]], [[repeats], [2 * repeats]]]
-    + List.filled_by(rng.below(5), _ => List.filled_by(2, _ => [repeats + rng.below(8 * repeats)]))
-  places = 9 + rng.below(8)
-  var tastings = "taster,recipe,x\n", averages = "taster,recipe,x\n"
-  for t, sheets in totals {
-    for r, sheet in sheets {
-      for i in 0..repeats { tastings.add("t{t},r{r},{(sheet[0] + i) / repeats}\n") }
-      averages.add("t{t},r{r},{(F64(sheet[0]) / F64(repeats)).to_fixed(places)}\n")
-    }
-  }
-
-  scope = ["", "--pairs", "--control r1"][rng.below(3)]
-  with_tool(() => {
-    expect run_command(scope, input: tastings).stderr
-      .ends_with("; add up repeat tastings in one row\n")
-    expect run_command(scope, input: averages).stderr.ends_with("averages, use totals instead\n")
-
-    // Dividing by `repeats` changes no F ratio, so this is also the count for unrounded averages.
-    options = "--csv --min {repeats} --max {9 * repeats} {scope}"
-    [titles, row] = csv.rows(run_command(options, input: model.to_csv(totals)).stdout, ',')
-      else panic("there's one attribute")
-    expect row[titles.find("count") else panic("it's a title")]
-      == "{model.expected_counts(totals)[0].alone}"
   })
 }
 
