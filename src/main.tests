@@ -49,6 +49,57 @@ test "a spreadsheet's export gets a whole report" with scenarios {
   })
 }
 
+test "a name keeps its first spelling, in any order of rows" with scenarios {
+  input = "\u{feff}Recipe,sweet,TASTER,salty\r\nOld,3,Zoë,5\r\n new ,5,Bo,6\r\n\r\n"
+    + "NEW,6.5,ZOË,4\r\nold,2,Cy,5\r\nold,4, bo ,4\r\nnew,6,Cy,5\r\n,,,\r\n"
+  expected = """
+    3 tasters, 2 recipes, 2 attributes
+    Exact: all 8 arrangements were counted.
+
+    attribute    Old    new  count      p  adj. count  adj. p  holds up
+    sweet      3.000  5.833      2  0.250           2   0.250  no
+    salty       4.67   5.00      8   1.00           8    1.00  no
+
+    Differences that hold up at 0.05, allowing for 2 attributes: 0
+    No difference could hold up with fewer than 6 tasters.
+
+    """
+  with_tool(() => {
+    expect run_command("-", input) == CommandResult { stdout: expected }
+  })
+}
+
+test "ties in tenths count, and a flat attribute has a p-value of 1" with scenarios {
+  input = """
+    taster,recipe,flat,sweet,bitter
+    Ann,old,5,0.1,0
+    Ann,new,5,0,10
+    Bo,old,5,0.2,0
+    Bo,new,5,0,20
+    Cy,old,5,0,30
+    Cy,new,5,0.3,0
+    Di,old,5,1,0
+    Di,new,5,0,100
+
+    """
+  expected = """
+    4 tasters, 2 recipes, 3 attributes
+    Exact: all 16 arrangements were counted.
+
+    attribute    old    new  count      p  adj. count  adj. p  holds up
+    sweet      0.325  0.075     10  0.625          10   0.625  no
+    bitter      7.50  32.50     10  0.625          10   0.625  no
+    flat        5.00   5.00     16   1.00          16    1.00  no
+
+    Differences that hold up at 0.05, allowing for 3 attributes: 0
+    No difference could hold up with fewer than 6 tasters.
+
+    """
+  with_tool(() => {
+    expect run_command("--threads 7", input) == CommandResult { stdout: expected }
+  })
+}
+
 test "a difference holds up if its adjusted p-value is at most alpha" with scenarios {
   with_tool(() => {
     expect run_command("small.csv --alpha 0.015625").stdout.ends_with("3 attributes: 1\n")

@@ -16,6 +16,24 @@ test "a bad panel exits with 1, and a file that can't be read with 2" with scena
   })
 }
 
+test "a panel's own problems are reported before those of the options" with scenarios {
+  incomplete = "taster,recipe,sweet\nAnn,old,3\nAnn,new,6\nBo,old,4\n"
+  rows = List.filled_by(63, t => "t{t + 1},old,1\nt{t + 1},new,2\n")
+  many = "taster,recipe,sweet\n{rows.join("")}"
+  too_fine = many.replace("t1,new,2", "t1,new,2.000000001")
+  advice = "if the scores are averages, use totals instead"
+  with_tool(() => {
+    expect run_command("--control current", input: incomplete)
+      == refusal(1, "taster Bo has no scores for recipe new")
+    for options in ["--exact", "--pairs --exact"] {
+      expect run_command(options, input: many)
+        == refusal(2, "there are too many arrangements for --exact")
+      expect run_command(options, input: too_fine)
+        == refusal(1, "the scores for sweet have too many digits to count; {advice}")
+    }
+  })
+}
+
 // Counted as a thirteenth taster, these rows would turn the no for `sour` into a yes.
 test "a spreadsheet's averages aren't counted as a taster" with scenarios {
   averages = """

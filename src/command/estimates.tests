@@ -142,3 +142,17 @@ test "a p-value that rounds up to a power of ten still has three digits" with sc
       .ends_with(",0,0.00100,0,0.00100,0.00100,yes,estimate\n")
   })
 }
+
+test "with --csv, an estimate with no hits has a p-value above 0" with scenarios {
+  rows = List.filled_by(40, t => "t{t + 1},old,5,1\nt{t + 1},new,5,9\n")
+  input = "taster,recipe,salty,sweet\n{rows.join("")}"
+  expected = """
+    attribute,old,new,count,p,adj. count,adj. p,holds up,method
+    sweet,1.00,9.00,0,0.00100,0,0.00100,yes,estimate
+    salty,5.00,5.00,999,1.00,999,1.00,no,estimate
+
+    """
+  with_tool(() => {
+    expect run_command("--csv --samples 999", input) == CommandResult { stdout: expected }
+  })
+}

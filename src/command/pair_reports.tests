@@ -210,6 +210,26 @@ test "the control keeps the file's spelling, and each pair has its own places" w
   })
 }
 
+test "a control character is replaced in a pair's title, table and summary" with scenarios {
+  rows = List.filled_by(6, t => "t{t + 1},old,{1 + t % 2}\nt{t + 1},new\tone,{4 + t % 3}\n")
+  input = "taster,recipe,sweet\tness\n{rows.join("")}"
+  expected = """
+    6 tasters, 2 recipes, 1 attribute, 1 pair
+    Exact: all 64 arrangements were counted for each pair.
+
+    new\u{fffd}one against old
+    attribute    old  new\u{fffd}one  difference  count       p  adj. count  adj. p  overall p  holds up
+    sweet\u{fffd}ness  1.50     5.00       +3.50      2  0.0313           2  0.0313     0.0313  yes
+
+    Differences that hold up at 0.05, allowing for 1 attribute and 1 pair: 1
+    new\u{fffd}one against old: sweet\u{fffd}ness higher
+
+    """
+  with_tool(() => {
+    expect run_command("--pairs", input) == CommandResult { stdout: expected }
+  })
+}
+
 test "a pair's rows are those of a file with only its two recipes" (seed: u32) with scenarios {
   var rng = random.new(seed)
   (tasters, levels) = (1 + rng.below(7), [2, 9, 1000][rng.below(3)])
