@@ -3,11 +3,8 @@ part proofs/panel
 
 import csv
 import unicode
-import ./scale { Scale, has_too_many_places }
-
-// Scores are exact decimals, so that 0.1 + 0.2 ties with 0.3.
-pub type Billionths = Decimal(9)
-pub type Score = Billionths where -1_000_000_000 < it < 1_000_000_000
+import ./scale { Scale }
+import ./score { Billionths, Score, has_too_many_places, read_score, score_form, use_totals }
 
 // Every taster has scored every recipe on every attribute. Names are in the file's order.
 pub type Panel {
@@ -24,9 +21,6 @@ const summary_names: List<Text> = ["average", "avg", "mean", "median", "sum", "t
 
 // Why a panel can't be tested, in words for the person who made the file.
 pub data BadPanel { message: Text }
-
-// For scores with too many digits. Rounding them would break ties, which can change a verdict.
-pub const use_totals = "if the scores are averages, use totals instead"
 
 pub fn Panel.score(self, taster: Size, recipe: Size, attribute: Size) -> Score {
   claim @sheet(taster, recipe)?.get(attribute) == result
@@ -249,12 +243,12 @@ fn parse_score(cell: Str, attribute: Str, scale: Scale) -> Score {
     fail BadPanel { message: "the score for {attribute} is missing" }
   }
 
-  if Billionths.read(cell) is some(number) and Score.of(number) is some(score) {
+  if read_score(cell) is some(score) {
     side = scale.side_of(score) else return score
     fail BadPanel { message: "{attribute} is {cell}, {side.name} the scale" }
   }
 
-  problem = "{attribute} is {cell}, not a number with at most 9 digits on each side of the point"
+  problem = "{attribute} is {cell}, not {score_form}"
   fail BadPanel {
     message: if has_too_many_places(cell) { "{problem}; {use_totals}" } else { problem },
   }

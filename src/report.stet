@@ -4,7 +4,8 @@ import ./findings { Alpha, Finding }
 import ./method { Count, Method }
 import ./numbering
 import ./pairs { Comparison, Pair }
-import ./panel { Billionths, Panel }
+import ./panel { Panel }
+import ./score { Billionths }
 import ./spreadsheet
 import ./study { Study }
 import ./tally { Tally }

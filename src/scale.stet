@@ -1,6 +1,6 @@
 // The scale that the tasters scored on. A file doesn't give it, so only the user can.
 import decimal { Unbounded }
-import ./panel { Billionths, Score }
+import ./score { Billionths, Score, has_too_many_places, score_limit }
 
 // An end that isn't given allows any score on that side.
 pub data Scale { lowest: Billionths? = none, highest: Billionths? = none }
@@ -25,12 +25,6 @@ pub fn Scale.side_of(self, score: Score) -> Side? {
   none
 }
 
-// Is it a number with over nine decimal places? Zeros at the end don't count.
-pub fn has_too_many_places(text: Str) -> Bool {
-  (_, last_place) = (decimal.split(text) else return false).significant()
-  last_place < -9
-}
-
 // One end of the scale, as the user gave it: a number of any size, with at most nine places.
 pub type End { value: Unbounded }
 
@@ -51,5 +45,5 @@ pub fn End.is_below(self, other: End) -> Bool { @value.compare(other.value) < 0 
 
 // An end that's too large to fit is beyond every score, and so is the number that's put for it.
 pub fn End.billionths(self) -> Billionths {
-  @value.to<Billionths>() else if @value.is_negative { -1_000_000_000 } else { 1_000_000_000 }
+  @value.to<Billionths>() else if @value.is_negative { -score_limit } else { score_limit }
 }

@@ -1,7 +1,8 @@
 // A panel in the form that the counting loops want: small integers, side by side.
 part proofs/study
 
-import ./panel { BadPanel, Panel, use_totals }
+import ./panel { BadPanel, Panel }
+import ./score { use_totals }
 import ./strength { Spread, Strength, exact_spread, is_at_least, spread_of }
 
 // The most that an attribute's reach may be, times the number of recipes. Every total then fits in
