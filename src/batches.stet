@@ -53,7 +53,7 @@ pub fn Plan.new(study: Study, recipe_count: RecipeCount) -> Plan {
       planes: planes_of(study, attribute, team_size),
       mean: i32(mean),
       remainder: i32(sum - mean * recipe_count),
-      weight: F32(1.0 / F64(study.attributes[attribute].observed.scale)),
+      weight: F32(1.0 / F64(study.attributes[attribute].observed.divisor)),
       alone: Cutoff.new(gaps[attribute].alone, error),
       family: Cutoff.new(gaps[attribute].family, error),
     }

@@ -73,7 +73,7 @@ test "each float is within its allowance of the true strength" (seed: u32, recip
     spread = spread_of(totals.map(own => Int(own[k])))
     expect is_near(
       rounded,
-      F64(spread) / F64(study.attributes[0].observed.scale),
+      F64(spread) / F64(study.attributes[0].observed.divisor),
       error_for(recipes),
     )
   }

@@ -101,13 +101,13 @@ fn Table.new<bytes>(
 
 // The attribute's height with each number's totals, over all of the tasters.
 fn heights_of(study: Study, attribute: Size, radix: Int) -> List<Height> {
-  (sum, scale) = (study.sum(attribute), study.attributes[attribute].observed.scale)
+  (sum, divisor) = (study.sum(attribute), study.attributes[attribute].observed.divisor)
   var totals = List.filled(study.recipe_count, 0)
   List.filled_by(radix.pow(study.recipe_count - 1), number => {
     var rest = number
     for edit total in reverse totals[1..] { (total, rest) = (rest % radix, rest / radix) }
     totals[0] = sum - totals[1..].sum()
-    height_of(study, Strength { spread: spread_of(totals), scale })
+    height_of(study, Strength { spread: spread_of(totals), divisor })
   })
 }
 

@@ -29,23 +29,23 @@ pub fn Crossing.new(shape: Shape) -> Crossing {
   var scores = model.random_scores(shape.seed, 3 * few, shape.recipes, 2, levels: 1 << shape.bits)
   if shape.is_agreed { scores = model.agreed(scores) }
   study = study_of(scores)
-  scale = Keys.new(study)
+  keys = Keys.new(study)
 
   // Edges that start at the same number keep that agreement.
   var rng = random.new(shape.seed)
   start = rng.below(arrangement.count_of_few(few, shape.recipes))
   Crossing {
-    columns: edge_of<32>(study, scale, 0, few, start),
-    steps: edge_of<side>(study, scale, few, 2 * few, start),
-    rows: edge_of<side>(study, scale, 2 * few, 3 * few, start),
+    columns: edge_of<32>(study, keys, 0, few, start),
+    steps: edge_of<side>(study, keys, few, 2 * few, start),
+    rows: edge_of<side>(study, keys, 2 * few, 3 * few, start),
     study,
-    keys: scale,
+    keys,
   }
 }
 
-fn edge_of<lanes>(study: Study, scale: Keys, from: Size, to: Size, start: Int) -> Edge<lanes> {
+fn edge_of<lanes>(study: Study, keys: Keys, from: Size, to: Size, start: Int) -> Edge<lanes> {
   var made = Edge<lanes>.new(study, start), walker = Walker.new(study, from, to, start)
-  made.refill(study, scale, edit walker, arrangement.count_of_few(to - from, study.recipe_count))
+  made.refill(study, keys, edit walker, arrangement.count_of_few(to - from, study.recipe_count))
   made
 }
 
@@ -63,13 +63,13 @@ pub fn Crossing.truths(self) -> List<Truth> {
             row.get(recipe, attribute) + step.get(recipe, attribute) + own.get(recipe, attribute)
           }))
 
-          scale = real.observed.scale
-          square = F64(spread) / F64(scale) * unit
+          divisor = real.observed.divisor
+          square = F64(spread) / F64(divisor) * unit
           all.push(Truth {
             line: r * side + s,
             column,
             attribute,
-            strength: Strength { spread, scale },
+            strength: Strength { spread, divisor },
             square,
           })
         }

@@ -4,7 +4,7 @@
 // there's a gap below each real strength. Where that's wider than the rounding, nothing is in
 // doubt.
 import ./extremes { reaches, spread_at }
-import ./strength { Scale, Strength }
+import ./strength { Divisor, Strength }
 import ./study { Study }
 
 // No arrangement has a strength between these two.
@@ -32,9 +32,9 @@ spec fn is_gap(gap: Gap, study: Study, own: Int, target: Int) -> Bool {
   require 0 <= own <= target < study.attributes.size
 
   real = study.attributes[target].observed
-  identical(gap.lowest_hit, ratio(real.spread, real.scale)) and any highest: i128 {
+  identical(gap.lowest_hit, ratio(real.spread, real.divisor)) and any highest: i128 {
     bounds_misses(highest, study, own, target)
-      and not ratio(highest, study.attributes[own].observed.scale) > gap.highest_miss
+      and not ratio(highest, study.attributes[own].observed.divisor) > gap.highest_miss
   }
 }
 
@@ -54,8 +54,8 @@ fn gaps_below(study: Study, attribute: Size) -> Gaps {
 
   real = study.attributes[attribute].observed
   alone = Gap {
-    highest_miss: ratio(highest_missing(study, attribute, attribute), real.scale),
-    lowest_hit: ratio(real.spread, real.scale),
+    highest_miss: ratio(highest_missing(study, attribute, attribute), real.divisor),
+    lowest_hit: ratio(real.spread, real.divisor),
   }
 
   var family = alone
@@ -63,14 +63,14 @@ fn gaps_below(study: Study, attribute: Size) -> Gaps {
     invariant is_gap(family, study, attribute, attribute)
     invariant every j in 0..weaker { is_gap(family, study, j, attribute) }
 
-    miss = ratio(highest_missing(study, weaker, attribute), own.observed.scale)
+    miss = ratio(highest_missing(study, weaker, attribute), own.observed.divisor)
     if miss > family.highest_miss { family.highest_miss = miss }
   }
 
   Gaps { alone, family }
 }
 
-fn ratio(spread: i128, scale: Scale) -> F64 { F64(spread) / F64(scale) }
+fn ratio(spread: i128, divisor: Divisor) -> F64 { F64(spread) / F64(divisor) }
 
 // Returns the highest spread that `own` could have, and still miss the target's real strength.
 fn highest_missing(study: Study, own: Size, target: Size) -> i128 {
@@ -90,15 +90,15 @@ fn highest_missing(study: Study, own: Size, target: Size) -> i128 {
 }
 
 // Among the spreads that are whole steps from `own`'s, returns the lowest that reaches `target` on
-// `own`'s scale.
+// `own`'s divisor.
 fn lowest_reaching(own: Strength, target: Strength, step: Int) -> i128 {
   require step > 0
 
-  claim result * target.scale >= target.spread * own.scale
-  claim (result - step) * target.scale < target.spread * own.scale
+  claim result * target.divisor >= target.spread * own.divisor
+  claim (result - step) * target.divisor < target.spread * own.divisor
   claim (result - own.spread) % step == 0
 
-  shortfall = i128(target.spread) * own.scale - i128(own.spread) * target.scale
-  steps = -(-shortfall).floor_div(i128(step) * target.scale)
+  shortfall = i128(target.spread) * own.divisor - i128(own.spread) * target.divisor
+  steps = -(-shortfall).floor_div(i128(step) * target.divisor)
   own.spread + steps * step
 }

@@ -11,11 +11,11 @@ test "every strength is on the side of a gap that its exact ratio is" (
   study = study_of(model.random_scores(seed, 5, recipes, 8, levels: 5))
   (gaps, step) = (find_gaps(study), 2 * study.recipe_count)
   for j, weaker in study.attributes {
-    scale = weaker.observed.scale
-    for spread in weaker.observed.spread % step..=study.taster_count * scale by step {
-      strength = F64(spread) / F64(scale)
+    divisor = weaker.observed.divisor
+    for spread in weaker.observed.spread % step..=study.taster_count * divisor by step {
+      strength = F64(spread) / F64(divisor)
       for i in j..gaps.size {
-        is_hit = Strength { spread, scale }.reaches(study.attributes[i].observed)
+        is_hit = Strength { spread, divisor }.reaches(study.attributes[i].observed)
         expect_side(gaps[i].family, strength, is_hit)
         if i == j { expect_side(gaps[i].alone, strength, is_hit) }
       }

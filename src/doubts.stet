@@ -120,8 +120,8 @@ inline fn Cell.reaches_exactly<lanes>(self, study: Study, attribute: Size, targe
     squares += total * total
   }
 
-  scale = study.attributes[attribute].observed.scale
-  Strength { spread: study.recipe_count * squares - sum * sum, scale }.reaches(
+  divisor = study.attributes[attribute].observed.divisor
+  Strength { spread: study.recipe_count * squares - sum * sum, divisor }.reaches(
     study.attributes[target].observed
   )
 }
@@ -138,7 +138,7 @@ fn highest_miss(study: Study, attribute: Size, real: Strength) -> Int {
 
   sum = study.sum(attribute)
   highest_spread =
-    (i128(real.spread) * study.attributes[attribute].observed.scale - 1).floor_div(real.scale)
+    (i128(real.spread) * study.attributes[attribute].observed.divisor - 1).floor_div(real.divisor)
   highest = (highest_spread + sum * sum).floor_div(study.recipe_count)
 
   Int(min(highest, Int.max_value()))

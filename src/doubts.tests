@@ -11,9 +11,9 @@ test "an exact test counts a tie, and not a miss by a hair" (seed: u32, chosen: 
   var columns = Edge<32>.new(study, 0)
   walk.each_totals(study, 0, 2, 0, 32, (_, totals) => columns.push(Keys.new(study), totals))
 
-  scale = study.attributes[0].observed.scale
-  strengths = columns.totals.map(totals => Strength { spread: totals.spread(0), scale })
-  target = Strength { spread: strengths[Int(chosen) % 32].spread + each(0, 1), scale }
+  divisor = study.attributes[0].observed.divisor
+  strengths = columns.totals.map(totals => Strength { spread: totals.spread(0), divisor })
+  target = Strength { spread: strengths[Int(chosen) % 32].spread + each(0, 1), divisor }
   expect ExactTest.new(study, columns, 0, target).hits(Totals.new(study), Totals.new(study), 0)
     == masks.bitmask_x32(k => strengths[k].reaches(target))
 }

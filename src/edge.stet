@@ -54,7 +54,7 @@ pub fn Edge.new<lanes>(study: Study, first: Int) -> Edge<lanes> {
 
 // Moves on to as many of the next arrangements before `end` as fit. Spare lanes keep their points,
 // which nothing counts.
-pub fn Edge.refill<lanes>(edit self, study: Study, scale: Keys, edit walker: Walker, end: Int) {
+pub fn Edge.refill<lanes>(edit self, study: Study, keys: Keys, edit walker: Walker, end: Int) {
   require walker.next < end
   proved require @follows(study, walker.from, walker.to, walker)
   claim @follows(study, old walker.from, old walker.to, walker)
@@ -65,7 +65,7 @@ pub fn Edge.refill<lanes>(edit self, study: Study, scale: Keys, edit walker: Wal
     invariant @count == filled and @first == (old self).end()
 
     walker.advance(study)
-    @push(scale, walker.totals)
+    @push(keys, walker.totals)
   }
 }
 
@@ -73,7 +73,7 @@ pub spec fn Edge.follows<lanes>(self, study: Study, from: Int, to: Int, walker: 
   @is_of(study, from, to) and walker.is_of(study, from, to) and walker.next == @end()
 }
 
-pub fn Edge.push<lanes>(edit self, scale: Keys, totals: Totals) {
+pub fn Edge.push<lanes>(edit self, keys: Keys, totals: Totals) {
   require @count < lanes
   proved require @totals[@count].recipe_count == totals.recipe_count
   proved require @totals[@count].attribute_count == totals.attribute_count
@@ -83,7 +83,7 @@ pub fn Edge.push<lanes>(edit self, scale: Keys, totals: Totals) {
   (lane, axis_count) = (@count, @axis_count)
   edit blocks = @blocks.chunk(lane, @blocks_each)
   edit points = @points
-  scale.each_position(totals, (attribute, axis, position) => {
+  keys.each_position(totals, (attribute, axis, position) => {
     points[attribute * axis_count + axis][lane] = position
     blocks[attribute / block * axis_count + axis][attribute % block] = position
   })

@@ -45,8 +45,8 @@ pub spec fn reaches(study: Study, number: Int, attribute: Int, target: Int) -> B
 
   real = study.attributes[target].observed
   number >= 0
-    and spread_at(study, number, attribute) * real.scale
-      >= real.spread * study.attributes[attribute].observed.scale
+    and spread_at(study, number, attribute) * real.divisor
+      >= real.spread * study.attributes[attribute].observed.divisor
 }
 
 // Does the attribute, or a weaker one, tie or beat its real strength?

@@ -45,7 +45,7 @@ pub fn Keys.new(study: Study) -> Keys {
 
   axis_count = study.recipe_count - 1
   units = study.attributes.flat_map(attribute => List.filled_by(axis_count, axis => {
-    weight = unit * F64(study.recipe_count) / F64(attribute.observed.scale)
+    weight = unit * F64(study.recipe_count) / F64(attribute.observed.divisor)
     (weight / F64((axis + 1) * (axis + 2))).sqrt()
   }))
 
@@ -127,7 +127,7 @@ fn strength_limit(study: Study, attribute: Size) -> F64 {
     distance += F64(study.own_spread(taster, attribute)).sqrt()
   }
 
-  distance * distance / F64(study.attributes[attribute].observed.scale)
+  distance * distance / F64(study.attributes[attribute].observed.divisor)
 }
 
 // Calls `visit` with the attribute, the axis and the position, for each of an arrangement's points.

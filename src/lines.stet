@@ -49,10 +49,10 @@ pub type Lines {
 } where terms.size == needs.size, reaches.size == needs.size, bounds.size == needs.size
 
 // `column_squares` has each column's squared distance, by attribute.
-pub fn Lines.new<lanes>(scale: Keys, column_squares: [[F32; lanes]]) -> Lines {
-  count = scale.levels.size
+pub fn Lines.new<lanes>(keys: Keys, column_squares: [[F32; lanes]]) -> Lines {
+  count = keys.levels.size
   reaches = List.filled_by(count, attribute => {
-    Reach.new(scale, attribute, radius_of(column_squares[attribute], scale.error))
+    Reach.new(keys, attribute, radius_of(column_squares[attribute], keys.error))
   })
 
   Lines {
@@ -73,23 +73,23 @@ fn radius_of(squares: [F32], error: F64) -> F64 {
 }
 
 // No column is farther than `radius` from the origin.
-fn Reach.new(scale: Keys, attribute: Size, radius: F64) -> Reach {
-  require attribute < scale.levels.size
-  claim result.rank == exact_rank(attribute, scale.levels.size)
+fn Reach.new(keys: Keys, attribute: Size, radius: F64) -> Reach {
+  require attribute < keys.levels.size
+  claim result.rank == exact_rank(attribute, keys.levels.size)
   claim every bucket in 0..bucket_count {
-    is_always(result.always[bucket], scale.levels, nearest_square(bucket, scale.error, radius))
+    is_always(result.always[bucket], keys.levels, nearest_square(bucket, keys.error, radius))
       and is_at_most(
         result.at_most[bucket],
-        scale.levels,
-        farthest_square(bucket, scale.error, radius),
+        keys.levels,
+        farthest_square(bucket, keys.error, radius),
       )
   }
 
-  levels = scale.levels
+  levels = keys.levels
   var always = [Rank(0); bucket_count], at_most = [Rank(0); bucket_count]
   for bucket in 0..bucket_count {
-    always[bucket] = rank_always(levels, nearest_square(bucket, scale.error, radius))
-    at_most[bucket] = rank_at_most(levels, farthest_square(bucket, scale.error, radius))
+    always[bucket] = rank_always(levels, nearest_square(bucket, keys.error, radius))
+    at_most[bucket] = rank_at_most(levels, farthest_square(bucket, keys.error, radius))
   }
 
   Reach { rank: rank_of(attribute, levels.size), always, at_most }

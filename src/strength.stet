@@ -6,18 +6,18 @@ pub type Spread = Int where it >= 0
 // How strongly an attribute tells the recipes apart: the spread of the recipes' totals, over the
 // sum of the spreads within each taster. Rearranging changes only the first. The ratio doesn't
 // depend on the attribute's units, and ranks attributes just as the F ratio does.
-pub data Strength { spread: Spread, scale: Scale }
-pub type Scale = Int where it >= 1
+pub data Strength { spread: Spread, divisor: Divisor }
+pub type Divisor = Int where it >= 1
 
 // Is this at least as extreme as the other? A tie is.
 pub fn Strength.reaches(self, other: Strength) -> Bool {
   claim result == is_at_least(self, other)
 
-  i128(@spread) * other.scale >= i128(other.spread) * @scale
+  i128(@spread) * other.divisor >= i128(other.spread) * @divisor
 }
 
 pub spec fn is_at_least(a: Strength, b: Strength) -> Bool {
-  a.spread * b.scale >= b.spread * a.scale
+  a.spread * b.divisor >= b.spread * a.divisor
 }
 
 // Takes one pass over the numbers, and not one over every pair.

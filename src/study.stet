@@ -206,7 +206,7 @@ pub fn Study.quietest_first(self) -> List<Int> {
   influences = List.filled_by(@taster_count, taster => {
     var influence = 0.0
     for i, attribute in @attributes {
-      influence += (F64(@own_spread(taster, i)) / F64(attribute.observed.scale)).sqrt()
+      influence += (F64(@own_spread(taster, i)) / F64(attribute.observed.divisor)).sqrt()
     }
 
     influence
@@ -280,7 +280,7 @@ data Column { attribute: Attribute, points: List<List<Int>>, ranges: List<Int> }
 // The spread of the recipes' totals, over the sum of the tasters' own spreads.
 pub spec fn is_real_strength(real: Strength, points: [List<Int>], recipes: Int) -> Bool {
   real.spread == exact_spread(totals_of(points, recipes))
-    and real.scale == max(points.sum(own => exact_spread(own)), 1)
+    and real.divisor == max(points.sum(own => exact_spread(own)), 1)
 }
 
 spec fn totals_of(points: [List<Int>], recipes: Int) -> List<Int> {
@@ -313,7 +313,7 @@ fn Column.new(panel: Panel, column: Size) -> Column {
 fn real_strength(points: [List<Int>], recipe_count: Size) -> Strength {
   claim is_real_strength(result, points, recipe_count)
 
-  var totals = List<Int>(), scale = 0
+  var totals = List<Int>(), divisor = 0
   for recipe in 0..recipe_count {
     invariant totals == range_list(0, recipe).map(r => points.sum(own => own.get(r) else 0))
 
@@ -328,13 +328,13 @@ fn real_strength(points: [List<Int>], recipe_count: Size) -> Strength {
   }
 
   for t, own in points {
-    invariant scale >= 0 and scale == points[..t].sum(earlier => exact_spread(earlier))
+    invariant divisor >= 0 and divisor == points[..t].sum(earlier => exact_spread(earlier))
 
-    scale += spread_of(own)
+    divisor += spread_of(own)
   }
 
-  // If no taster saw any difference, every spread is 0, and any scale will do.
-  Strength { spread: spread_of(totals), scale: if scale == 0 { 1 } else { scale } }
+  // If no taster saw any difference, every spread is 0, and any divisor will do.
+  Strength { spread: spread_of(totals), divisor: if divisor == 0 { 1 } else { divisor } }
 }
 
 // A point is the largest step that measures every score from its taster's lowest. Neither the

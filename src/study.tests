@@ -4,7 +4,7 @@ test "scores become points above each taster's lowest" {
   study = parse_study("taster,recipe,x\nt,A,7.5\nt,B,6\nu,A,-1\nu,B,-0.5")
   expect study.points == [3, 0, 0, 1]
   expect study.attributes
-    == [Attribute { column: 0, observed: Strength { spread: 4, scale: 10 }, reach: 4 }]
+    == [Attribute { column: 0, observed: Strength { spread: 4, divisor: 10 }, reach: 4 }]
 }
 
 test "attributes run from the weakest to the strongest, whatever their units" {

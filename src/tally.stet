@@ -64,14 +64,14 @@ pub fn Tally.add(edit self, number: Int, attributes: [Attribute], spreads: [Spre
   claim every n: Int { @times(n) == (old self).times(n) + Int(n == number) }
   claim every i in 0..@hits.size { is_counted((old @hits)[i], @hits[i], attributes, spreads, i) }
 
-  var strongest = Strength { spread: 0, scale: 1 }
+  var strongest = Strength { spread: 0, divisor: 1 }
   for i, attribute in attributes {
     // `strongest` is the largest strength among the attributes so far.
     invariant every j in 0..i { is_at_least(strongest, strength_at(attributes, spreads, j)) }
     invariant (i == 0 and strongest.spread == 0)
       or any j in 0..i { strongest == strength_at(attributes, spreads, j) }
 
-    strength = Strength { spread: spreads[i], scale: attribute.observed.scale }
+    strength = Strength { spread: spreads[i], divisor: attribute.observed.divisor }
     if strength.reaches(strongest) { strongest = strength }
 
     @hits[i].add(Hits {
@@ -84,7 +84,7 @@ pub fn Tally.add(edit self, number: Int, attributes: [Attribute], spreads: [Spre
 }
 
 spec fn strength_at(attributes: [Attribute], spreads: [Spread], i: Int) -> Strength {
-  Strength { spread: spreads[i], scale: attributes[i].observed.scale }
+  Strength { spread: spreads[i], divisor: attributes[i].observed.divisor }
 }
 
 spec fn is_counted(

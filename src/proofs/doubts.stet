@@ -14,8 +14,8 @@ pub spec fn Parts.reach(self, study: Study, own: Int, real: Strength) -> Bool {
 
   require 0 <= own < study.attributes.size
 
-  exact_spread(@totals(study.recipe_count, own)) * real.scale
-    >= real.spread * study.attributes[own].observed.scale
+  exact_spread(@totals(study.recipe_count, own)) * real.divisor
+    >= real.spread * study.attributes[own].observed.divisor
 }
 
 // Do they add up and fit as every arrangement's totals do?
@@ -96,8 +96,8 @@ spec fn squares_reach(squares: Int, study: Study, attribute: Int, real: Strength
   require 0 <= attribute < study.attributes.size
 
   sum = study.all_points(study.taster_count, attribute)
-  (study.recipe_count * squares - sum * sum) * real.scale
-    >= real.spread * study.attributes[attribute].observed.scale
+  (study.recipe_count * squares - sum * sum) * real.divisor
+    >= real.spread * study.attributes[attribute].observed.divisor
 }
 
 spec fn ExactTest.totals<lanes>(self, row: Totals, step: Totals, column: Int) -> List<Int> {
