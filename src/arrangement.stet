@@ -34,6 +34,9 @@ pub fn count_of_few(taster_count: Size, recipe_count: Size) -> Int {
   count(taster_count, recipe_count) else panic("all of the tasters' arrangements have numbers")
 }
 
+// How many ways there are to rename the recipes for all the tasters at once.
+pub fn renamings(recipe_count: Size) -> Int { count_of_few(1, recipe_count) }
+
 // Returns the most tasters, out of `taster_count`, who have no more than `limit` arrangements.
 pub fn tasters_within(limit: Int, taster_count: Size, recipe_count: Size) -> Size {
   for tasters in 0..taster_count {

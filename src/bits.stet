@@ -1,6 +1,8 @@
 // Masks that have a bit for each of 64 lanes or lines, and the facts that proofs need about them.
 import masks
 
+pub type Bit = Int where 0 <= it < 64
+
 // The mask of the first `count` lanes.
 pub inline fn lowest(count: Int) -> u64 {
   require 1 <= count <= 64
@@ -8,6 +10,17 @@ pub inline fn lowest(count: Int) -> u64 {
   claim every k in 0..64 { has_bit(result, k) == (k < count) }
 
   u64.max_value() >> (64 - count)
+}
+
+// Takes the first set bit out of a mask that has one, and returns its position.
+pub inline fn next_bit(edit mask: u64) -> Bit {
+  claim if old mask != 0 {
+    result == masks.first_set_bit(old mask) and mask == masks.clear_first_set_bit(old mask)
+  }
+
+  bit = mask.trailing_zeros() & 63
+  mask &= mask -% 1
+  bit
 }
 
 // How many of the mask's first `size` bits are set.

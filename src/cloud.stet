@@ -7,13 +7,14 @@ import ./arrangement
 import ./study { Study }
 import ./walk
 
-// Consecutive arrangements of some tasters, for a study that has one attribute.
-type Part {
+// Consecutive arrangements of some tasters, for a study that has one attribute. A cloud is the
+// product of two.
+type Factor {
   totals: List<i32>,  // by arrangement and then recipe, less their rounded mean
   length: F64,        // the distance of the farthest point
 }
 
-fn Part.new(study: Study, from: Size, to: Size, start: Int, end: Int) -> Part {
+fn Factor.new(study: Study, from: Size, to: Size, start: Int, end: Int) -> Factor {
   var totals = List<i32>(), most = 0
   walk.each_totals(study, from, to, start, end, (_, each) => {
     mean = (each.sum(0) + study.recipe_count / 2) / study.recipe_count
@@ -27,20 +28,20 @@ fn Part.new(study: Study, from: Size, to: Size, start: Int, end: Int) -> Part {
     most = max(most, squares)
   })
 
-  Part { totals, length: F64(most).sqrt() }
+  Factor { totals, length: F64(most).sqrt() }
 }
 
-// Every arrangement of one part with every one of another. Only their numbers are stored.
+// Every arrangement of one factor with every one of another. Only their numbers are stored.
 pub type Cloud {
   pub readonly recipe_count: Size,
   pub readonly points: List<Point>,
-  low: Part,
-  high: Part,
+  low: Factor,
+  high: Factor,
   low_bits: LowBits,
   repeats: Repeats?,  // with these, one point stands for all that have its totals
 }
 
-// Has the low part's arrangement in its low bits, and the high part's above them.
+// Has the low factor's arrangement in its low bits, and the high factor's above them.
 pub type Point = u16
 type LowBits = Int where 0 <= it <= 8
 
@@ -70,13 +71,13 @@ pub inline fn each_cloud(
   high_count = arrangement.count_of_few(to - middle, study.recipe_count)
   step = min(capacity / low_count, 1 << (16 - low_bits_for(low_count)))
   for start in 0..high_count by step {
-    low = Part.new(study, from, middle, 0, low_count)
-    high = Part.new(study, middle, to, start, min(start + step, high_count))
+    low = Factor.new(study, from, middle, 0, low_count)
+    high = Factor.new(study, middle, to, start, min(start + step, high_count))
     visit(Cloud.new(study.recipe_count, low, high, leaf_size))
   }
 }
 
-fn Cloud.new(recipe_count: Size, take low: Part, take high: Part, leaf_size: Size) -> Cloud {
+fn Cloud.new(recipe_count: Size, take low: Factor, take high: Factor, leaf_size: Size) -> Cloud {
   (low_count, high_count) = (low.totals.size / recipe_count, high.totals.size / recipe_count)
   low_bits = low_bits_for(low_count)
   var repeats = Repeats.new(recipe_count, low, high), points = List<Point>()
@@ -115,7 +116,8 @@ fn Cloud.new(recipe_count: Size, take low: Part, take high: Part, leaf_size: Siz
 }
 
 // Coarse scores give the same totals again and again. This numbers the possible totals, with a
-// digit for each recipe but the one that the others fix, so a point's number is its two parts' sum.
+// digit for each recipe but the one that the others fix, so a point's number is the sum of one
+// from each factor.
 data Repeats {
   lows: List<Int>,
   highs: List<Int>,
@@ -126,7 +128,7 @@ data Repeats {
 const max_sparseness = 4
 
 // Its weights start at 0.
-fn Repeats.new(recipe_count: Size, low: Part, high: Part) -> Repeats? {
+fn Repeats.new(recipe_count: Size, low: Factor, high: Factor) -> Repeats? {
   var lows = List.filled(low.totals.size / recipe_count, 0)
   var highs = List.filled(high.totals.size / recipe_count, 0), size = 1
   for recipe in 1..recipe_count {
@@ -138,7 +140,7 @@ fn Repeats.new(recipe_count: Size, low: Part, high: Part) -> Repeats? {
 }
 
 // Adds each arrangement's total for the recipe, from 0 up, times `unit`. Returns the highest.
-fn Part.add_digits(self, recipe: Size, unit: Int, edit numbers: [Int]) -> Int {
+fn Factor.add_digits(self, recipe: Size, unit: Int, edit numbers: [Int]) -> Int {
   totals = @totals.chunks(@totals.size / numbers.size).map(each => Int(each[recipe]))
   (lowest, highest) = (lowest_of(totals), highest_of(totals))
   for i, total in totals { numbers[i] += (total - lowest) * unit }
@@ -146,7 +148,7 @@ fn Part.add_digits(self, recipe: Size, unit: Int, edit numbers: [Int]) -> Int {
 }
 
 // Each point's position, from 0 up, along one of Helmert's axes, which are at right angles.
-fn Part.positions(self, recipe_count: Size, axis: Size) -> List<Int> {
+fn Factor.positions(self, recipe_count: Size, axis: Size) -> List<Int> {
   positions = @totals.chunks(recipe_count).map(totals => {
     totals[..axis].sum(total => Int(total)) - axis * totals[axis]
   })
@@ -155,10 +157,10 @@ fn Part.positions(self, recipe_count: Size, axis: Size) -> List<Int> {
   positions.map(position => position - lowest)
 }
 
-fn lowest_of(numbers: [Int]) -> Int { numbers.min() else panic("a part has an arrangement") }
-fn highest_of(numbers: [Int]) -> Int { numbers.max() else panic("a part has an arrangement") }
+fn lowest_of(numbers: [Int]) -> Int { numbers.min() else panic("a factor has an arrangement") }
+fn highest_of(numbers: [Int]) -> Int { numbers.max() else panic("a factor has an arrangement") }
 
-// The two parts' positions along one axis.
+// The two factors' positions along one axis.
 data Axis { lows: List<Int>, highs: List<Int>, highest: Int, low_bits: LowBits }
 
 inline fn Axis.position(self, point: Point) -> Int {

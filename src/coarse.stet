@@ -4,10 +4,10 @@ part proofs/coarse
 
 import masks
 import ./arrangement
-import ./bits { sum_over }
+import ./bits { next_bit, sum_over }
 import ./counter { Counter, Strip }
 import ./edge { Edge, side }
-import ./lines { Lines, Needs, has_line, line_count, next_line }
+import ./lines { Lines, Needs, has_line, line_count }
 import ./strength { Strength, is_at_least, is_transitive, spread_of }
 import ./study { Study }
 import ./tally { Hits }
@@ -248,7 +248,7 @@ inline fn count_lines<bytes>(
   while left != 0 {
     invariant entries.are_raised(old highest, highest, needs.keys & ~needs.contested, left)
 
-    line = next_line(edit left)
+    line = next_bit(edit left)
     _ = raise(edit highest[line], cells[slots[numbers[line]]])
   }
 
@@ -263,7 +263,7 @@ inline fn count_lines<bytes>(
     }
 
     proof sums_lose_first(left, flags)
-    line = next_line(edit left)
+    line = next_bit(edit left)
     compare(raise(edit highest[line], cells[slots[numbers[line]]]), position, edit counts)
   }
 
@@ -280,7 +280,7 @@ inline fn count_lines<bytes>(
     }
 
     proof sums_lose_first(left, flags)
-    compare(highest[next_line(edit left)], position, edit counts)
+    compare(highest[next_bit(edit left)], position, edit counts)
   }
 
   var sum = 0

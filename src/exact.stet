@@ -50,7 +50,7 @@ pub fn count(study: Study, arrangements: Int, thread_count: ThreadCount) -> Tall
 // Renaming the recipes for all tasters at once changes no strength, so hits come in whole sets of
 // renamings. And the weakest attribute's family is just itself, so both passes must agree on it.
 fn are_consistent(hits: [Hits], recipe_count: Size) -> Bool {
-  renamings = arrangement.count_of_few(1, recipe_count)
+  renamings = arrangement.renamings(recipe_count)
   hits[0].alone == hits[0].family
     and hits.all(own => own.alone % renamings == 0 and own.family % renamings == 0)
 }

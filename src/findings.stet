@@ -139,7 +139,7 @@ pub fn fewest_tasters(recipe_count: Size, alpha: Alpha, pair_count: Count) -> In
   }
 
   // The lowest p-value that there could be is 1 in `odds`.
-  renamings = arrangement.count_of_few(1, recipe_count)
+  renamings = arrangement.renamings(recipe_count)
   var tasters = 1, odds: i128 = 1
   while i128(pair_count) * Fraction(1).units > alpha.units * odds {
     invariant tasters >= 1 and odds * renamings == numbering.total(tasters, recipe_count)

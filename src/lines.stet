@@ -11,7 +11,6 @@ import ./keys { Keys, Level, term }
 
 // A u64 has a bit for each.
 pub const line_count = side * side
-pub type Line = Int where 0 <= it < line_count
 
 // Lines are sorted into buckets by their term's leading bits. The last bucket has all the rest.
 const bucket_count = 64
@@ -306,15 +305,4 @@ inline fn Lines.choose_keys(edit self, lines: u64) {
     for k in 0..line_count { next[k] = min(next[k], bounds.contested[k]) }
     @needs[attribute].keys = lines & masks.bitmask_x64(k => bounds.at_most[k] >= next[k])
   }
-}
-
-// Takes the first line out of a mask that has one.
-pub inline fn next_line(edit lines: u64) -> Line {
-  claim if old lines != 0 {
-    result == masks.first_set_bit(old lines) and lines == masks.clear_first_set_bit(old lines)
-  }
-
-  line = lines.trailing_zeros() & (line_count - 1)
-  lines &= lines -% 1
-  line
 }

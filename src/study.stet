@@ -91,53 +91,53 @@ pub fn Study.new(panel: Panel) -> Study {
     }
   }
 
-  var columns = List<Column>()
+  var measured = List<Measured>()
   for column in 0..panel.attributes.size {
-    invariant columns.size == column
-    invariant every i, made in columns { made.attribute.column == i and made.is_from(panel) }
+    invariant measured.size == column
+    invariant every i, made in measured { made.attribute.column == i and made.is_from(panel) }
 
-    columns.push(Column.new(panel, column))
+    measured.push(Measured.new(panel, column))
   }
 
-  spec in_file_order = columns
-  prove columns.map(each => Int(each.attribute.column)) == range_list(0, panel.attributes.size)
-  columns.reverse()  // Reports list the strongest first, and ties there keep the file's order.
-  sort_weakest_first(edit columns)
-  prove is_permutation(columns, in_file_order)
-  proof permutation_map(columns, in_file_order, each => Int(each.attribute.column))
-  prove every made in columns { made.is_from(panel) }
+  spec in_file_order = measured
+  prove measured.map(each => Int(each.attribute.column)) == range_list(0, panel.attributes.size)
+  measured.reverse()  // Reports list the strongest first, and ties there keep the file's order.
+  sort_weakest_first(edit measured)
+  prove is_permutation(measured, in_file_order)
+  proof permutation_map(measured, in_file_order, each => Int(each.attribute.column))
+  prove every made in measured { made.is_from(panel) }
 
   (taster_count, recipe_count) = (panel.tasters.size, panel.recipes.size)
-  attributes = columns.map(column => column.attribute)
-  prove attributes.map(each => Int(each.column)) == columns.map(each => Int(each.attribute.column))
+  attributes = measured.map(each => each.attribute)
+  prove attributes.map(each => Int(each.column)) == measured.map(each => Int(each.attribute.column))
   study = Study {
     taster_count,
     recipe_count,
     attributes,
-    points: lay_out(columns.map(column => copy column.points), taster_count, recipe_count),
-    ranges: proof_only(columns.map(column => column.ranges)),
+    points: lay_out(measured.map(each => copy each.points), taster_count, recipe_count),
+    ranges: proof_only(measured.map(each => each.ranges)),
   }
 
-  prove every a, column in columns {
-    study.real_totals(a) == totals_of(column.points, recipe_count)
+  prove every a, each in measured {
+    study.real_totals(a) == totals_of(each.points, recipe_count)
   } by {
     prove every r in 0..recipe_count {
-      study.given_to(r, a) == column.points.map(own => own.get(r) else 0)
+      study.given_to(r, a) == each.points.map(own => own.get(r) else 0)
     }
   }
 
   study
 }
 
-fn sort_weakest_first(edit columns: [Column]) {
-  claim is_permutation(columns, old columns)
-  claim every i, stronger in columns {
+fn sort_weakest_first(edit measured: [Measured]) {
+  claim is_permutation(measured, old measured)
+  claim every i, stronger in measured {
     every j in 0..i {
-      is_at_least(stronger.attribute.observed, columns[j].attribute.observed)
+      is_at_least(stronger.attribute.observed, measured[j].attribute.observed)
     }
   }
 
-  columns.sort_with((a, b) => not a.attribute.observed.reaches(b.attribute.observed))
+  measured.sort_with((a, b) => not a.attribute.observed.reaches(b.attribute.observed))
 }
 
 // Takes points by attribute, taster and sheet, and lists them by taster, sheet and attribute.
@@ -274,8 +274,9 @@ pub fn Study.only(self, attribute: Size) -> Study {
   study
 }
 
-// One attribute's points by taster and then recipe, and each taster's highest.
-data Column { attribute: Attribute, points: List<List<Int>>, ranges: List<Int> }
+// An attribute that's been measured in points, by taster and then recipe, with each taster's
+// highest.
+data Measured { attribute: Attribute, points: List<List<Int>>, ranges: List<Int> }
 
 // The spread of the recipes' totals, over the sum of the tasters' own spreads.
 pub spec fn is_real_strength(real: Strength, points: [List<Int>], recipes: Int) -> Bool {
@@ -292,7 +293,7 @@ spec fn is_too_wide(points: [List<Int>], recipes: Int) -> Bool {
   points.sum(own => own.max() else 0) * recipes > 1 << 31
 }
 
-fn Column.new(panel: Panel, column: Size) -> Column {
+fn Measured.new(panel: Panel, column: Size) -> Measured {
   claim fails == is_too_wide(points_of(panel, column), panel.recipes.size)
   claim if succeeds { result.attribute.column == column and result.is_from(panel) }
 
@@ -307,7 +308,7 @@ fn Column.new(panel: Panel, column: Size) -> Column {
   }
 
   observed = real_strength(points, recipe_count)
-  Column { attribute: Attribute { column, observed, reach: Int(reach) }, points, ranges }
+  Measured { attribute: Attribute { column, observed, reach: Int(reach) }, points, ranges }
 }
 
 fn real_strength(points: [List<Int>], recipe_count: Size) -> Strength {

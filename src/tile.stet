@@ -2,13 +2,13 @@
 part proofs/tile
 
 import masks
-import ./bits { sum_over }
+import ./bits { next_bit, sum_over }
 import ./counter { Counter, Strip }
 import ./doubts { Cell, ExactTest, Parts }
 import ./edge { Edge, side }
 import ./extremes
 import ./keys { Level, offset, term }
-import ./lines { Lines, has_line, line_count, next_line }
+import ./lines { Lines, has_line, line_count }
 import ./study { Study }
 import ./tally { Hits }
 
@@ -226,7 +226,7 @@ inline fn raise_lines<lanes>(
   while left != 0 {
     invariant own.are_raised(old strongest, strongest, mask, left)
 
-    line = next_line(edit left)
+    line = next_bit(edit left)
     _ = raise(edit strongest[line], rows[line / side], steps[line % side], terms[line])
   }
 }
@@ -260,7 +260,7 @@ inline fn compare_lines<lanes>(
     }
 
     spec (was_left, counts_before, lowest_before) = (left, counts, lowest)
-    line = next_line(edit left)
+    line = next_bit(edit left)
     raised = raise(edit strongest[line], rows[line / side], steps[line % side], terms[line])
     compare(raised, maybe, edit counts, edit lowest)
     prove every c in 0..lanes {
@@ -292,7 +292,7 @@ inline fn compare_lines<lanes>(
     }
 
     spec (was_left, counts_before, lowest_before) = (left, counts, lowest)
-    line = next_line(edit left)
+    line = next_bit(edit left)
     compare(strongest[line], maybe, edit counts, edit lowest)
     prove every c in 0..lanes {
       is_compared(keys[c], maybe, needs.contested, left, counts[c], lowest[c])
@@ -404,7 +404,7 @@ simd fn KeyCounter.count_misses<lanes>(
     }
 
     proof bits.sum_loses_first(positions, by_position(by_column))
-    k = next_line(edit positions)
+    k = next_bit(edit positions)
     prove k < width
     var vectors = vectors_below(lowest, level.sure, k, @strip.columns.count)
     spec goal = misses + by_position(by_column)[k]
@@ -419,7 +419,7 @@ simd fn KeyCounter.count_misses<lanes>(
       }
 
       proof bits.sum_loses_first(vectors, at_position(by_column, k))
-      misses += @misses_in(tile, attribute, rows, steps, next_line(edit vectors) * width + k)
+      misses += @misses_in(tile, attribute, rows, steps, next_bit(edit vectors) * width + k)
     }
   }
 
@@ -482,7 +482,7 @@ inline fn KeyCounter.misses_in<lanes>(
     }
 
     proof bits.sum_loses_first(left, by_line)
-    line = next_line(edit left)
+    line = next_bit(edit left)
     cell = Cell {
       rows,
       row: line / side,
@@ -525,7 +525,7 @@ simd fn KeyCounter.count_many_misses<lanes>(
       }
     }
 
-    line = next_line(edit left)
+    line = next_bit(edit left)
     misses[line] = cells_in_doubt(@strongest[line], level, @strip.columns.count)
   }
 
@@ -595,7 +595,7 @@ inline fn KeyCounter.clear_hits<lanes>(
       view.are_line_misses(attribute, @strongest, k, misses[k], weaker + Int(has_bit(left, k)), 0)
     }
 
-    line = next_line(edit left)
+    line = next_bit(edit left)
     (row, step, line_term) = (line / side, line % side, @lines.terms[weaker][line])
     var own = misses[line]
     proof needs_keys(view, weaker, attribute, line)

@@ -46,7 +46,7 @@ proof fn keeps_sum(numbers: [Int], positions: [Int]) {
   claim picked(numbers, positions).sum() == numbers.sum()
 }
 
-spec fn Column.is_from(self, panel: Panel) -> Bool {
+spec fn Measured.is_from(self, panel: Panel) -> Bool {
   recipes = panel.recipes.size
   @points == points_of(panel, @attribute.column)
     and is_real_strength(@attribute.observed, @points, recipes)
