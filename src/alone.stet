@@ -56,13 +56,18 @@ Int is Term {
   fn times_plus(self, by: Int, plus: Int) -> Int { self * by + plus }
 }
 
+// An F32 holds every integer up to 2^24, and an F64 up to 2^53. These limits are a little lower,
+// since the bound that's compared with them is itself rounded.
+const f32_exact_limit = 1.6e7
+const f64_exact_limit = 9e15
+
 fn count_crossing(study: Study, columns: Cloud, rows: Cloud) -> Int {
   // No sum in `count_cells` is larger than this, by the Cauchy-Schwarz inequality.
   cross_limit = (1.0 + F64(study.recipe_count).sqrt()) * rows.length()
   largest = columns.length() * (columns.length() / 2.0 + cross_limit)
-  if largest < 1.6e7 {
+  if largest < f32_exact_limit {
     count_leaves<F32>(study, columns, rows)
-  } else if largest < 9e15 {
+  } else if largest < f64_exact_limit {
     count_leaves<F64>(study, columns, rows)
   } else {
     count_leaves<Int>(study, columns, rows)

@@ -74,22 +74,33 @@ fn count_families<lanes>(study: Study, thread_count: ThreadCount) -> Tally {
   cells.count(0, cells.row_count, thread_count)
 }
 
-// There are just enough columns to fill a line, and just enough steps to share the work of
-// preparing a row. The rows keep enough tasters for the threads to divide.
+// These are just enough columns to fill a line, and just enough steps to share the work of
+// preparing a row.
+const enough_columns = 100
+const enough_steps = 64
+
+// A strip's keys have to stay in the cache, but tables need nothing large for a step.
+const strip_steps_for_keys = 72
+const strip_steps_for_tables = 256
+
+// The rows keep enough tasters for the threads to divide.
 fn layout(study: Study) -> Layout {
   (tasters, recipes) = (study.taster_count, study.recipe_count)
-  column_tasters = min(arrangement.tasters_within(99, tasters, recipes) + 1, tasters - 1)
+  column_tasters = min(tasters_for(enough_columns, tasters, recipes), tasters - 1)
   rest = tasters - column_tasters
-  step_tasters = min(arrangement.tasters_within(63, rest, recipes) + 1, rest / 2)
-
-  // A strip's keys have to stay in the cache, but tables need nothing large for a step.
+  step_tasters = min(tasters_for(enough_steps, rest, recipes), rest / 2)
   has_tables = coarse.pays(study, column_tasters)
   Layout {
     column_tasters,
     step_tasters,
-    strip_steps: if has_tables { 256 } else { 72 },
+    strip_steps: if has_tables { strip_steps_for_tables } else { strip_steps_for_keys },
     has_tables,
   }
+}
+
+// The fewest tasters who have that many arrangements, or one more than there are.
+fn tasters_for(arrangements: Int, taster_count: Size, recipe_count: Size) -> Int {
+  arrangement.tasters_within(arrangements - 1, taster_count, recipe_count) + 1
 }
 
 // The threads take turns among the attributes, since the weak ones are slower.
