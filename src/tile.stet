@@ -198,12 +198,8 @@ inline fn KeyCounter.count_attribute<lanes>(
     // Passing `lowest` itself would keep it out of the registers.
     var saved = [u16(0); lanes]
     for k in 0..lanes { saved[k] = lowest[k] }
-    misses = if doubted.count_ones() < width / 2 {
-      @count_misses(tile, attribute, rows, steps, saved, doubted)
-    } else {
-      @count_many_misses(tile, attribute, rows, steps)
-    }
-
+    recheck = Recheck { counter: self, tile, attribute, rows, steps }
+    misses = recheck.count_misses(saved, doubted)
     @other_hits[attribute] -= misses
   }
 

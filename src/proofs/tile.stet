@@ -317,6 +317,21 @@ spec fn Tile.misses<lanes>(self, a: Int, strongest: [[u16; lanes]]) -> List<Int>
   range_list(0, lanes).map(c => @column_misses(a, strongest, c).sum())
 }
 
+spec fn Recheck.view<lanes>(self) -> Tile<lanes> { @counter.view(@tile, @rows, @steps) }
+
+spec fn Recheck.is_ready<lanes>(self) -> Bool {
+  @view().is_planned() and @attribute < @counter.levels.size
+}
+
+// If the floats are within their allowances, were just that many cells wrongly counted?
+spec fn Recheck.is_miss_count<lanes>(self, count: Int) -> Bool {
+  require @is_ready()
+
+  if @view().is_close_enough(@attribute) {
+    count == @view().misses(@attribute, @counter.strongest).sum()
+  }
+}
+
 proof fn needs_a_miss<lanes>(view: Tile<lanes>, a: Int, strongest: [[u16; lanes]], c: Int) {
   require view.has_attribute(a), strongest.size == line_count, 0 <= c < lanes
   claim view.misses(a, strongest)[c] == 0
