@@ -1,5 +1,5 @@
-// Takes the model's scores into the program, for the tests of its modules. These helpers are kept
-// out of model.tests, which has to share no code with the program.
+// Panels and studies for the tests of the program's modules. These helpers are kept out of
+// model.tests, which has to share no code with the program.
 import ./arrangement
 import ./model { Scores }
 import ./panel { Panel }
@@ -17,3 +17,9 @@ pub fn arrangements_of(study: Study) -> Int {
 
 // Counts every arrangement, one at a time and on one thread.
 pub fn walk_all(study: Study) -> Tally { walk.count(study, 0, arrangements_of(study)) }
+
+// Only the first taster gives anything but 0.
+pub fn one_opinion(first: Str, second: Str, tasters: Size) -> Panel {
+  others = List.filled_by(tasters - 1, i => "u{i},A,0\nu{i},B,0\n")
+  Panel.parse("taster,recipe,x\nt,A,{first}\nt,B,{second}\n{others.join("")}")
+}

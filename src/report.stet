@@ -1,11 +1,11 @@
 // Lays out the results, with the strongest attribute first.
 import unicode
 import ./findings { Alpha, Finding }
+import ./means
 import ./method { Count, Method }
 import ./numbering
 import ./pairs { Comparison, Pair }
 import ./panel { Panel }
-import ./score { Billionths }
 import ./spreadsheet
 import ./study { Study }
 import ./tally { Tally }
@@ -261,12 +261,14 @@ fn row_of(panel: Panel, method: Method, finding: Finding, pair_count: Count?) ->
     p_text(method, finding.adjusted),
   ]
   if pair_count is some(count) {
-    figures.insert(0, difference(panel, finding.column))
+    figures.insert(0, means.difference(panel, finding.column).with_sign())
     figures.push(p_text(method, finding.adjusted, count))
   }
 
   figures.push(finding.verdict.name)
-  [panel.attributes[finding.column]] + means(panel, finding.column) + figures
+  [panel.attributes[finding.column]]
+    + means.by_recipe(panel, finding.column).map(mean => mean.text())
+    + figures
 }
 
 // The table, with a blank line below it.
@@ -323,12 +325,12 @@ fn summary(panel: Panel, pair: Pair, found: [Finding]) -> Text {
 fn change(panel: Panel, pair: Pair, attribute: Size) -> Text {
   // Every taster scored both recipes, so the one with the higher total has the higher mean.
   spec name = panel.attributes[attribute]
-  spec first = exact_total(panel, pair.first, attribute)
-  spec second = exact_total(panel, pair.second, attribute)
+  spec first = means.exact_total(panel, pair.first, attribute)
+  spec second = means.exact_total(panel, pair.second, attribute)
   claim (result == "{name} higher" and second > first)
     or (result == "{name} lower" and second < first)
 
-  gain = total(panel, pair.second, attribute) - total(panel, pair.first, attribute)
+  gain = means.total(panel, pair.second, attribute) - means.total(panel, pair.first, attribute)
   if gain == 0 {
     panic("equal means have a p-value of 1, so they never hold up")
   }
@@ -364,53 +366,4 @@ fn too_few_tasters(
   } else {
     ""
   }
-}
-
-// Each recipe's mean score, to two more places than the attribute's scores have.
-fn means(panel: Panel, attribute: Size) -> List<Text> {
-  step = last_place(panel, attribute)
-  List.filled_by(panel.recipes.size, recipe => {
-    mean(total(panel, recipe, attribute), panel.tasters.size, step)
-  })
-}
-
-// A pair's second mean minus its first. Only the difference is rounded.
-fn difference(two: Panel, attribute: Size) -> Text {
-  gain = total(two, 1, attribute) - total(two, 0, attribute)
-  mean(gain, two.tasters.size, last_place(two, attribute), plus: "+")
-}
-
-// What the last decimal place of an attribute's scores is worth, in billionths.
-fn last_place(panel: Panel, attribute: Size) -> Int {
-  var step = Billionths(1).units
-  for taster in 0..panel.tasters.size {
-    for recipe in 0..panel.recipes.size {
-      while panel.score(taster, recipe, attribute).units % step != 0 { step /= 10 }
-    }
-  }
-
-  step
-}
-
-// The sum of a recipe's scores, in billionths.
-fn total(panel: Panel, recipe: Size, attribute: Size) -> i128 {
-  claim result == exact_total(panel, recipe, attribute)
-
-  var sum: i128 = 0
-  for taster in 0..panel.tasters.size { sum += panel.score(taster, recipe, attribute).units }
-
-  sum
-}
-
-spec fn exact_total(panel: Panel, recipe: Int, attribute: Int) -> Int {
-  range_list(0, panel.tasters.size).sum(taster => panel.units(taster, recipe, attribute))
-}
-
-fn mean(sum: i128, taster_count: Size, step: Int, plus: Str = "") -> Text {
-  places = Billionths.places - step.ilog10() + 2
-  rounded =
-    (sum * 100).div_round(i128(taster_count) * step, :half_up) else panic("there are tasters")
-  unit = 10.pow(places)
-  sign = if rounded < 0 { "-" } else if rounded > 0 { plus } else { "" }
-  "{sign}{rounded.abs() / unit}.{Int(rounded.abs() % unit).zero_pad(places)}"
 }
