@@ -13,13 +13,13 @@ pub type Alpha = Fraction where 0 < it < 1, "must be above 0 and below 1"
 // What the test found for the attribute in one of the panel's columns.
 pub data Finding { column: Size, count: Int, adjusted: Int, verdict: Verdict }
 
-// The strongest attribute comes first. If the study is one of several pairs, they share alpha.
+// The strongest attribute comes first. If the study is one of several tests, they share alpha.
 pub fn list(
   study: Study,
   method: Method,
   tally: Tally,
   alpha: Alpha,
-  pair_count: Count = 1,
+  test_count: Count = 1,
 ) -> List<Finding> {
   require tally.hits.size == study.attributes.size
 
@@ -30,7 +30,7 @@ pub fn list(
     finding.column == attribute.column
       and finding.count == tally.hits[a].alone
       and finding.adjusted == adjusted_counts(tally.hits)[a]
-      and finding.verdict == verdict(method, finding.adjusted, alpha, pair_count)
+      and finding.verdict == verdict(method, finding.adjusted, alpha, test_count)
   }
 
   // No difference looks more convincing than it does alone, or than a stronger one does.
@@ -45,7 +45,7 @@ pub fn list(
       column: study.attributes[a].column,
       count: tally.hits[a].alone,
       adjusted: adjusted[a],
-      verdict: verdict(method, adjusted[a], alpha, pair_count),
+      verdict: verdict(method, adjusted[a], alpha, test_count),
     }
   })
 }
@@ -90,66 +90,66 @@ pub fn p_value(method: Method, hits: Int) -> PValue {
   }
 }
 
-// Allows for all the pairs that were compared, by Bonferroni's method.
-pub fn PValue.overall(self, pair_count: Count) -> PValue {
-  claim result.extreme == min(@extreme * pair_count, @out_of) and result.out_of == @out_of
+// Allows for all the tests, such as one for each pair, by Bonferroni's method.
+pub fn PValue.overall(self, test_count: Count) -> PValue {
+  claim result.extreme == min(@extreme * test_count, @out_of) and result.out_of == @out_of
 
   // That never makes a difference look more convincing.
   claim result.extreme >= @extreme
 
-  PValue { ..self, extreme: min(@extreme * pair_count, @out_of) }
+  PValue { ..self, extreme: min(@extreme * test_count, @out_of) }
 }
 
 // Does a difference hold up? It's unclear if another seed might well say otherwise.
 pub type Verdict = yes | no | unclear
 
-pub fn verdict(method: Method, adjusted_hits: Int, alpha: Alpha, pair_count: Count = 1) -> Verdict {
-  // An exact verdict is yes just when the count, times the number of pairs, is at most alpha's
+pub fn verdict(method: Method, adjusted_hits: Int, alpha: Alpha, test_count: Count = 1) -> Verdict {
+  // An exact verdict is yes just when the count, times the number of tests, is at most alpha's
   // share of the arrangements.
   claim if method is :exact(all) {
     result
-      == if adjusted_hits * pair_count * 1_000_000_000 <= alpha.units * all { :yes } else { :no }
+      == if adjusted_hits * test_count * 1_000_000_000 <= alpha.units * all { :yes } else { :no }
   }
 
   // An estimate never says yes if its overall p-value is above alpha, or no if it isn't.
   claim if method is :sampled(samples, _) and result != :unclear {
     (result == :yes)
-      == ((adjusted_hits + 1) * pair_count * 1_000_000_000 <= alpha.units * (samples + 1))
+      == ((adjusted_hits + 1) * test_count * 1_000_000_000 <= alpha.units * (samples + 1))
   }
 
   // It's unclear just when it's an estimate that's close to alpha.
   claim (result == :unclear)
-    == (method is :sampled(samples, _) and is_in_band(adjusted_hits, samples, alpha, pair_count))
+    == (method is :sampled(samples, _) and is_in_band(adjusted_hits, samples, alpha, test_count))
 
-  if method is :sampled(samples, _) and is_too_close(adjusted_hits, samples, alpha, pair_count) {
+  if method is :sampled(samples, _) and is_too_close(adjusted_hits, samples, alpha, test_count) {
     return :unclear
   }
 
-  if p_value(method, adjusted_hits).overall(pair_count).is_within(alpha) { :yes } else { :no }
+  if p_value(method, adjusted_hits).overall(test_count).is_within(alpha) { :yes } else { :no }
 }
 
 // With fewer tasters than this, no scores could get an exact yes. Renaming the recipes for all the
 // tasters at once always ties, and if they all agree that every recipe differs, nothing else does.
-pub fn fewest_tasters(recipe_count: Size, alpha: Alpha, pair_count: Count) -> Int {
+pub fn fewest_tasters(recipe_count: Size, alpha: Alpha, test_count: Count) -> Int {
   require recipe_count >= 2
   claim result >= 1 and every tasters: Int {
     if tasters >= 1 {
-      (tasters < result) == is_too_few(tasters, recipe_count, alpha, pair_count)
+      (tasters < result) == is_too_few(tasters, recipe_count, alpha, test_count)
     }
   }
 
   // The lowest p-value that there could be is 1 in `odds`.
   renamings = arrangement.renamings(recipe_count)
   var tasters = 1, odds: i128 = 1
-  while i128(pair_count) * Fraction(1).units > alpha.units * odds {
+  while i128(test_count) * Fraction(1).units > alpha.units * odds {
     invariant tasters >= 1 and odds * renamings == numbering.total(tasters, recipe_count)
-    invariant every fewer in 1..tasters { is_too_few(fewer, recipe_count, alpha, pair_count) }
+    invariant every fewer in 1..tasters { is_too_few(fewer, recipe_count, alpha, test_count) }
 
     (tasters, odds) = (tasters + 1, odds * renamings)
   }
 
   prove every more: Int {
-    if more >= tasters { not is_too_few(more, recipe_count, alpha, pair_count) }
+    if more >= tasters { not is_too_few(more, recipe_count, alpha, test_count) }
   } by {
     power_grows_with_exponent(renamings, tasters, more)
   }
@@ -158,33 +158,33 @@ pub fn fewest_tasters(recipe_count: Size, alpha: Alpha, pair_count: Count) -> In
 }
 
 // Would the overall p-value be above alpha, even if only the renamings were as extreme?
-pub spec fn is_too_few(tasters: Int, recipes: Int, alpha: Alpha, pair_count: Int) -> Bool {
-  numbering.factorial(recipes) * pair_count * 1_000_000_000
+pub spec fn is_too_few(tasters: Int, recipes: Int, alpha: Alpha, test_count: Int) -> Bool {
+  numbering.factorial(recipes) * test_count * 1_000_000_000
     > alpha.units * numbering.total(tasters, recipes)
 }
 
 // Is the count within three standard deviations of what a true p-value of alpha would give? One
 // more hit is allowed, since with few samples a single one could otherwise decide.
-spec fn is_in_band(hits: Int, samples: Int, alpha: Alpha, pair_count: Int) -> Bool {
-  whole = pair_count * 1_000_000_000
+spec fn is_in_band(hits: Int, samples: Int, alpha: Alpha, test_count: Int) -> Bool {
+  whole = test_count * 1_000_000_000
   gap = (hits * whole - samples * alpha.units).abs() - whole
   gap <= 0 or gap * gap <= 9 * samples * alpha.units * (whole - alpha.units)
 }
 
-fn is_too_close(hits: Int, samples: Count, alpha: Alpha, pair_count: Count) -> Bool {
-  claim result == is_in_band(hits, samples, alpha, pair_count)
+fn is_too_close(hits: Int, samples: Count, alpha: Alpha, test_count: Count) -> Bool {
+  claim result == is_in_band(hits, samples, alpha, test_count)
 
-  // A pair's share of alpha is `share / whole`. A count may be right on the edge, so nothing is
+  // A test's share of alpha is `share / whole`. A count may be right on the edge, so nothing is
   // rounded, and the squares can outgrow an i128.
   share = Integer.from_int(alpha.units)
-  whole = Integer.from_int(Fraction(1).units).mul_int(pair_count)
+  whole = Integer.from_int(Fraction(1).units).mul_int(test_count)
   expected = share.mul_int(samples)
   variance = expected.mul(whole.sub(share))
   gap = whole.mul_int(hits).sub(expected).abs().sub(whole)
-  prove variance.value() == samples * alpha.units * (pair_count * 1_000_000_000 - alpha.units)
+  prove variance.value() == samples * alpha.units * (test_count * 1_000_000_000 - alpha.units)
   prove gap.value()
-    == (hits * (pair_count * 1_000_000_000) - samples * alpha.units).abs()
-      - pair_count * 1_000_000_000
+    == (hits * (test_count * 1_000_000_000) - samples * alpha.units).abs()
+      - test_count * 1_000_000_000
   prove (gap.sign() <= 0) == (gap.value() <= 0)
   gap.sign() <= 0 or gap.mul(gap).compare(variance.mul_int(9)) <= 0
 }

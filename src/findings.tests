@@ -56,12 +56,12 @@ expect p_value(:exact(256), 2).overall(3) == PValue { extreme: 6, out_of: 256 }
 expect p_value(:exact(256), 86).overall(3) == PValue { extreme: 256, out_of: 256 }
 
 test "an exact verdict on a pair uses the unrounded overall p-value" {
-  expect verdict(:exact(256), 2, 0.0234375, pair_count: 3) == :yes
-  expect verdict(:exact(256), 2, 0.023437499, pair_count: 3) == :no
+  expect verdict(:exact(256), 2, 0.0234375, test_count: 3) == :yes
+  expect verdict(:exact(256), 2, 0.023437499, test_count: 3) == :no
 
   // A third of this alpha isn't a whole number of billionths.
-  expect verdict(:exact(1 << 33), 2, 0.000000001, pair_count: 3) == :yes
-  expect verdict(:exact(1 << 32), 2, 0.000000001, pair_count: 3) == :no
+  expect verdict(:exact(1 << 33), 2, 0.000000001, test_count: 3) == :yes
+  expect verdict(:exact(1 << 32), 2, 0.000000001, test_count: 3) == :no
 }
 
 // At a third of 0.05, 166.7 hits are expected, and three standard deviations and one more are 39.4.
@@ -78,8 +78,8 @@ test estimate_for_three_pairs {
 // a(b - a)m / b. So the band's edges need no square root, and some of them are whole numbers.
 test "the band runs from one edge to the other, and no further" (seed: u32) {
   var rng = random.new(seed)
-  (a, pair_count) = (1 + rng.below(19), 1 + rng.below(6))
-  (alpha, b) = (Fraction.units(a * 50_000_000), 20 * pair_count)
+  (a, test_count) = (1 + rng.below(19), 1 + rng.below(6))
+  (alpha, b) = (Fraction.units(a * 50_000_000), 20 * test_count)
   start = 6 + rng.below(1 << rng.below(26))
   for m in start..start + b {
     samples = a * (b - a) * m * m
@@ -87,7 +87,7 @@ test "the band runs from one edge to the other, and no further" (seed: u32) {
     lowest = Int((expected - 3 * deviation + b - 1) / b) - 1
     highest = Int((expected + 3 * deviation) / b) + 1
     verdicts = [lowest - 1, lowest, highest, highest + 1].map(
-      hits => verdict(:sampled(samples, 1), hits, alpha, pair_count)
+      hits => verdict(:sampled(samples, 1), hits, alpha, test_count)
     )
     expect verdicts == [:yes, :unclear, :unclear, :no]
   }

@@ -5,14 +5,14 @@ import cli
 import cores
 import io
 import system
-import ./arrangement
+import ./analysis { Results, Settings }
 import ./findings { Alpha }
 import ./method { Count, Request, TooManyArrangements }
-import ./numbering
 import ./pairs { Choice, UnknownRecipe }
 import ./panel { BadPanel, Panel }
 import ./report { Format }
 import ./scale { End, Scale }
+import ./scope { Scope }
 import ./study { Study }
 import ./threads { ThreadCount }
 
@@ -55,7 +55,13 @@ fn Options.format(self) -> Format {
   if @csv { :csv } else { :text }
 }
 
-fn Options.thread_count(self) -> ThreadCount { @threads else threads.default_count(cores.count()) }
+fn Options.settings(self) -> Settings {
+  claim result.alpha == @alpha and result.seed == @seed and (result.request == :exact) == @exact
+  claim every count: Count { (result.request == :samples(count)) == (@samples == count) }
+
+  thread_count = @threads else threads.default_count(cores.count())
+  Settings { request: @request(), seed: @seed, alpha: @alpha, thread_count }
+}
 
 fn read_panel(file: cli.FileOrDash?, scale: Scale) -> Panel {
   bytes = io.reader_or_stdin(file?.path()).read_all()
@@ -64,78 +70,36 @@ fn read_panel(file: cli.FileOrDash?, scale: Scale) -> Panel {
 }
 
 fn run(options: Options) -> Text {
-  // The report is on the panel that was read, by the method and at the alpha that were asked for.
-  claim before report.report(shown, counted, used, _, alpha, _) {
+  // What's tested is the panel that was read, in the way that was asked for.
+  claim before analysis.analyze(source, tested, settings) {
     last read_panel returned read_one
-      and identical(read_one, shown)
-      and last Study.new(source) returned made
-      and identical(source, shown)
-      and identical(made, counted)
-      and alpha == options.alpha
-      and (not options.exact or used is :exact(_))
-      and if options.samples is some(samples) { used == :sampled(samples, options.seed) }
+      and last Scope.new(listed, choice) returned wanted
+      and last Options.settings(given) returned asked
+      and (identical(source, read_one) and identical(listed, read_one))
+      and (choice == options.choice() and tested == wanted)
+      and (identical(given, options) and settings == asked)
   }
 
-  // Its counts are that study's, just as they were counted.
-  claim before report.report(_, shown, _, figures, _, _) {
-    last method.Method.count(_, counted, _) returned found
-      and identical(counted, shown)
-      and identical(found, figures)
+  // The output has just those results, and is CSV just when that was asked for.
+  claim before report.report(shown, found, format) {
+    were_found(shown, found) and (format == :csv) == options.csv
   }
 
-  // It never refuses a panel for a reason of its own, or samples a small one unasked.
+  // It never refuses a panel for a reason of its own.
   claim if fails {
     read_panel failed _ or Study.new failed _ or method.choose failed _ or pairs.list failed _
   }
 
-  claim before report.report(shown, _, used, _, _, _) {
-    if options.samples is none
-        and numbering.total(shown.tasters.size, shown.recipes.size) <= 10_000_000_000 {
-      used is :exact(_)
-    }
-  }
-
-  // The same goes for a report on pairs, which has just the ones that were asked for.
-  claim before report.pairs_report(shown, used, compared, alpha, _) {
-    last read_panel returned read_one
-      and identical(read_one, shown)
-      and last pairs.list(listed, choice) returned wanted
-      and identical(listed, shown)
-      and options.choice() == choice
-      and last pairs.compare(source, asked, how, level, _) returned made
-      and identical(source, shown)
-      and (asked == wanted and how == used and level == alpha and made == compared)
-      and alpha == options.alpha
-  }
-
-  claim before report.pairs_report(shown, used, _, _, _) {
-    if options.samples is some(samples) {
-      used == :sampled(samples, options.seed)
-    } else if options.exact or numbering.total(shown.tasters.size, 2) <= 10_000_000_000 {
-      used is :exact(_)
-    }
-  }
-
-  // Either one is CSV just when that was asked for.
-  claim before report.report(_, _, _, _, _, format) { (format == :csv) == options.csv }
-  claim before report.pairs_report(_, _, _, _, format) { (format == :csv) == options.csv }
-
   panel = read_panel(options.file, options.scale())
-  if options.choice() is some(choice) { return run_pairs(panel, choice, options) }
-
-  study = Study.new(panel)
-  arrangements = arrangement.count(study.taster_count, study.recipe_count)
-  chosen = method.choose(options.request(), arrangements, options.seed)
-  tally = chosen.count(study, options.thread_count())
-  report.report(panel, study, chosen, tally, options.alpha, options.format())
+  scope = Scope.new(panel, options.choice())
+  results = analysis.analyze(panel, scope, options.settings())
+  report.report(panel, results, options.format())
 }
 
-fn run_pairs(panel: Panel, choice: Choice, options: Options) -> Text {
-  asked = pairs.list(panel, choice)
-  pairs.check_sizes(panel, asked)
-  chosen = method.choose(options.request(), arrangement.count(panel.tasters.size, 2), options.seed)
-  compared = pairs.compare(panel, asked, chosen, options.alpha, options.thread_count())
-  report.pairs_report(panel, chosen, compared, options.alpha, options.format())
+spec fn were_found(panel: Panel, results: Results) -> Bool {
+  last analysis.analyze(source, _, _) returned made
+    and identical(source, panel)
+    and identical(made, results)
 }
 
 fn print(text: Str) {
@@ -159,9 +123,8 @@ fn main() -> u8 {
 
   // A panel with a score off the scale that was given is never counted, and never gets a report.
   claim before Study.new(counted) { is_on_given_scale(counted) }
-  claim before pairs.compare(whole, _, _, _, _) { is_on_given_scale(whole) }
-  claim before report.report(shown, _, _, _, _, _) { is_on_given_scale(shown) }
-  claim before report.pairs_report(shown, _, _, _, _) { is_on_given_scale(shown) }
+  claim before analysis.analyze(whole, _, _) { is_on_given_scale(whole) }
+  claim before report.report(shown, _, _) { is_on_given_scale(shown) }
 
   // What's printed is the report, whole and unchanged, and a run that loses it doesn't succeed.
   claim if result == 0 { print returned _ or cli.report called }

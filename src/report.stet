@@ -1,103 +1,61 @@
 // Lays out the results, with the strongest attribute first.
 import unicode
-import ./findings { Alpha, Finding }
+import ./analysis { Results }
+import ./findings { Finding }
 import ./means
 import ./method { Count, Method }
-import ./numbering
-import ./pairs { Comparison, Pair }
+import ./pairs { Pair }
 import ./panel { Panel }
+import ./scope { Scope }
 import ./spreadsheet
-import ./study { Study }
-import ./tally { Tally }
 
 // The whole report, or just its table for a spreadsheet.
 pub type Format = text | csv
 
-pub fn report(
-  panel: Panel,
-  study: Study,
-  method: Method,
-  tally: Tally,
-  alpha: Alpha,
-  format: Format,
-) -> Text {
-  // What was visited is just what the p-values are out of, which for an exact answer is everything.
-  proved require tally.covers(0, method.size())
-  proved require if method is :exact(all) {
-    all == numbering.total(panel.tasters.size, panel.recipes.size)
-  }
+pub fn report(panel: Panel, results: Results, format: Format) -> Text {
+  // Nothing holds up until it has allowed for as many tests as the report has.
+  proved require results.allow_for_every_test()
 
-  // As text, it has these six parts, and nothing else.
-  spec found = findings.list(study, method, tally, alpha)
+  // As text, it has these seven parts, and nothing else.
   claim if format == :text {
     result
-      == heading(panel)
-        + describe(method, method.size())
-        + aligned(table_of(panel, method, found))
-        + conclusion(panel, method, found, alpha)
-        + too_close(found)
-        + too_few_tasters(panel.tasters.size, panel.recipes.size, method, alpha)
+      == heading(panel, results.scope)
+        + describe(results.method, results.scope)
+        + tables(panel, results)
+        + conclusion(panel, results)
+        + summaries(panel, results)
+        + too_close(results)
+        + too_few_tasters(panel, results)
   }
 
-  claim if format == :csv { result == csv_lines(panel, method, found).join("") }
+  claim if format == :csv { result == all_csv_lines(panel, results).join("") }
 
-  all = findings.list(study, method, tally, alpha)
-  if format == :csv { return csv_lines(panel, method, all).join("") }
+  if format == :csv { return all_csv_lines(panel, results).join("") }
 
-  heading(panel)
-    + describe(method, tally.visited)
-    + aligned(table_of(panel, method, all))
-    + conclusion(panel, method, all, alpha)
-    + too_close(all)
-    + too_few_tasters(panel.tasters.size, panel.recipes.size, method, alpha)
+  heading(panel, results.scope)
+    + describe(results.method, results.scope)
+    + tables(panel, results)
+    + conclusion(panel, results)
+    + summaries(panel, results)
+    + too_close(results)
+    + too_few_tasters(panel, results)
 }
 
-pub fn pairs_report(
-  panel: Panel,
-  method: Method,
-  compared: [Comparison],
-  alpha: Alpha,
-  format: Format,
-) -> Text {
-  // Nothing holds up until it has allowed for as many pairs as the report has.
-  proved require every each in compared {
-    pairs.allows_for(each.found, method, alpha, compared.size)
+fn all_csv_lines(panel: Panel, results: Results) -> List<Text> {
+  match results.scope {
+    :whole => csv_lines(panel, results.method, results.found[0])
+    :pairs(all) => pairs_csv_lines(panel, results, all)
   }
-
-  // As text, its second line says whether it's an estimate.
-  claim if format == :text {
-    result.starts_with(
-      heading(panel, compared.size) + describe(method, method.size(), compared.size)
-    )
-  }
-
-  claim if format == :csv { result == pairs_csv_lines(panel, method, compared).join("") }
-
-  if format == :csv { return pairs_csv_lines(panel, method, compared).join("") }
-
-  visited = match method {
-    :exact(count) | :sampled(count, _) => count
-  }
-
-  pair_count: Count = compared.size
-  all = compared.flat_map(each => copy each.found)
-  heading(panel, pair_count)
-    + describe(method, visited, pair_count)
-    + compared.map(each => titled_table(panel, method, each, pair_count)).join("")
-    + conclusion(panel, method, all, alpha, pair_count)
-    + compared.map(each => summary(panel, each.pair, each.found)).join("")
-    + too_close(all)
-    + too_few_tasters(panel.tasters.size, 2, method, alpha, pair_count)
 }
 
 fn csv_lines(panel: Panel, method: Method, found: [Finding]) -> List<Text> {
   // Each line is that row of the report's table.
-  spec shown = table_of(panel, method, found)
+  spec shown = table_of(panel, method, found, :whole)
   claim result.size == shown.size and spreadsheet.has_titles(result[0], shown[0], method)
   claim every i in 1..shown.size { spreadsheet.has_row(result[i], [], shown[i], method) }
   claim is_rectangular(result)
 
-  rows = table_of(panel, method, found)
+  rows = table_of(panel, method, found, :whole)
   [spreadsheet.title_line(rows[0], method)]
     + rows[1..].map(row => spreadsheet.row_line([], row, method))
 }
@@ -115,27 +73,32 @@ const pairs_csv_titles: List<Text> = [
 ]
 
 // All the pairs share one table.
-fn pairs_csv_lines(panel: Panel, method: Method, compared: [Comparison]) -> List<Text> {
-  claim result.size >= 1 and spreadsheet.has_titles(result[0], pairs_csv_titles, method)
-  claim result[1..]
-    == compared.flat_map(each => comparison_lines(panel, method, each, compared.size))
+fn pairs_csv_lines(panel: Panel, results: Results, all: [Pair]) -> List<Text> {
+  claim result.size >= 1 and spreadsheet.has_titles(result[0], pairs_csv_titles, results.method)
+  claim result[1..] == range_list(0, all.size)
+    .flat_map(i => pair_lines(panel, results.method, all[i], results.found[i], results.scope))
   claim is_rectangular(result)
 
-  [spreadsheet.title_line(pairs_csv_titles, method)]
-    + compared.flat_map(each => comparison_lines(panel, method, each, compared.size))
+  [spreadsheet.title_line(pairs_csv_titles, results.method)]
+    + List
+      .filled_by(all.size, i => i)
+      .flat_map(i => pair_lines(panel, results.method, all[i], results.found[i], results.scope))
 }
 
-fn comparison_lines(
+fn pair_lines(
   panel: Panel,
   method: Method,
-  comparison: Comparison,
-  pair_count: Count,
+  pair: Pair,
+  found: [Finding],
+  scope: Scope,
 ) -> List<Text> {
+  require scope is :pairs(_)
+
   // Each line is that row of the pair's table, after the pair's own recipes.
-  spec first = comparison.pair.first
-  spec second = comparison.pair.second
-  spec shown = table_of(panel.only(first, second), method, comparison.found, pair_count)
-  claim result.size == comparison.found.size
+  spec first = pair.first
+  spec second = pair.second
+  spec shown = table_of(panel.only(first, second), method, found, scope)
+  claim result.size == found.size
   claim every i, each in result {
     spreadsheet.has_row(each, [panel.recipes[first], panel.recipes[second]], shown[i + 1], method)
   }
@@ -144,38 +107,55 @@ fn comparison_lines(
     spreadsheet.cells_of(each).size == pairs_csv_titles.size + Int(method is :sampled(_, _))
   }
 
-  Comparison { pair, found } = comparison
   two = panel.only(pair.first, pair.second)
-  rows = table_of(two, method, found, pair_count)
+  rows = table_of(two, method, found, scope)
   rows[1..].map(row => spreadsheet.row_line(two.recipes, row, method))
 }
 
-fn heading(panel: Panel, pair_count: Count? = none) -> Text {
+fn heading(panel: Panel, scope: Scope) -> Text {
   tasters = panel.tasters.size.with_noun("taster", "tasters")
+  "{tasters}, {panel.recipes.size} recipes, {comparisons(panel, scope).join(", ")}\n"
+}
+
+// What the verdicts allow for, as in "8 attributes" and "2 pairs".
+fn comparisons(panel: Panel, scope: Scope) -> List<Text> {
   attributes = panel.attributes.size.with_noun("attribute", "attributes")
-  and_pairs = if pair_count is some(count) { ", {count.with_noun("pair", "pairs")}" } else { "" }
-  "{tasters}, {panel.recipes.size} recipes, {attributes}{and_pairs}\n"
+  match scope {
+    :whole => [attributes]
+    :pairs(all) => [attributes, all.size.with_noun("pair", "pairs")]
+  }
 }
 
 // How it was counted, with a blank line below.
-fn describe(method: Method, visited: Int, pair_count: Count? = none) -> Text {
+fn describe(method: Method, scope: Scope) -> Text {
   claim match method {
-    :exact(_) => result.starts_with("Exact: all {visited.with_commas()} ")
-    :sampled(_, _) => result.starts_with("Estimate: a sample of {visited.with_commas()} ")
+    :exact(all) => result.starts_with("Exact: all {all.with_commas()} ")
+    :sampled(samples, _) => result.starts_with("Estimate: a sample of {samples.with_commas()} ")
   }
 
-  count = visited.with_commas()
-  scope = if pair_count is none { "" } else { " for each pair" }
+  each = if scope is :pairs(_) { " for each pair" } else { "" }
   match method {
-    :exact(_) => "Exact: all {count} arrangements were counted{scope}.\n\n"
-    :sampled(_, seed) => "Estimate: a sample of {count} was counted{scope} (seed {seed}).\n\n"
+    :exact(all) => "Exact: all {all.with_commas()} arrangements were counted{each}.\n\n"
+    :sampled(samples, seed) =>
+      "Estimate: a sample of {samples.with_commas()} was counted{each} (seed {seed}).\n\n"
   }
 }
 
-fn titled_table(panel: Panel, method: Method, comparison: Comparison, pair_count: Count) -> Text {
-  Comparison { pair, found } = comparison
-  two = panel.only(pair.first, pair.second)
-  line(title(panel, pair)) + aligned(table_of(two, method, found, pair_count))
+fn tables(panel: Panel, results: Results) -> Text {
+  claim if results.scope is :whole {
+    result == aligned(table_of(panel, results.method, results.found[0], :whole))
+  }
+
+  match results.scope {
+    :whole => aligned(table_of(panel, results.method, results.found[0], :whole))
+    :pairs(all) => List
+      .filled_by(all.size, i => {
+        two = panel.only(all[i].first, all[i].second)
+        line(title(panel, all[i]))
+          + aligned(table_of(two, results.method, results.found[i], results.scope))
+      })
+      .join("")
+  }
 }
 
 fn title(panel: Panel, pair: Pair) -> Text {
@@ -186,20 +166,15 @@ fn title(panel: Panel, pair: Pair) -> Text {
 // just as they are in the real tables.
 fn line(text: Str) -> Text { unicode.format_table([[text]], []) }
 
-// With a `pair_count`, the panel is one of that many pairs, and its table has two more columns.
-fn table_of(
-  panel: Panel,
-  method: Method,
-  found: [Finding],
-  pair_count: Count? = none,
-) -> List<List<Text>> {
+// For a pair, the panel has just its recipes, and its table has two more columns.
+fn table_of(panel: Panel, method: Method, found: [Finding], scope: Scope) -> List<List<Text>> {
   // Each attribute's name is beside its own figures, and each figure is below its own title.
   claim result.size == found.size + 1
   claim every i, finding in found {
-    shows(result[0], result[i + 1], panel, method, finding, pair_count)
+    shows(result[0], result[i + 1], panel, method, finding, scope)
   }
 
-  figures: List<Text> = if pair_count is none {
+  figures: List<Text> = if scope is :whole {
     ["count", "p", "adj. count", "adj. p", "holds up"]
   } else {
     ["difference", "count", "p", "adj. count", "adj. p", "overall p", "holds up"]
@@ -209,11 +184,9 @@ fn table_of(
   spec titles = rows[0]
   for done, next in found {
     invariant rows.size == done + 1 and rows[0] == titles
-    invariant every i in 0..done {
-      shows(titles, rows[i + 1], panel, method, found[i], pair_count)
-    }
+    invariant every i in 0..done { shows(titles, rows[i + 1], panel, method, found[i], scope) }
 
-    rows.push(row_of(panel, method, next, pair_count))
+    rows.push(row_of(panel, method, next, scope))
   }
 
   rows
@@ -225,9 +198,9 @@ spec fn shows(
   panel: Panel,
   method: Method,
   finding: Finding,
-  pair_count: Count?,
+  scope: Scope,
 ) -> Bool {
-  extra = Int(pair_count is not none)
+  extra = Int(scope is :pairs(_))
   at = 1 + panel.recipes.size + extra
   titles.size == at + extra + 5
     and row.size == at + extra + 5
@@ -243,26 +216,26 @@ spec fn shows(
     and p_cell(method, finding.adjusted) == row[at + 3]
     and titles[at + extra + 4] == "holds up"
     and row[at + extra + 4] == finding.verdict.name
-    and if pair_count is some(count) {
-      titles[at + 4] == "overall p" and p_cell(method, finding.adjusted, count) == row[at + 4]
+    and if scope is :pairs(all) {
+      titles[at + 4] == "overall p" and p_cell(method, finding.adjusted, all.size) == row[at + 4]
     }
 }
 
 // To a proof, this is none if the call would panic.
-fn p_cell(method: Method, hits: Int, pair_count: Count = 1) -> Text? {
-  p_text(method, hits, pair_count)
+fn p_cell(method: Method, hits: Int, test_count: Size = 1) -> Text? {
+  p_text(method, hits, test_count)
 }
 
-fn row_of(panel: Panel, method: Method, finding: Finding, pair_count: Count?) -> List<Text> {
+fn row_of(panel: Panel, method: Method, finding: Finding, scope: Scope) -> List<Text> {
   var figures: List<Text> = [
     finding.count.with_commas(),
     p_text(method, finding.count),
     finding.adjusted.with_commas(),
     p_text(method, finding.adjusted),
   ]
-  if pair_count is some(count) {
+  if scope is :pairs(all) {
     figures.insert(0, means.difference(panel, finding.column).with_sign())
-    figures.push(p_text(method, finding.adjusted, count))
+    figures.push(p_text(method, finding.adjusted, all.size))
   }
 
   figures.push(finding.verdict.name)
@@ -282,29 +255,30 @@ fn aligned(rows: [List<Text>]) -> Text {
   "{unicode.format_table(rows, alignments)}\n"
 }
 
-fn p_text(method: Method, hits: Int, pair_count: Count = 1) -> Text {
+fn p_text(method: Method, hits: Int, test_count: Size = 1) -> Text {
   // Every estimate is marked, so that it's still labeled when one row is quoted by itself.
-  spec p = findings.p_value(method, hits).overall(pair_count)
+  spec p = findings.p_value(method, hits).overall(test_count)
   claim if method is :sampled(_, _) { result == "~{p.text()}" }
   claim if method is :exact(_) { result == p.text() }
 
-  text = findings.p_value(method, hits).overall(pair_count).text()
+  text = findings.p_value(method, hits).overall(test_count).text()
   if method is :exact(_) { text } else { "~{text}" }
 }
 
-fn conclusion(
-  panel: Panel,
-  method: Method,
-  found: [Finding],
-  alpha: Alpha,
-  pair_count: Count? = none,
-) -> Text {
-  holding = found.count(finding => finding.verdict == :yes)
-  level = alpha.text().without_trailing_zeros()
-  var allowance = panel.attributes.size.with_noun("attribute", "attributes")
-  if pair_count is some(count) { allowance.add(" and {count.with_noun("pair", "pairs")}") }
-  label = if method is :exact(_) { "" } else { " (estimate)" }
-  "Differences that hold up at {level}, allowing for {allowance}: {holding}{label}\n"
+fn conclusion(panel: Panel, results: Results) -> Text {
+  level = results.alpha.text().without_trailing_zeros()
+  allowance = comparisons(panel, results.scope).join(" and ")
+  label = if results.method is :exact(_) { "" } else { " (estimate)" }
+  "Differences that hold up at {level}, allowing for {allowance}: {results.count(:yes)}{label}\n"
+}
+
+fn summaries(panel: Panel, results: Results) -> Text {
+  claim if results.scope is :whole { result == "" }
+
+  match results.scope {
+    :whole => ""
+    :pairs(all) => List.filled_by(all.size, i => summary(panel, all[i], results.found[i])).join("")
+  }
 }
 
 // The differences that hold up for one pair, if it has any.
@@ -339,8 +313,8 @@ fn change(panel: Panel, pair: Pair, attribute: Size) -> Text {
   "{panel.attributes[attribute]} {direction}"
 }
 
-fn too_close(found: [Finding]) -> Text {
-  unclear = found.count(finding => finding.verdict == :unclear)
+fn too_close(results: Results) -> Text {
+  unclear = results.count(:unclear)
   if unclear > 0 {
     "Too close to call: {unclear}. More --samples may settle that.\n"
   } else {
@@ -348,20 +322,17 @@ fn too_close(found: [Finding]) -> Text {
   }
 }
 
-// `recipe_count` is how many recipes are tested together.
-fn too_few_tasters(
-  taster_count: Count,
-  recipe_count: Size,
-  method: Method,
-  alpha: Alpha,
-  pair_count: Count = 1,
-) -> Text {
+fn too_few_tasters(panel: Panel, results: Results) -> Text {
+  spec recipes = results.scope.recipe_count(panel)
+  spec tests = results.scope.test_count()
   claim (result != "")
-    == (method is :exact(_) and findings.is_too_few(taster_count, recipe_count, alpha, pair_count))
+    == (results.method is :exact(_)
+      and findings.is_too_few(panel.tasters.size, recipes, results.alpha, tests))
 
+  Results { scope, method, alpha, .. } = results
   if method is not :exact(_) { return "" }
-  fewest = findings.fewest_tasters(recipe_count, alpha, pair_count)
-  if taster_count < fewest {
+  fewest = findings.fewest_tasters(scope.recipe_count(panel), alpha, scope.test_count())
+  if panel.tasters.size < fewest {
     "No difference could hold up with fewer than {fewest} tasters.\n"
   } else {
     ""

@@ -1,8 +1,10 @@
 import ./fixtures { one_opinion }
 
+fn pairs_of(count: Size) -> Scope { :pairs(List.filled(count, Pair { first: 0, second: 1 })) }
+
 test "a pair's table has its difference and its overall p-value" {
   finding = Finding { column: 0, count: 3, adjusted: 6, verdict: :yes }
-  expect table_of(one_opinion("1", "2", 3), :sampled(1500, 1), [finding], 3)
+  expect table_of(one_opinion("1", "2", 3), :sampled(1500, 1), [finding], pairs_of(3))
       .map(row => row.join("|"))
     == [
       "attribute|A|B|difference|count|p|adj. count|adj. p|overall p|holds up",
@@ -12,8 +14,14 @@ test "a pair's table has its difference and its overall p-value" {
 
 fn report_with_a_yes(two: Panel) -> Text {
   finding = Finding { column: 0, count: 0, adjusted: 0, verdict: :yes }
-  comparison = Comparison { pair: Pair { first: 0, second: 1 }, found: [finding] }
-  pairs_report(two, :sampled(1000, 1), [comparison], 0.05, :text)
+  results = Results {
+    scope: pairs_of(1),
+    method: :sampled(1000, 1),
+    alpha: 0.05,
+    found: [[finding]],
+  }
+
+  report(two, results, :text)
 }
 
 test "a difference that prints as zero still has its direction" {

@@ -13,6 +13,11 @@ pub spec fn Panel.is_on(self, scale: Scale) -> Bool {
   every sheet in @sheets { scale.has_all(sheet) }
 }
 
+// Is each of its sheets one of the other's?
+pub spec fn Panel.is_from(self, whole: Panel) -> Bool {
+  every sheet in @sheets { whole.sheets.has(sheet) }
+}
+
 // Does the row's own taster have its scores, for its own recipe?
 spec fn Panel.has_row(self, row: Row) -> Bool {
   any t, taster in @tasters {
