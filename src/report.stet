@@ -3,11 +3,13 @@ import unicode
 import ./analysis { Results }
 import ./findings { Finding }
 import ./means
-import ./method { Count, Method }
+import ./method { Method }
 import ./pairs { Pair }
 import ./panel { Panel }
 import ./scope { Scope }
 import ./spreadsheet
+import ./tables { Table }
+import ./value { spelled }
 
 // The whole report, or just its table for a spreadsheet.
 pub type Format = text | csv
@@ -21,7 +23,7 @@ pub fn report(panel: Panel, results: Results, format: Format) -> Text {
     result
       == heading(panel, results.scope)
         + describe(results.method, results.scope)
-        + tables(panel, results)
+        + all_tables(panel, results)
         + conclusion(panel, results)
         + summaries(panel, results)
         + too_close(results)
@@ -34,7 +36,7 @@ pub fn report(panel: Panel, results: Results, format: Format) -> Text {
 
   heading(panel, results.scope)
     + describe(results.method, results.scope)
-    + tables(panel, results)
+    + all_tables(panel, results)
     + conclusion(panel, results)
     + summaries(panel, results)
     + too_close(results)
@@ -43,19 +45,19 @@ pub fn report(panel: Panel, results: Results, format: Format) -> Text {
 
 fn all_csv_lines(panel: Panel, results: Results) -> List<Text> {
   match results.scope {
-    :whole => csv_lines(panel, results.method, results.found[0])
+    :whole => csv_lines(panel, results.method, results)
     :pairs(all) => pairs_csv_lines(panel, results, all)
   }
 }
 
-fn csv_lines(panel: Panel, method: Method, found: [Finding]) -> List<Text> {
+fn csv_lines(panel: Panel, method: Method, results: Results) -> List<Text> {
   // Each line is that row of the report's table.
-  spec shown = table_of(panel, method, found, :whole)
+  spec shown = cells_of(panel, results, 0)
   claim result.size == shown.size and spreadsheet.has_titles(result[0], shown[0], method)
   claim every i in 1..shown.size { spreadsheet.has_row(result[i], [], shown[i], method) }
   claim is_rectangular(result)
 
-  rows = table_of(panel, method, found, :whole)
+  rows = cells_of(panel, results, 0)
   [spreadsheet.title_line(rows[0], method)]
     + rows[1..].map(row => spreadsheet.row_line([], row, method))
 }
@@ -67,49 +69,44 @@ spec fn is_rectangular(lines: [Text]) -> Bool {
   }
 }
 
-const pairs_csv_titles: List<Text> = [
-  "first recipe", "second recipe", "attribute", "first mean", "second mean", "difference", "count",
-  "p", "adj. count", "adj. p", "overall p", "holds up",
-]
+fn pairs_csv_titles(scope: Scope) -> List<Text> {
+  ["first recipe", "second recipe"] + tables.titles(scope, ["first mean", "second mean"])
+}
 
 // All the pairs share one table.
 fn pairs_csv_lines(panel: Panel, results: Results, all: [Pair]) -> List<Text> {
-  claim result.size >= 1 and spreadsheet.has_titles(result[0], pairs_csv_titles, results.method)
-  claim result[1..] == range_list(0, all.size)
-    .flat_map(i => pair_lines(panel, results.method, all[i], results.found[i], results.scope))
+  claim result.size >= 1
+    and spreadsheet.has_titles(result[0], pairs_csv_titles(results.scope), results.method)
+  claim result[1..] == range_list(0, all.size).flat_map(i => pair_lines(panel, results, all[i], i))
   claim is_rectangular(result)
 
-  [spreadsheet.title_line(pairs_csv_titles, results.method)]
-    + List
-      .filled_by(all.size, i => i)
-      .flat_map(i => pair_lines(panel, results.method, all[i], results.found[i], results.scope))
+  [spreadsheet.title_line(pairs_csv_titles(results.scope), results.method)]
+    + List.filled_by(all.size, i => i).flat_map(i => pair_lines(panel, results, all[i], i))
 }
 
-fn pair_lines(
-  panel: Panel,
-  method: Method,
-  pair: Pair,
-  found: [Finding],
-  scope: Scope,
-) -> List<Text> {
-  require scope is :pairs(_)
+fn pair_lines(panel: Panel, results: Results, pair: Pair, number: Size) -> List<Text> {
+  require results.scope is :pairs(_)
 
   // Each line is that row of the pair's table, after the pair's own recipes.
-  spec first = pair.first
-  spec second = pair.second
-  spec shown = table_of(panel.only(first, second), method, found, scope)
-  claim result.size == found.size
+  spec shown = cells_of(panel, results, number)
+  claim result.size == results.found[number].size
   claim every i, each in result {
-    spreadsheet.has_row(each, [panel.recipes[first], panel.recipes[second]], shown[i + 1], method)
+    spreadsheet.has_row(
+      each,
+      [panel.recipes[pair.first], panel.recipes[pair.second]],
+      shown[i + 1],
+      results.method,
+    )
   }
 
   claim every each in result {
-    spreadsheet.cells_of(each).size == pairs_csv_titles.size + Int(method is :sampled(_, _))
+    spreadsheet.cells_of(each).size
+      == pairs_csv_titles(results.scope).size + Int(results.method is :sampled(_, _))
   }
 
-  two = panel.only(pair.first, pair.second)
-  rows = table_of(two, method, found, scope)
-  rows[1..].map(row => spreadsheet.row_line(two.recipes, row, method))
+  recipes: List<Text> = [panel.recipes[pair.first], panel.recipes[pair.second]]
+  rows = cells_of(panel, results, number)
+  rows[1..].map(row => spreadsheet.row_line(recipes, row, results.method))
 }
 
 fn heading(panel: Panel, scope: Scope) -> Text {
@@ -141,18 +138,14 @@ fn describe(method: Method, scope: Scope) -> Text {
   }
 }
 
-fn tables(panel: Panel, results: Results) -> Text {
-  claim if results.scope is :whole {
-    result == aligned(table_of(panel, results.method, results.found[0], :whole))
-  }
+fn all_tables(panel: Panel, results: Results) -> Text {
+  claim if results.scope is :whole { result == aligned(cells_of(panel, results, 0)) }
 
   match results.scope {
-    :whole => aligned(table_of(panel, results.method, results.found[0], :whole))
+    :whole => aligned(cells_of(panel, results, 0))
     :pairs(all) => List
       .filled_by(all.size, i => {
-        two = panel.only(all[i].first, all[i].second)
-        line(title(panel, all[i]))
-          + aligned(table_of(two, results.method, results.found[i], results.scope))
+        line(title(panel, all[i])) + aligned(cells_of(panel, results, i))
       })
       .join("")
   }
@@ -162,86 +155,21 @@ fn title(panel: Panel, pair: Pair) -> Text {
   "{panel.recipes[pair.second]} against {panel.recipes[pair.first]}"
 }
 
-// Ends a line that has names in it. As a table of one cell, its control characters are replaced
-// just as they are in the real tables.
-fn line(text: Str) -> Text { unicode.format_table([[text]], []) }
+fn line(text: Str) -> Text { spelled(text) + "\n" }
 
-// For a pair, the panel has just its recipes, and its table has two more columns.
-fn table_of(panel: Panel, method: Method, found: [Finding], scope: Scope) -> List<List<Text>> {
-  // Each attribute's name is beside its own figures, and each figure is below its own title.
-  claim result.size == found.size + 1
-  claim every i, finding in found {
-    shows(result[0], result[i + 1], panel, method, finding, scope)
+// One test's table, as the report writes its cells.
+fn cells_of(panel: Panel, results: Results, number: Size) -> List<List<Text>> {
+  spec made = Table.new(panel, results, number)
+  claim result.size == made.rows.size + 1
+    and result[0] == tables.titles(results.scope, made.recipes)
+  claim every i, row in made.rows {
+    result[i + 1].size == row.size
+      and every at, each in row { result[i + 1][at] == each.marked(results.method) }
   }
 
-  figures: List<Text> = if scope is :whole {
-    ["count", "p", "adj. count", "adj. p", "holds up"]
-  } else {
-    ["difference", "count", "p", "adj. count", "adj. p", "overall p", "holds up"]
-  }
-
-  var rows: List<List<Text>> = [["attribute"] + panel.recipes + figures]
-  spec titles = rows[0]
-  for done, next in found {
-    invariant rows.size == done + 1 and rows[0] == titles
-    invariant every i in 0..done { shows(titles, rows[i + 1], panel, method, found[i], scope) }
-
-    rows.push(row_of(panel, method, next, scope))
-  }
-
-  rows
-}
-
-spec fn shows(
-  titles: [Text],
-  row: [Text],
-  panel: Panel,
-  method: Method,
-  finding: Finding,
-  scope: Scope,
-) -> Bool {
-  extra = Int(scope is :pairs(_))
-  at = 1 + panel.recipes.size + extra
-  titles.size == at + extra + 5
-    and row.size == at + extra + 5
-    and titles[0] == "attribute"
-    and panel.attributes.get(finding.column) == row[0]
-    and titles[at] == "count"
-    and row[at] == decimal_with_commas(finding.count)
-    and titles[at + 1] == "p"
-    and p_cell(method, finding.count) == row[at + 1]
-    and titles[at + 2] == "adj. count"
-    and row[at + 2] == decimal_with_commas(finding.adjusted)
-    and titles[at + 3] == "adj. p"
-    and p_cell(method, finding.adjusted) == row[at + 3]
-    and titles[at + extra + 4] == "holds up"
-    and row[at + extra + 4] == finding.verdict.name
-    and if scope is :pairs(all) {
-      titles[at + 4] == "overall p" and p_cell(method, finding.adjusted, all.size) == row[at + 4]
-    }
-}
-
-// To a proof, this is none if the call would panic.
-fn p_cell(method: Method, hits: Int, test_count: Size = 1) -> Text? {
-  p_text(method, hits, test_count)
-}
-
-fn row_of(panel: Panel, method: Method, finding: Finding, scope: Scope) -> List<Text> {
-  var figures: List<Text> = [
-    finding.count.with_commas(),
-    p_text(method, finding.count),
-    finding.adjusted.with_commas(),
-    p_text(method, finding.adjusted),
-  ]
-  if scope is :pairs(all) {
-    figures.insert(0, means.difference(panel, finding.column).with_sign())
-    figures.push(p_text(method, finding.adjusted, all.size))
-  }
-
-  figures.push(finding.verdict.name)
-  [panel.attributes[finding.column]]
-    + means.by_recipe(panel, finding.column).map(mean => mean.text())
-    + figures
+  Table { recipes, rows } = Table.new(panel, results, number)
+  [tables.titles(results.scope, recipes)]
+    + rows.map(row => row.map(each => each.marked(results.method)))
 }
 
 // The table, with a blank line below it.
@@ -253,16 +181,6 @@ fn aligned(rows: [List<Text>]) -> Text {
 
   alignments: List<unicode.Align> = [:left] + List.filled(rows[0].size - 2, unicode.Align.right)
   "{unicode.format_table(rows, alignments)}\n"
-}
-
-fn p_text(method: Method, hits: Int, test_count: Size = 1) -> Text {
-  // Every estimate is marked, so that it's still labeled when one row is quoted by itself.
-  spec p = findings.p_value(method, hits).overall(test_count)
-  claim if method is :sampled(_, _) { result == "~{p.text()}" }
-  claim if method is :exact(_) { result == p.text() }
-
-  text = findings.p_value(method, hits).overall(test_count).text()
-  if method is :exact(_) { text } else { "~{text}" }
 }
 
 fn conclusion(panel: Panel, results: Results) -> Text {

@@ -4,12 +4,17 @@ fn pairs_of(count: Size) -> Scope { :pairs(List.filled(count, Pair { first: 0, s
 
 test "a pair's table has its difference and its overall p-value" {
   finding = Finding { column: 0, count: 3, adjusted: 6, verdict: :yes }
-  expect table_of(one_opinion("1", "2", 3), :sampled(1500, 1), [finding], pairs_of(3))
-      .map(row => row.join("|"))
-    == [
-      "attribute|A|B|difference|count|p|adj. count|adj. p|overall p|holds up",
-      "x|0.33|0.67|+0.33|3|~0.00267|6|~0.00467|~0.0140|yes",
-    ]
+  results = Results {
+    scope: pairs_of(3),
+    method: :sampled(1500, 1),
+    alpha: 0.05,
+    found: List.filled(3, [finding]),
+  }
+
+  expect cells_of(one_opinion("1", "2", 3), results, 0).map(row => row.join("|")) == [
+    "attribute|A|B|difference|count|p|adj. count|adj. p|overall p|holds up",
+    "x|0.33|0.67|+0.33|3|~0.00267|6|~0.00467|~0.0140|yes",
+  ]
 }
 
 fn report_with_a_yes(two: Panel) -> Text {

@@ -1,8 +1,8 @@
 // Writes the rows of the report's tables as lines of CSV.
 part proofs/spreadsheet
 
-import unicode
 import ./method { Method }
+import ./value { spelled }
 
 pub fn title_line(titles: [Text], method: Method) -> Text {
   require titles.size >= 1
@@ -28,9 +28,6 @@ pub fn row_line(recipes: [Text], row: [Text], method: Method) -> Text {
   if method is :sampled(_, _) { cells.push("estimate") }
   line(cells)
 }
-
-// As a table of one cell, a name's control characters are replaced just as they are in the report.
-fn spelled(name: Str) -> Text { unicode.format_table([[name]], []).trim_suffix("\n") }
 
 fn bare(figure: Str) -> Text {
   claim result.bytes == digits_of(figure)

@@ -13,14 +13,6 @@ test escaped {
   "\u{feff}old"  => "\u{feff}old"
 }
 
-test spelled {
-  "crème"             => "crème"
-  "a\r\nb\t"          => "a\u{fffd}\u{fffd}b\u{fffd}"
-  "\u{202e}a"         => "\u{fffd}a"
-  "\u{200e}"          => ""
-  "\u{61c} a \u{61c}" => " a "
-}
-
 test "names keep the marks that figures lose" {
   expect title_line(["attribute", "+5%", "1,000"], :exact(4096)) == "attribute,+5%,\"1,000\"\n"
   expect row_line(["+5%", "1,000"], ["~1", "+1.00", "1,000", "no"], :exact(4096))

@@ -1,0 +1,38 @@
+// What's in one cell of a table, and how it's written.
+import unicode
+import ./findings { PValue, Verdict }
+import ./means { Mean }
+import ./method { Method }
+
+pub type Value =
+  | name(Text)
+  | mean(Mean)
+  | difference(Mean)
+  | count(Int)
+  | p(PValue)
+  | verdict(Verdict)
+
+// As the report has it, with commas in a count, + on a gain and ~ on an estimate.
+pub fn Value.marked(self, method: Method) -> Text {
+  // Every estimate is marked, so that it's still labeled when one row is quoted by itself.
+  claim if self is :p(p) {
+    if method is :sampled(_, _) { result == "~{p.text()}" } else { result == p.text() }
+  }
+
+  claim if self is :count(count) { result == decimal_with_commas(count) }
+  claim if self is :name(name) { result == name }
+  claim if self is :verdict(verdict) { result == verdict.name }
+
+  match self {
+    :name(name) => name
+    :mean(mean) => mean.text()
+    :difference(gain) => gain.with_sign()
+    :count(count) => count.with_commas()
+    :p(p) => if method is :exact(_) { p.text() } else { "~{p.text()}" }
+    :verdict(verdict) => verdict.name
+  }
+}
+
+// Replaces the control characters in a name that's printed outside the report's tables. Making it a
+// table of one cell spells it just as they do.
+pub fn spelled(name: Str) -> Text { unicode.format_table([[name]], []).trim_suffix("\n") }
