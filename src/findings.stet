@@ -194,6 +194,8 @@ fn PValue.is_within(self, alpha: Alpha) -> Bool {
 }
 
 pub fn PValue.text(self) -> Text {
+  claim every byte in result.bytes { byte is '0'..='9' | '.' }
+
   Rounded { digits, places, unit } = @rounded()
   "{digits / unit}.{Int(digits % unit).zero_pad(places)}"
 }

@@ -10,9 +10,10 @@ import ./findings { Alpha }
 import ./method { Count, Request, TooManyArrangements }
 import ./pairs { Choice, UnknownRecipe }
 import ./panel { BadPanel, Panel }
-import ./report { Format }
+import ./report
 import ./scale { End, Scale }
 import ./scope { Scope }
+import ./spreadsheet
 import ./study { Study }
 import ./threads { ThreadCount }
 
@@ -51,10 +52,6 @@ fn Options.choice(self) -> Choice? {
   if @control is some(name) { :against(name) } else if @pairs { :every_two } else { none }
 }
 
-fn Options.format(self) -> Format {
-  if @csv { :csv } else { :text }
-}
-
 fn Options.settings(self) -> Settings {
   claim result.alpha == @alpha and result.seed == @seed and (result.request == :exact) == @exact
   claim every count: Count { (result.request == :samples(count)) == (@samples == count) }
@@ -81,9 +78,8 @@ fn run(options: Options) -> Text {
   }
 
   // The output has just those results, and is CSV just when that was asked for.
-  claim before report.report(shown, found, format) {
-    were_found(shown, found) and (format == :csv) == options.csv
-  }
+  claim before report.write(shown, found) { were_found(shown, found) and not options.csv }
+  claim before spreadsheet.write(shown, found) { were_found(shown, found) and options.csv }
 
   // It never refuses a panel for a reason of its own.
   claim if fails {
@@ -93,7 +89,7 @@ fn run(options: Options) -> Text {
   panel = read_panel(options.file, options.scale())
   scope = Scope.new(panel, options.choice())
   results = analysis.analyze(panel, scope, options.settings())
-  report.report(panel, results, options.format())
+  if options.csv { spreadsheet.write(panel, results) } else { report.write(panel, results) }
 }
 
 spec fn were_found(panel: Panel, results: Results) -> Bool {
@@ -124,7 +120,8 @@ fn main() -> u8 {
   // A panel with a score off the scale that was given is never counted, and never gets a report.
   claim before Study.new(counted) { is_on_given_scale(counted) }
   claim before analysis.analyze(whole, _, _) { is_on_given_scale(whole) }
-  claim before report.report(shown, _, _) { is_on_given_scale(shown) }
+  claim before spreadsheet.write(shown, _) { is_on_given_scale(shown) }
+  claim before report.write(shown, _) { is_on_given_scale(shown) }
 
   // What's printed is the report, whole and unchanged, and a run that loses it doesn't succeed.
   claim if result == 0 { print returned _ or cli.report called }

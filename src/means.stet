@@ -6,6 +6,8 @@ import ./score { Billionths }
 pub data Mean { digits: i128, places: Int }
 
 pub fn Mean.text(self) -> Text {
+  claim every byte in result.bytes { byte is '0'..='9' | '.' | '-' }
+
   unit = 10.pow(@places)
   sign = if @digits < 0 { "-" } else { "" }
   "{sign}{@digits.abs() / unit}.{Int(@digits.abs() % unit).zero_pad(@places)}"

@@ -1,4 +1,4 @@
-// Lays out the results, with the strongest attribute first.
+// Writes the results for a person to read, as sentences around aligned tables.
 import unicode
 import ./analysis { Results }
 import ./findings { Finding }
@@ -7,32 +7,22 @@ import ./method { Method }
 import ./pairs { Pair }
 import ./panel { Panel }
 import ./scope { Scope }
-import ./spreadsheet
 import ./tables { Table }
 import ./value { spelled }
 
-// The whole report, or just its table for a spreadsheet.
-pub type Format = text | csv
-
-pub fn report(panel: Panel, results: Results, format: Format) -> Text {
+pub fn write(panel: Panel, results: Results) -> Text {
   // Nothing holds up until it has allowed for as many tests as the report has.
   proved require results.allow_for_every_test()
 
-  // As text, it has these seven parts, and nothing else.
-  claim if format == :text {
-    result
-      == heading(panel, results.scope)
-        + describe(results.method, results.scope)
-        + all_tables(panel, results)
-        + conclusion(panel, results)
-        + summaries(panel, results)
-        + too_close(results)
-        + too_few_tasters(panel, results)
-  }
-
-  claim if format == :csv { result == all_csv_lines(panel, results).join("") }
-
-  if format == :csv { return all_csv_lines(panel, results).join("") }
+  // It has these seven parts, and nothing else.
+  claim result
+    == heading(panel, results.scope)
+      + describe(results.method, results.scope)
+      + all_tables(panel, results)
+      + conclusion(panel, results)
+      + summaries(panel, results)
+      + too_close(results)
+      + too_few_tasters(panel, results)
 
   heading(panel, results.scope)
     + describe(results.method, results.scope)
@@ -41,72 +31,6 @@ pub fn report(panel: Panel, results: Results, format: Format) -> Text {
     + summaries(panel, results)
     + too_close(results)
     + too_few_tasters(panel, results)
-}
-
-fn all_csv_lines(panel: Panel, results: Results) -> List<Text> {
-  match results.scope {
-    :whole => csv_lines(panel, results.method, results)
-    :pairs(all) => pairs_csv_lines(panel, results, all)
-  }
-}
-
-fn csv_lines(panel: Panel, method: Method, results: Results) -> List<Text> {
-  // Each line is that row of the report's table.
-  spec shown = cells_of(panel, results, 0)
-  claim result.size == shown.size and spreadsheet.has_titles(result[0], shown[0], method)
-  claim every i in 1..shown.size { spreadsheet.has_row(result[i], [], shown[i], method) }
-  claim is_rectangular(result)
-
-  rows = cells_of(panel, results, 0)
-  [spreadsheet.title_line(rows[0], method)]
-    + rows[1..].map(row => spreadsheet.row_line([], row, method))
-}
-
-// Does every line have as many cells as the line of titles?
-spec fn is_rectangular(lines: [Text]) -> Bool {
-  every each in lines {
-    spreadsheet.cells_of(each).size == spreadsheet.cells_of(lines[0]).size
-  }
-}
-
-fn pairs_csv_titles(scope: Scope) -> List<Text> {
-  ["first recipe", "second recipe"] + tables.titles(scope, ["first mean", "second mean"])
-}
-
-// All the pairs share one table.
-fn pairs_csv_lines(panel: Panel, results: Results, all: [Pair]) -> List<Text> {
-  claim result.size >= 1
-    and spreadsheet.has_titles(result[0], pairs_csv_titles(results.scope), results.method)
-  claim result[1..] == range_list(0, all.size).flat_map(i => pair_lines(panel, results, all[i], i))
-  claim is_rectangular(result)
-
-  [spreadsheet.title_line(pairs_csv_titles(results.scope), results.method)]
-    + List.filled_by(all.size, i => i).flat_map(i => pair_lines(panel, results, all[i], i))
-}
-
-fn pair_lines(panel: Panel, results: Results, pair: Pair, number: Size) -> List<Text> {
-  require results.scope is :pairs(_)
-
-  // Each line is that row of the pair's table, after the pair's own recipes.
-  spec shown = cells_of(panel, results, number)
-  claim result.size == results.found[number].size
-  claim every i, each in result {
-    spreadsheet.has_row(
-      each,
-      [panel.recipes[pair.first], panel.recipes[pair.second]],
-      shown[i + 1],
-      results.method,
-    )
-  }
-
-  claim every each in result {
-    spreadsheet.cells_of(each).size
-      == pairs_csv_titles(results.scope).size + Int(results.method is :sampled(_, _))
-  }
-
-  recipes: List<Text> = [panel.recipes[pair.first], panel.recipes[pair.second]]
-  rows = cells_of(panel, results, number)
-  rows[1..].map(row => spreadsheet.row_line(recipes, row, results.method))
 }
 
 fn heading(panel: Panel, scope: Scope) -> Text {
@@ -139,13 +63,13 @@ fn describe(method: Method, scope: Scope) -> Text {
 }
 
 fn all_tables(panel: Panel, results: Results) -> Text {
-  claim if results.scope is :whole { result == aligned(cells_of(panel, results, 0)) }
+  claim if results.scope is :whole { result == aligned(marked_table(panel, results, 0)) }
 
   match results.scope {
-    :whole => aligned(cells_of(panel, results, 0))
+    :whole => aligned(marked_table(panel, results, 0))
     :pairs(all) => List
       .filled_by(all.size, i => {
-        line(title(panel, all[i])) + aligned(cells_of(panel, results, i))
+        line(title(panel, all[i])) + aligned(marked_table(panel, results, i))
       })
       .join("")
   }
@@ -158,7 +82,7 @@ fn title(panel: Panel, pair: Pair) -> Text {
 fn line(text: Str) -> Text { spelled(text) + "\n" }
 
 // One test's table, as the report writes its cells.
-fn cells_of(panel: Panel, results: Results, number: Size) -> List<List<Text>> {
+fn marked_table(panel: Panel, results: Results, number: Size) -> List<List<Text>> {
   spec made = Table.new(panel, results, number)
   claim result.size == made.rows.size + 1
     and result[0] == tables.titles(results.scope, made.recipes)

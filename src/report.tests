@@ -11,7 +11,7 @@ test "a pair's table has its difference and its overall p-value" {
     found: List.filled(3, [finding]),
   }
 
-  expect cells_of(one_opinion("1", "2", 3), results, 0).map(row => row.join("|")) == [
+  expect marked_table(one_opinion("1", "2", 3), results, 0).map(row => row.join("|")) == [
     "attribute|A|B|difference|count|p|adj. count|adj. p|overall p|holds up",
     "x|0.33|0.67|+0.33|3|~0.00267|6|~0.00467|~0.0140|yes",
   ]
@@ -26,7 +26,7 @@ fn report_with_a_yes(two: Panel) -> Text {
     found: [[finding]],
   }
 
-  report(two, results, :text)
+  write(two, results)
 }
 
 test "a difference that prints as zero still has its direction" {

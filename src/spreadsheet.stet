@@ -1,10 +1,66 @@
-// Writes the rows of the report's tables as lines of CSV.
+// Writes the results as one table of CSV.
 part proofs/spreadsheet
 
+import ./analysis { Results }
 import ./method { Method }
-import ./value { spelled }
+import ./panel { Panel }
+import ./scope { Scope }
+import ./tables { Table }
+import ./value { Value, spelled }
 
-pub fn title_line(titles: [Text], method: Method) -> Text {
+pub fn write(panel: Panel, results: Results) -> Text {
+  // Nothing holds up until it has allowed for as many tests as the table has.
+  proved require results.allow_for_every_test()
+  claim result == all_lines(panel, results).join("")
+
+  all_lines(panel, results).join("")
+}
+
+// All the tests share one line of titles.
+fn all_lines(panel: Panel, results: Results) -> List<Text> {
+  claim result.size >= 1 and has_titles(result[0], titles_of(panel, results.scope), results.method)
+  claim result[1..]
+    == range_list(0, results.found.size).flat_map(number => table_lines(panel, results, number))
+  claim is_rectangular(result)
+
+  numbers = List.filled_by(results.found.size, number => number)
+  prove numbers == range_list(0, results.found.size)
+  [title_line(titles_of(panel, results.scope), results.method)]
+    + numbers.flat_map(number => table_lines(panel, results, number))
+}
+
+fn titles_of(panel: Panel, scope: Scope) -> List<Text> {
+  match scope {
+    :whole => tables.titles(scope, panel.recipes)
+    :pairs(_) =>
+      ["first recipe", "second recipe"] + tables.titles(scope, ["first mean", "second mean"])
+  }
+}
+
+fn table_lines(panel: Panel, results: Results, number: Size) -> List<Text> {
+  // Each line is that row of the test's table, after a pair's own recipes.
+  spec made = Table.new(panel, results, number)
+  claim result.size == made.rows.size
+  claim every i, each in result {
+    has_row(
+      each,
+      if results.scope is :pairs(_) { made.recipes } else { [] },
+      made.rows[i],
+      results.method,
+    )
+  }
+
+  claim every each in result {
+    cells_of(each).size
+      == titles_of(panel, results.scope).size + Int(results.method is :sampled(_, _))
+  }
+
+  Table { recipes, rows } = Table.new(panel, results, number)
+  pair: List<Text> = if results.scope is :pairs(_) { recipes } else { [] }
+  rows.map(row => row_line(pair, row, results.method))
+}
+
+fn title_line(titles: [Text], method: Method) -> Text {
   require titles.size >= 1
   claim has_titles(result, titles, method)
 
@@ -13,31 +69,16 @@ pub fn title_line(titles: [Text], method: Method) -> Text {
   line(cells)
 }
 
-// `row` is an attribute, its figures and its verdict. A pair's `recipes` go before it.
-pub fn row_line(recipes: [Text], row: [Text], method: Method) -> Text {
-  require row.size >= 2
+// A pair's `recipes` go before the row.
+fn row_line(recipes: [Text], row: [Value], method: Method) -> Text {
+  require row.size >= 1
   claim has_row(result, recipes, row, method)
 
-  last = row.size - 1
-  var cells = recipes.map(recipe => spelled(recipe))
-  cells.push(spelled(row[0]))
-  cells.append(row[1..last].map(figure => bare(figure)))
-  cells.push(row[last])
+  var cells = recipes.map(recipe => spelled(recipe)) + row.map(each => each.bare())
 
-  // A bare p-value has lost its ~, and a row may be pasted below another panel's titles.
+  // A bare p-value has no ~, and a row may be pasted below another panel's titles.
   if method is :sampled(_, _) { cells.push("estimate") }
   line(cells)
-}
-
-fn bare(figure: Str) -> Text {
-  claim result.bytes == digits_of(figure)
-
-  var number = ""
-  for byte in figure.bytes {
-    if byte is '0'..='9' | '.' | '-' { number.push(byte) }
-  }
-
-  number
 }
 
 fn line(cells: [Text]) -> Text {

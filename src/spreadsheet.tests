@@ -1,9 +1,5 @@
-test bare {
-  "2,592,000" => "2592000"
-  "+1.00"     => "1.00"
-  "-0.0417"   => "-0.0417"
-  "~0.00100"  => "0.00100"
-}
+import ./findings { PValue }
+import ./means { Mean }
 
 test escaped {
   "less salt"    => "less salt"
@@ -15,12 +11,14 @@ test escaped {
 
 test "names keep the marks that figures lose" {
   expect title_line(["attribute", "+5%", "1,000"], :exact(4096)) == "attribute,+5%,\"1,000\"\n"
-  expect row_line(["+5%", "1,000"], ["~1", "+1.00", "1,000", "no"], :exact(4096))
-    == "+5%,\"1,000\",~1,1.00,1000,no\n"
+  gain = Mean { digits: 100, places: 2 }
+  row: List<Value> = [:name("~1"), :difference(gain), :count(1000), :verdict(:no)]
+  expect row_line(["+5%", "1,000"], row, :exact(4096)) == "+5%,\"1,000\",~1,1.00,1000,no\n"
 }
 
 test "an estimate has a last column that says so" {
   expect title_line(["attribute", "p", "holds up"], :sampled(9, 1))
     == "attribute,p,holds up,method\n"
-  expect row_line([], ["x", "~0.100", "unclear"], :sampled(9, 1)) == "x,0.100,unclear,estimate\n"
+  row: List<Value> = [:name("x"), :p(PValue { extreme: 1, out_of: 10 }), :verdict(:unclear)]
+  expect row_line([], row, :sampled(9, 1)) == "x,0.100,unclear,estimate\n"
 }

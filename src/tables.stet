@@ -1,7 +1,7 @@
 // What's in each test's table, and in what order. The report and the CSV are both written from it.
 import ./analysis { Results }
 import ./findings { Finding }
-import ./means
+import ./means { Mean }
 import ./method { Method }
 import ./panel { Panel }
 import ./scope { Scope }
@@ -83,10 +83,21 @@ fn table_of(panel: Panel, results: Results, number: Size) -> Table {
 fn row_of(panel: Panel, results: Results, finding: Finding) -> List<Value> {
   claim shows(result, panel.attributes, panel.recipes.size, results, finding)
 
-  Results { scope, method, .. } = results
   by_recipe = means.by_recipe(panel, finding.column)
-  fields_of(scope, panel.recipes.size).map(field => match field {
-    :attribute => Value.name(panel.attributes[finding.column])
+  fields_of(results.scope, panel.recipes.size)
+    .map(field => value_of(field, panel, results, finding, by_recipe))
+}
+
+fn value_of(
+  field: Field,
+  panel: Panel,
+  results: Results,
+  finding: Finding,
+  by_recipe: [Mean],
+) -> Value {
+  Results { scope, method, .. } = results
+  match field {
+    :attribute => :name(panel.attributes[finding.column])
     :mean(recipe) => :mean(by_recipe[recipe])
     :difference => :difference(means.difference(panel, finding.column))
     :count => :count(finding.count)
@@ -95,7 +106,7 @@ fn row_of(panel: Panel, results: Results, finding: Finding) -> List<Value> {
     :adjusted_p => :p(findings.p_value(method, finding.adjusted))
     :overall_p => :p(findings.p_value(method, finding.adjusted).overall(scope.test_count()))
     :verdict => :verdict(finding.verdict)
-  })
+  }
 }
 
 // This and `shows` give each title and figure its position, without relying on `fields_of`.

@@ -33,6 +33,38 @@ pub fn Value.marked(self, method: Method) -> Text {
   }
 }
 
+// As a spreadsheet needs it.
+pub fn Value.bare(self) -> Text {
+  // A figure is the one that the report has, without its marks.
+  claim every how: Method {
+    if @marked(how) returns shown {
+      match self {
+        :name(_) => true
+        :verdict(_) => result == shown
+        else => result.bytes == digits_of(shown)
+      }
+    }
+  }
+
+  claim if self is :name(name) { result == spelled(name) }
+
+  match self {
+    :name(name) => spelled(name)
+    :mean(mean) | :difference(mean) => mean.text()
+    :count(count) => {
+      proof decimal_without_commas(count)
+      "{count}"
+    }
+    :p(p) => p.text()
+    :verdict(verdict) => verdict.name
+  }
+}
+
+// A figure's digits, with its decimal point and any minus sign.
+spec fn digits_of(figure: [u8]) -> List<u8> {
+  figure.filter(byte => byte.is_digit() or byte == '.' or byte == '-')
+}
+
 // Replaces the control characters in a name that's printed outside the report's tables. Making it a
 // table of one cell spells it just as they do.
 pub fn spelled(name: Str) -> Text { unicode.format_table([[name]], []).trim_suffix("\n") }

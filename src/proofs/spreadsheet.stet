@@ -1,35 +1,32 @@
 part of spreadsheet
 
 // Does the line have just these titles, and one more for an estimate's label?
-pub spec fn has_titles(text: [u8], titles: [Text], method: Method) -> Bool {
+spec fn has_titles(text: [u8], titles: [Text], method: Method) -> Bool {
   cells = cells_of(text)
   cells.size == titles.size + Int(method is :sampled(_, _))
     and every i, title in titles { spelling(title) == cells[i] }
 }
 
-// Does the line have just these recipes and this row of the report, and a label if it's an
-// estimate?
-pub spec fn has_row(text: [u8], recipes: [Text], row: [Text], method: Method) -> Bool {
-  (cells, at, last) = (cells_of(text), recipes.size, row.size - 1)
-  row.size >= 2
-    and cells.size == at + row.size + Int(method is :sampled(_, _))
+// Does the line have just these recipes and this row of a table, and a label if it's an estimate?
+spec fn has_row(text: [u8], recipes: [Text], row: [Value], method: Method) -> Bool {
+  (cells, at) = (cells_of(text), recipes.size)
+  cells.size == at + row.size + Int(method is :sampled(_, _))
     and (every i, recipe in recipes { spelling(recipe) == cells[i] })
-    and spelling(row[0]) == cells[at]
-    and (every i in 1..last { cells[at + i] == digits_of(row[i]) })
-    and cells[at + last] == row[last].bytes
+    and (every i, each in row { bare_cell(each) == cells[at + i] })
     and if method is :sampled(_, _) { cells[at + row.size] == "estimate".bytes }
 }
 
-// A figure's digits, with its decimal point and any minus sign.
-spec fn digits_of(figure: [u8]) -> List<u8> {
-  figure.filter(byte => byte.is_digit() or byte == '.' or byte == '-')
+// To a proof, these are none if the call would panic.
+fn spelling(name: Str) -> List<u8>? { spelled(name).into_bytes() }
+fn bare_cell(each: Value) -> List<u8>? { each.bare().into_bytes() }
+
+// Does every line have as many cells as the line of titles?
+spec fn is_rectangular(lines: [Text]) -> Bool {
+  every each in lines { cells_of(each).size == cells_of(lines[0]).size }
 }
 
-// To a proof, this is none if the call would panic.
-fn spelling(name: Str) -> List<u8>? { spelled(name).into_bytes() }
-
 // The cells that a spreadsheet reads from one line, whose last byte is its LF.
-pub spec fn cells_of(text: [u8]) -> List<List<u8>> {
+spec fn cells_of(text: [u8]) -> List<List<u8>> {
   reading = read_csv(text[..max(text.size - 1, 0)])
   if text.last() == '\n' and reading.state != :quoted { reading.done + [reading.cell] } else { [] }
 }
