@@ -91,9 +91,11 @@ fn marked_table(panel: Panel, results: Results, number: Size) -> List<List<Text>
       and every at, each in row { result[i + 1][at] == each.marked(results.method) }
   }
 
+  // Each row is freed once it's been written, so that a large table isn't held twice.
   Table { recipes, rows } = Table.new(panel, results, number)
-  [tables.titles(results.scope, recipes)]
-    + rows.map(row => row.map(each => each.marked(results.method)))
+  var written: List<List<Text>> = [tables.titles(results.scope, recipes)]
+  for row in take rows { written.push(row.map(each => each.marked(results.method))) }
+  written
 }
 
 // The table, with a blank line below it.
@@ -104,7 +106,7 @@ fn aligned(rows: [List<Text>]) -> Text {
   }
 
   alignments: List<unicode.Align> = [:left] + List.filled(rows[0].size - 2, unicode.Align.right)
-  "{unicode.format_table(rows, alignments)}\n"
+  unicode.format_table(rows, alignments) + "\n"
 }
 
 fn conclusion(panel: Panel, results: Results) -> Text {

@@ -74,18 +74,25 @@ pub fn Table.new(panel: Panel, results: Results, number: Size) -> Table {
 
 // The panel has just the recipes that were tested together.
 fn table_of(panel: Panel, results: Results, number: Size) -> Table {
-  Table {
-    recipes: panel.recipes,
-    rows: results.found[number].map(finding => row_of(panel, results, finding)),
+  claim result.recipes == panel.recipes and result.rows.size == results.found[number].size
+  claim every i, finding in results.found[number] {
+    shows(result.rows[i], panel.attributes, panel.recipes.size, results, finding)
   }
-}
 
-fn row_of(panel: Panel, results: Results, finding: Finding) -> List<Value> {
-  claim shows(result, panel.attributes, panel.recipes.size, results, finding)
+  fields = fields_of(results.scope, panel.recipes.size)
+  found = results.found[number]
+  var rows = List<List<Value>>()
+  for done, next in found {
+    invariant rows.size == done
+    invariant every i in 0..done {
+      shows(rows[i], panel.attributes, panel.recipes.size, results, found[i])
+    }
 
-  by_recipe = means.by_recipe(panel, finding.column)
-  fields_of(results.scope, panel.recipes.size)
-    .map(field => value_of(field, panel, results, finding, by_recipe))
+    by_recipe = means.by_recipe(panel, next.column)
+    rows.push(fields.map(field => value_of(field, panel, results, next, by_recipe)))
+  }
+
+  Table { recipes: panel.recipes, rows }
 }
 
 fn value_of(
