@@ -1,8 +1,46 @@
 # tastetest
 
-Tests whether a panel's tasters really told recipes apart. For each flavor attribute, it counts how
-many rearrangements of each taster's own scores give a difference at least as large as the real one,
-and says which differences hold up once you allow for testing many attributes.
+tastetest is a command that tells you whether a small panel of tasters really told recipes apart.
+For each flavor attribute, it counts how many rearrangements of each taster's own scores give a
+difference at least as large as the real one. It then says which differences hold up once you allow
+for testing many attributes.
+
+## Preparing the scores
+The input is CSV, from a file or standard input. It has a `taster` column, a `recipe` column and a
+column for each attribute. Every taster needs one row for every recipe.
+
+```text
+taster,recipe,sweet,salty
+Ann,old,3,5
+Ann,new,6.5,4
+Bo,old,4,4
+Bo,new,5,6
+```
+
+**Leave out any column that isn't a score.** Every column but `taster` and `recipe` counts as an
+attribute, so a numeric one such as `batch` is tested too, and may be reported as a difference.
+
+**Leave out a spreadsheet's summary rows,** since one that's counted as a taster can turn a no into
+a yes. A row is refused if its taster's whole name is `average`, `avg`, `mean`, `median`, `sum` or
+`total`, ignoring case and surrounding spaces. **Any other label goes unnoticed,** such as
+`Grand total`. Recipes and attributes may have those names.
+
+**Add up repeat tastings, and don't average them.** Put their totals in one row, with equally many
+tastings in every row, and widen `--min` and `--max` to match. For three tastings from 1 to 9,
+that's `--min 3 --max 27`. **Rounded averages can change a verdict, and can't be noticed:** rounding
+breaks ties, and 4.67 looks like any other score.
+
+**Give the scale with `--min` and `--max`, since without them any number counts as a score,** even
+a code for "missing" such as 999, or 44 typed for 4. One such cell can change a verdict. With them,
+a score that's off the scale gets an error, and nothing is counted. **A code that's within the scale
+is never noticed.**
+
+```text
+tastetest: line 2: sweet is 999, above the scale
+```
+
+## Testing a panel
+From the top of the project, these commands build the program and run it on some made-up scores.
 
     stet build
     tmp/main examples/ketchup.csv --min 1 --max 9
@@ -24,10 +62,11 @@ bitter         2.33        2.42       2.50  2,078,410,752    0.955  2,078,410,75
 Differences that hold up at 0.05, allowing for 8 attributes: 2
 ```
 
-The strongest attribute comes first, with each recipe's mean score. `count` and `p` are for that
-attribute alone, by the F ratio. The adjusted ones allow for all the attributes, by Westfall and
-Young's step-down method. A difference holds up if `adj. p` is at most alpha. The example's scores
-are made up.
+The strongest attribute comes first, with each recipe's mean score. `count` is how many arrangements
+tie or beat its real difference, going by the F ratio, and `p` is their share of all the
+arrangements. The adjusted figures allow for all the attributes, by Westfall and Young's step-down
+method. A difference holds up if `adj. p` is at most *alpha*, which is the chance that you accept of
+reporting any difference that isn't there. Here the recipes differ in `sweet` and `sour`.
 
 **A "no" doesn't show that the recipes are alike.** The difference may just be too small for these
 tasters to show. If an exact report has too few tasters for any scores to get a yes, its last line
@@ -76,6 +115,16 @@ holds up if that's at most alpha, and is then listed below the tables, as in
 **The whole panel and its pairs can get different verdicts,** since they're different tests. Here
 `sweet` and `sour` hold up for the whole panel, but for neither pair. The reverse can happen too.
 
+## Estimates for larger panels
+Unless you choose otherwise, the program counts exactly up to ten billion arrangements, and above
+that it estimates from a million random ones. An estimate says so, marks each p-value with `~`, and
+answers `unclear` where another seed might well change the verdict. You can also ask for one.
+
+    tmp/main examples/ketchup.csv --samples 100000 --seed 7
+
+With `--control` or `--pairs`, all of that and the limits on size apply to each pair, so 12 tasters
+with 6 recipes get an exact answer.
+
 ## For a spreadsheet
 `--csv` prints just the table, with each figure as a bare number.
 
@@ -102,25 +151,8 @@ since its p-values have no `~`. A table without that column is exact.
 Names are spelled as in the report, so a spreadsheet may run one that starts with `=`, `+`, `-` or
 `@` as a formula. If you have such names, import them as text.
 
-## Input and options
-The input is CSV, from a file or standard input. It has a `taster` column, a `recipe` column and a
-column for each attribute. Every taster needs one row for every recipe.
-
-```text
-taster,recipe,sweet,salty
-Ann,old,3,5
-Ann,new,6.5,4
-```
-
-**Leave out a spreadsheet's summary rows,** since one that's counted as a taster can turn a no into
-a yes. A row is refused if its taster's whole name is `average`, `avg`, `mean`, `median`, `sum` or
-`total`, ignoring case and surrounding spaces. **Any other label goes unnoticed,** such as
-`Grand total`. Recipes and attributes may have those names.
-
-**Add up repeat tastings, and don't average them.** Put their totals in one row, with equally many
-tastings in every row, and widen `--min` and `--max` to match. For three tastings from 1 to 9,
-that's `--min 3 --max 27`. **Rounded averages can change a verdict, and can't be noticed:** rounding
-breaks ties, and 4.67 looks like any other score.
+## Options and exit codes
+The defaults are in parentheses.
 
 | Option | What it does |
 |-|-|
@@ -135,31 +167,144 @@ breaks ties, and 4.67 looks like any other score.
 | `--seed N` | Chooses those arrangements (1) |
 | `--threads N` | Splits the work up to N ways (16 for each core). It never changes a count |
 
-A file doesn't give its scale, so **without `--min` and `--max`, any number counts as a score,**
-even a code for "missing" such as 999, or 44 typed for 4. One such cell can change a verdict. With
-them, a score that's off the scale makes a bad panel, and nothing is counted:
+Either end of the scale may be given alone, and `--min` has to be below `--max`. Each is a decimal
+with up to nine places, and may be negative, as in `--min -3`. The ends are on the scale and values
+are compared exactly, so `--max 9` allows 9.0 and refuses 9.000000001.
 
-```text
-tastetest: line 2: sweet is 999, above the scale
-```
+The program exits with 0 for any answer, 1 for a bad panel, 2 for a bad option, an unknown control
+or a file that can't be read, and 3 if the report couldn't be written. A closed pipe ends it
+quietly, with 141. If any pair is refused, no report is printed.
 
-**A code that's within the scale is never noticed.** Either end may be given alone, and `--min` has
-to be below `--max`. Each is a decimal with up to nine places, and may be negative, as in
-`--min -3`. The ends are on the scale and values are compared exactly, so `--max 9` allows 9.0 and
-refuses 9.000000001.
+## How long it takes
+| On four cores with AVX-512 | Arrangements | Time | Memory |
+|-|-|-|-|
+| 12 tasters, 3 recipes, 40 attributes, 1 to 9 | 2.2 billion | 0.25 s | 7 MB |
+| The same, 0 to 15 or 0 to 100 in tenths | 2.2 billion | 0.7 s | 9 MB |
+| 12 tasters, 6 recipes, 40 attributes | ten million samples | 0.14 s | 3 MB |
+| 120 tasters, 5 recipes, 20 attributes | two million samples | 0.10 s | 3 MB |
 
-Left to itself, it's exact up to ten billion arrangements, and draws a million samples above that.
-An estimate says so, marks each p-value with `~`, and answers `unclear` where another seed might
-well change the verdict. With `--control` or `--pairs`, all of that and the limits on size apply to
-each pair, so 12 tasters with 6 recipes get an exact answer.
+`python3 bench/week.py tmp/main` times those panels. On a busy shared machine they take up to 1.7
+times as long, and without AVX-512 two or three times.
 
-    tmp/main examples/ketchup.csv --samples 100000 --seed 7
+**Some panels are far slower, and a long count prints nothing until it ends.**
+- One taster's arrangements are counted one at a time. With 8 attributes, 12 recipes take 15 s, and
+  13 recipes take minutes.
+- Each pair is a count of its own. `--pairs` on 33 tasters, 8 recipes and 40 attributes took 34 s in
+  one trial, and 79 s in another.
+- If one row is 999999 throughout, floats can't tell the strengths apart. The first panel above then
+  takes about a minute, and the time grows with the square of the number of attributes. With
+  `--max 9` it's refused at once.
 
-It exits with 0 for any answer, 1 for a bad panel, 2 for a bad option, an unknown control or a
-file that can't be read, and 3 if the report couldn't be written. A closed pipe ends it quietly,
-with 141. If any pair is refused, no report is printed.
+## What's proved
+`stet prove` proves the statements in this section. **Most counts aren't proved:** just those of an
+exact answer with one taster or under 1,000 arrangements are. Nothing here rules out a crash, and
+[What's only tested](#whats-only-tested) lists the other gaps. A *sheet* is one taster's scores for
+one recipe.
+
+### Reading a panel
+These start from the rows that the file has been split into.
+
+- **A row that's missing, repeated or unreadable never gets an answer.** A panel has just the rows
+  that were read, and each score is the number written in its own column.
+- **A file with a taster by one of the six summary names never gets an answer.**
+- **A panel with a score off the scale is never counted, and gets no report.** That's the scale as
+  it was read from the options. A score that's on it is read just as it would be without one.
+- **The checks after that refuse a panel only if it lacks the control, or is too large:** its totals
+  (or a pair's) wouldn't fit, or `--exact` would need 2^63 arrangements or more. Each of those
+  checks is proved by itself.
+
+### Counting
+- **Up to ten billion arrangements get an exact answer,** unless you ask for samples. `--exact`
+  never gets an estimate.
+- **The pass that finds the adjusted counts visits every arrangement or sample once,** at any thread
+  count. An exact answer's p-values are out of all (recipes!)^tasters arrangements, which is the
+  number above the table.
+- **Counting starts from the panel's own scores,** unrounded, with the attributes in order of
+  strength.
+- **A pair is counted as a panel of just its two recipes,** in which each taster has their own
+  sheets. No other recipe's scores are in it.
+- **A small panel's exact counts are right.** They're just how many arrangements tie or beat the
+  real difference, and no sheet is lost, repeated or handed to another taster.
+
+### The report
+These are proved of each verdict, table or line at the point where it's made.
+
+- **Each attribute's counts, p-values and verdict are beside its name,** and below their titles.
+- **Allowing for more comparisons never makes a difference look more convincing,** in that
+  `overall p` is never below `adj. p`, which is never below a stronger attribute's.
+- **P-values are rounded up to three significant digits.**
+- **An exact verdict is yes just when the unrounded `adj. p` is at most alpha,** or for a pair,
+  `overall p`. An estimate's verdict follows the same rule, unless it's `unclear`.
+- **An estimate is `unclear` just when its adjusted count is within three standard deviations, plus
+  one,** of what a true p-value of alpha would give. For a pair, alpha is first divided by the
+  number of pairs, with no rounding. A count on either edge is within that band.
+- **The warning about too few tasters is given just when an exact count of (recipes!) would get a
+  no.** That's the count when the tasters all agree.
+- **A recipe that's called higher has the higher mean,** and one that's called lower has the lower.
+- **An estimate says so** above the table and on each p-value, or with `--csv` in each row. Its
+  p-values are never 0.
+- **The CSV has each table's figures and verdicts,** row by row. A figure has just the digits, point
+  and minus sign that it has in the report.
+- **Every row of the CSV has as many cells as its titles,** whatever commas and quotes are in the
+  names.
+
+### Ties in the faster code
+Larger panels and estimates use faster code, which compares rounded numbers, and uses exact integers
+where those are too close to call. Several of its steps are proved never to drop a tie or to count a
+near miss, **provided that rounding stays within set limits.** Their claims are in src/, in cutoffs,
+keys, lines, tile, recheck, doubts, coarse, boxes, alone and batches.
+
+## What's checked on every run
+A failure of one of these ends the program, with no answer.
+- An adjusted count is never below the attribute's own, and no p-value is 0 or above 1.
+- Two recipes with equal means never get a yes as a pair. `--csv` skips this check.
+- In an exact answer from the faster code, both passes agree on the weakest attribute, and every
+  count is a multiple of (recipes!), as true ones are.
+
+## What's only tested
+`stet test --thorough --scripts` runs all the tests. The scripts are too slow without `--thorough`.
+
+### Counting
+- **The counts of larger panels and of estimates are only tested.** That includes that they match at
+  any thread count, that each sheet stays with its taster, and that rounding never decides a tie.
+  The faster code is compared with plain integer code, and so is the separate pass that finds an
+  exact answer's `count` column.
+- The faster code's rounding is compared with exact values, to see that it stays within the limits
+  that the proofs assume. The code that joins the proved steps is only tested too.
+- The built program's exact counts are compared with an independent calculation, for every size of
+  panel with up to ten recipes and ten billion arrangements (test/shapes.py, test/full_size.py).
+- Strengths rank attributes as the F ratio of a slow textbook model does, and the order of the
+  tasters doesn't change an exact count.
+- Samples are uniform, repeat with their seed, and are close to exact answers.
+
+### Reading a panel
+- The file is split into the right rows, blank ones are skipped, and no column is left out.
+- A good file is accepted. No other name is taken for a summary row, and the command refuses nothing
+  beyond the checks above.
+- The right one of a file's problems is reported, in the right words.
+- The options are read correctly, including the scale from `--min` and `--max`. A scale changes
+  nothing in the answer when every score is on it.
+- `--control` and `--pairs` each get their own list of pairs, in the right order.
+
+### The report
+- **Each verdict, table and line reaches the output unchanged.** For pairs, no row is lost, every
+  yes that's earned is given, and each table is below its own title, with the right `overall p`.
+- The means and differences are right, and so are the names above the means.
+- A p-value's digits are written correctly. So are the first and last lines, and the spacing.
+- The lines that say "higher" and "lower" list just the yes rows.
+- No scores get a count below (recipes!). The warning about too few tasters gives the right number,
+  and counts a pair as two recipes.
+- The CSV spells names as the report does, and has a pair's figures below the right titles. A line
+  break in a name can't split a row, and no cell is quoted that doesn't need it.
 
 ## How it works
+The modules are in src/, and main.stet takes a run through three steps.
+
+1. panel.stet reads the file, by the rules in score.stet and scale.stet.
+2. analysis.stet tests the whole panel or each pair, as scope.stet lists them. It turns the scores
+   into small integers (study.stet), counts (method.stet) and gives verdicts (findings.stet).
+3. tables.stet puts the results in rows, which report.stet writes as text or spreadsheet.stet as CSV.
+
 Arrangements are numbered in a Gray code (src/arrangement.stet), so a thread can jump to its own
 range, and each step swaps two of one taster's score sheets. src/walk.stet and src/sampling.stet
 count them one at a time, in integers. The rest gets the same counts faster:
@@ -173,112 +318,6 @@ count them one at a time, in integers. The rest gets the same counts faster:
   strength are settled in groups.
 - **Estimates.** src/batches.stet draws and counts 64 samples at a time.
 
-| On four cores with AVX-512 | Arrangements | Time | Memory |
-|-|-|-|-|
-| 12 tasters, 3 recipes, 40 attributes, 1 to 9 | 2.2 billion | 0.25 s | 7 MB |
-| The same, 0 to 15 or 0 to 100 in tenths | 2.2 billion | 0.7 s | 9 MB |
-| 12 tasters, 6 recipes, 40 attributes | ten million samples | 0.14 s | 3 MB |
-| 120 tasters, 5 recipes, 20 attributes | two million samples | 0.10 s | 3 MB |
-
-`python3 bench/week.py tmp/main` times those panels. On a busy shared machine they take up to 1.7
-times as long, and without AVX-512 two or three times.
-
-Some odd panels are far slower. If one sheet is 999999 throughout, floats can't tell the strengths
-apart, so the first panel above takes about a minute, and the time grows with the square of the
-number of attributes. With `--max 9` it's refused at once. One taster's arrangements are counted one
-at a time, so 12 recipes with 8 attributes take 15 s.
-
-## What's proved
-A *sheet* is one taster's scores for one recipe. Nothing here rules out a crash.
-
-**Most counts are only tested.** They're proved just for an exact answer with one taster or under
-1,000 arrangements. Larger panels and estimates use faster code, which is tested against plain
-integer code. So for those it's only tested that the counts are right, that they match at any thread
-count, that each sheet stays with its taster, and that rounding never decides a tie.
-
-### Reading a panel
-- **A row that's missing, repeated or unreadable never gets an answer.** A panel has just the rows
-  that were read, and each score is the number written in its own column. Splitting the file into
-  rows, and skipping the blank ones, is only tested.
-- **A file with a taster by one of the six summary names never gets an answer.** That no other name
-  is refused is only tested.
-- **A panel with a score off the scale is never counted, and gets no report.** A score that's on the
-  scale is read just as it would be without one. Getting the scale from `--min` and `--max` is only
-  tested, as is that the whole answer stays the same when every score is on it.
-- **A panel that's been read is refused only if it lacks the control, or is too large:** its totals
-  (or a pair's) wouldn't fit, or `--exact` would need 2^63 arrangements or more. Each of those
-  checks is proved by itself. That the command refuses nothing more is only tested.
-
-### Counting
-- **Up to ten billion arrangements get an exact answer,** unless you ask for samples. `--exact`
-  never gets an estimate.
-- **Every arrangement or sample is visited once,** at any thread count. An exact answer's p-values
-  are out of all (recipes!)^tasters arrangements, which is the number above the table. The faster
-  code finds an exact answer's `count` column in a separate pass, which this leaves out.
-- **Counting starts from the panel's own scores,** unrounded, with the attributes in order of
-  strength.
-- **A pair is counted as a panel of just its two recipes,** in which each taster has their own
-  sheets. No other recipe's scores are in it.
-- **A small panel's exact counts are right.** They're just how many arrangements tie or beat the
-  real difference, and no sheet is lost, repeated or handed to another taster.
-
-### The report
-These are proved where each verdict, table or line is made. **That they reach the output unchanged
-is only tested.** For pairs, that includes that no row is lost, that every yes that's earned is
-given, and that each table is below its own title, with the right `overall p`.
-
-- **Each attribute's counts, p-values and verdict are beside its name,** and below their titles.
-  Means and differences are only tested.
-- **Allowing for more comparisons never makes a difference look more convincing.** `overall p` is
-  never below `adj. p`, which is never below a stronger attribute's. That `adj. p` is never below
-  `p` is checked on every run.
-- **P-values are rounded up to three significant digits.** Writing their digits is only tested.
-- **An exact verdict is yes just when the unrounded `adj. p` is at most alpha,** or for a pair,
-  `overall p`. An estimate's verdict follows the same rule, unless it's `unclear`.
-- **An estimate is `unclear` just when its adjusted count is within three standard deviations, plus
-  one,** of what a true p-value of alpha would give, or for a pair, of its share of alpha. A count
-  on either edge is within that.
-- **The warning about too few tasters is given just when an exact count of (recipes!) would get a
-  no.** That's the count when the tasters all agree. That no scores get a lower one is only tested,
-  as is that the line gives the right number, and that a pair counts as two recipes.
-- **A recipe that's called higher has the higher mean,** and one that's called lower has the lower.
-  That those lines list just the yes rows is only tested.
-- **An estimate says so** above the table and on each p-value, or with `--csv` in each row. Its
-  p-values are never 0.
-- **The CSV has each table's figures and verdicts,** row by row. A figure keeps just its digits,
-  point and minus sign. That names are spelled as in the report is only tested, as is that a pair's
-  figures are below the right titles.
-- **Every row of the CSV has as many cells as its titles,** whatever commas and quotes are in the
-  names. That a line break in a name can't split a row is only tested.
-
-### Ties in the faster code
-The faster code compares rounded numbers, and uses exact integers where those are too close to call.
-Several of its steps are proved never to drop a tie or to count a near miss, provided that rounding
-stays within set limits. **That it does is only tested,** by choice, as is the code that joins the
-steps. Their claims are in src/, in cutoffs, keys, lines, tile, doubts, coarse, boxes, alone and
-batches.
-
-## What's checked on every run
-A failure of one of these ends the program, with no answer.
-- An adjusted count is never below the attribute's own, and no p-value is 0 or above 1.
-- Two recipes with equal means never get a yes as a pair. `--csv` skips this check.
-- In an exact answer from the faster code, both passes agree on the weakest attribute, and every
-  count is a multiple of (recipes!), as true ones are.
-
-## What's only tested
-Besides the gaps named above:
-- The faster code as a whole, against the integer code, and its limits on rounding, against exact
-  values.
-- The built program's exact counts, against an independent calculation, for every size of panel with
-  up to ten recipes and ten billion arrangements (test/shapes.py, test/full_size.py).
-- That strengths rank attributes as the F ratio does, against a slow textbook model, and that the
-  order of the tasters doesn't change an exact count.
-- That samples are uniform, repeat with their seed, and are close to exact answers.
-- Reading the options, that a good file is accepted, and that none of its columns is left out.
-- Which of a file's problems is reported, and the words of its error.
-- That `--control` and `--pairs` each get their own list of pairs, in the right order.
-- The names above the report's means, its first and last lines, and the table's spacing.
-- That the CSV quotes no cell that doesn't need it.
-
 src/numbering.stet and src/extremes.stet define what the claims mean by an arrangement and by "tie
-or beat", and src/proofs/ has most of the lemmas.
+or beat", and src/proofs/ has most of the lemmas. Each module's tests are beside it, src/command/
+has the tests of the whole command by topic, and src/model.tests is the textbook model.
