@@ -67,12 +67,12 @@ fn all_tables(panel: Panel, results: Results) -> Text {
 
   match results.scope {
     :whole => aligned(marked_table(panel, results, 0))
-    :pairs(all) => List
-      .filled_by(all.size, i => {
-        line(title(panel, all[i])) + aligned(marked_table(panel, results, i))
-      })
-      .join("")
+    :pairs(all) => List.filled_by(all.size, i => titled_table(panel, results, all[i], i)).join("")
   }
+}
+
+fn titled_table(panel: Panel, results: Results, pair: Pair, number: Size) -> Text {
+  line(title(panel, pair)) + aligned(marked_table(panel, results, number))
 }
 
 fn title(panel: Panel, pair: Pair) -> Text {
