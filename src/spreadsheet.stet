@@ -30,6 +30,12 @@ fn all_lines(panel: Panel, results: Results) -> List<Text> {
 }
 
 fn titles_of(panel: Panel, scope: Scope) -> List<Text> {
+  claim if scope is :whole {
+    tables.are_titles(result, scope, panel.recipes)
+  } else {
+    result.size == 12
+  }
+
   match scope {
     :whole => tables.titles(scope, panel.recipes)
     :pairs(_) =>
@@ -42,8 +48,7 @@ fn table_lines(panel: Panel, results: Results, number: Size) -> List<Text> {
   spec made = Table.new(panel, results, number)
   claim result.size == made.rows.size
   claim every i, each in result {
-    has_row(
-      each,
+    each == row_line(
       if results.scope is :pairs(_) { made.recipes } else { [] },
       made.rows[i],
       results.method,
@@ -72,7 +77,13 @@ fn title_line(titles: [Text], method: Method) -> Text {
 // A pair's `recipes` go before the row.
 fn row_line(recipes: [Text], row: [Value], method: Method) -> Text {
   require row.size >= 1
-  claim has_row(result, recipes, row, method)
+
+  // A spreadsheet reads back just those recipes and that row, and a label if it's an estimate.
+  spec end = recipes.size + row.size
+  claim cells_of(result).size == end + Int(method is :sampled(_, _))
+  claim every i, recipe in recipes { cells_of(result)[i] == spelled(recipe).bytes }
+  claim every i, each in row { cells_of(result)[recipes.size + i] == each.bare().bytes }
+  claim if method is :sampled(_, _) { cells_of(result)[end] == "estimate".bytes }
 
   var cells = recipes.map(recipe => spelled(recipe)) + row.map(each => each.bare())
 

@@ -7,18 +7,8 @@ spec fn has_titles(text: [u8], titles: [Text], method: Method) -> Bool {
     and every i, title in titles { spelling(title) == cells[i] }
 }
 
-// Does the line have just these recipes and this row of a table, and a label if it's an estimate?
-spec fn has_row(text: [u8], recipes: [Text], row: [Value], method: Method) -> Bool {
-  (cells, at) = (cells_of(text), recipes.size)
-  cells.size == at + row.size + Int(method is :sampled(_, _))
-    and (every i, recipe in recipes { spelling(recipe) == cells[i] })
-    and (every i, each in row { bare_cell(each) == cells[at + i] })
-    and if method is :sampled(_, _) { cells[at + row.size] == "estimate".bytes }
-}
-
-// To a proof, these are none if the call would panic.
+// To a proof, this is none if the call would panic.
 fn spelling(name: Str) -> List<u8>? { spelled(name).into_bytes() }
-fn bare_cell(each: Value) -> List<u8>? { each.bare().into_bytes() }
 
 // Does every line have as many cells as the line of titles?
 spec fn is_rectangular(lines: [Text]) -> Bool {
