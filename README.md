@@ -303,7 +303,8 @@ The modules are in src/, and main.stet takes a run through three steps.
 1. panel.stet reads the file, by the rules in score.stet and scale.stet.
 2. analysis.stet tests the whole panel or each pair, as scope.stet lists them. It turns the scores
    into small integers (study.stet), counts (method.stet) and gives verdicts (findings.stet).
-3. tables.stet puts the results in rows, which report.stet writes as text or spreadsheet.stet as CSV.
+3. tables.stet puts the results in rows. report.stet writes them as text, and spreadsheet.stet
+   writes them as CSV.
 
 Arrangements are numbered in a Gray code (src/arrangement.stet), so a thread can jump to its own
 range, and each step swaps two of one taster's score sheets. src/walk.stet and src/sampling.stet

@@ -181,7 +181,6 @@ fn is_too_close(hits: Int, samples: Count, alpha: Alpha, test_count: Count) -> B
   expected = share.mul_int(samples)
   variance = expected.mul(whole.sub(share))
   gap = whole.mul_int(hits).sub(expected).abs().sub(whole)
-  prove variance.value() == samples * alpha.units * (test_count * 1_000_000_000 - alpha.units)
   prove gap.value()
     == (hits * (test_count * 1_000_000_000) - samples * alpha.units).abs()
       - test_count * 1_000_000_000

@@ -100,7 +100,6 @@ inline fn vectors_below<lanes>(
   }
 
   var vectors: u64 = 0
-  proof zero_has_no_bits()
   for vector in 0..lanes / width {
     column = vector * width + k
     is_set = (lowest[column] < sure) & (column < column_count)

@@ -231,9 +231,7 @@ pub fn Study.reordered(self, tasters: [Int]) -> Study {
 
   prove tasters.size == @taster_count
   prove every taster in tasters { 0 <= taster < @taster_count }
-  prove every own in @ranges { picked(own, tasters).sum() == own.sum() } by {
-    keeps_sum(own, tasters)
-  }
+  prove every own in @ranges { picked(own, tasters).sum() == own.sum() }
 
   tables = List.filled_by(@attributes.size, a => tasters.map(taster => @own_points(taster, a)))
   study = Study {

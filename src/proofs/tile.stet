@@ -265,6 +265,7 @@ proof fn compares_the_rest(keys: [u16], maybe: u16, mask: u64, done: u64, count:
   require is_compared(keys, maybe, mask & done, 0, count, lowest)
   claim is_compared(keys, maybe, mask, mask & ~done, count, lowest)
 
+  // The lines that are done and those that are left make up the whole mask.
   bits.sum_splits(mask, done, counted(keys, maybe))
 }
 
